@@ -45,6 +45,8 @@ pub fn Body.spread_from(head: Spot, fan: Fan) -> Body {
   Body { spots: [head, head.step(across), middle.step(across), middle, end, end.step(across)] }
 }
 
+pub fn Body.patches() -> [Patch; patch_count] { [0, 1, 2, 3, 4, 5] }
+
 pub fn Body.head(self) -> Spot { @spots[0] }
 
 pub fn Body.covers(self, spot: Spot) -> Bool { @spots.has(spot) }

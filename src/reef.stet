@@ -1,0 +1,15 @@
+// Everything about a reef that stays the same during a hunt.
+import ./body { Body, Fan }
+import ./grid { Spot }
+import ./seabed { Seabed }
+
+pub data Reef {
+  name: Text,
+  seabed: Seabed,
+  den: Spot,
+  // How she lies at the start, with her head in the den.
+  fan: Fan,
+  crabs: List<Spot>,
+}
+
+pub fn Reef.has_room_for(self, body: Body) -> Bool { body.spots.all(spot => @seabed.is_open(spot)) }
