@@ -14,6 +14,11 @@ pub fn Spot.step(self, direction: Direction, count: Int = 1) -> Spot {
   Spot { x: @x + direction.dx * count, y: @y + direction.dy * count }
 }
 
+// How far `other` lies in that direction. It's negative for a cell that's behind.
+pub fn Spot.offset_to(self, other: Spot, direction: Direction) -> Int {
+  (other.x - @x) * direction.dx + (other.y - @y) * direction.dy
+}
+
 // The number of steps between two cells, with no diagonals.
 pub fn Spot.distance(self, other: Spot) -> Int { (@x - other.x).abs() + (@y - other.y).abs() }
 
