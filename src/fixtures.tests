@@ -2,6 +2,8 @@
 import ./body { Fan }
 import ./grid { Spot }
 import ./hunt { Hunt }
+import ./patrol { Patrol }
+import ./senses { Kind, Range }
 import ./reef { Reef }
 import ./seabed { Seabed }
 
@@ -20,14 +22,22 @@ pub const stripes = """
   """
 
 // She starts in the top left corner, as 541 above 632, and a crab waits at (7, 0).
-pub fn reef_of(map: Str) -> Reef {
+pub fn reef_of(map: Str, take patrols: List<Patrol> = []) -> Reef {
   Reef {
     name: "Test Reef",
     seabed: Seabed.from_map(map),
     den: Spot { x: 2, y: 0 },
     fan: Fan { toward: :west, side: :left },
     crabs: [Spot { x: 7, y: 0 }],
+    patrols,
   }
 }
 
-pub fn hunt_on(map: Str) -> Hunt { Hunt.new(Frozen.of(reef_of(map))) }
+pub fn hunt_on(map: Str, take patrols: List<Patrol> = []) -> Hunt {
+  Hunt.new(Frozen.of(reef_of(map, patrols)))
+}
+
+// A hunter that stays at (7, 1) and looks west, with all that's within `range` in view.
+pub fn sentry(kind: Kind, range: Range = 7) -> Patrol {
+  Patrol.new(kind, range, Spot { x: 7, y: 1 }, "w")
+}

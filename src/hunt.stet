@@ -2,13 +2,14 @@
 import ./body { Body, Move, Patch, patch_count }
 import ./color { Color }
 import ./grid { Spot }
+import ./hunter { Hunter }
 import ./reef { Reef }
 import ./skin { Skin, Strokes, changed_count, repainted }
 
 // All that the player chooses in one turn.
 pub data Plan { move: Move, strokes: Strokes = [] }
 
-pub type Outcome = hunting | home
+pub type Outcome = hunting | home | caught
 
 pub table Refusal | message: Str {
   no_room         | "There's no room for her there."
@@ -22,7 +23,9 @@ pub type Hunt {
   pub readonly skin: Skin,
   // The crabs that she hasn't eaten yet.
   pub readonly crabs: List<Spot>,
+  pub readonly hunters: List<Hunter>,
   pub readonly turns: Size = 0,
+  pub readonly was_ever_noticed: Bool = false,
 }
   // She never lies on rock, or beyond the reef's edge.
   claim every spot in @body.spots { @reef.seabed.color_at(spot) is not none }
@@ -34,7 +37,8 @@ pub fn Hunt.new(take reef: Frozen<Reef>) -> Hunt {
   var skin = [Color.pale_sand; patch_count]
   for patch, spot in body.spots { skin[patch] = ground_at(reef, spot) }
   crabs = reef.crabs
-  Hunt { reef, body, skin, crabs }
+  hunters = reef.patrols.map(patrol => Hunter.new(patrol))
+  Hunt { reef, body, skin, crabs, hunters }
 }
 
 fn ground_at(reef: Reef, spot: Spot) -> Color {
@@ -47,8 +51,27 @@ pub fn Hunt.is_wrong(self, patch: Patch) -> Bool { @skin[patch] != @ground_under
 
 pub fn Hunt.wrong_patches(self) -> List<Patch> { Body.patches().filter(patch => @is_wrong(patch)) }
 
+// A patch stands out if it gave some hunter suspicion in the last turn.
+pub fn Hunt.stands_out(self, patch: Patch) -> Bool {
+  @hunters.any(hunter => hunter.noticed[patch] > 0)
+}
+
+// A strike counts even on the turn in which she reaches the den.
 pub fn Hunt.outcome(self) -> Outcome {
+  if @hunters.any(hunter => hunter.has_struck()) { return :caught }
   if @crabs.is_empty() and @body.covers(@reef.den) { :home } else { :hunting }
+}
+
+// The patch is in the hunter's view, and differs from the ground in a way that its kind can tell.
+spec fn gives_her_away(hunt: Hunt, hunter: Hunter, patch: Patch) -> Bool {
+  spot = hunt.body.spots[patch]
+  worn = hunt.skin[patch]
+  ground = hunt.reef.seabed.color_at(spot) else return false
+  hunter.sees(hunt.reef.seabed, spot) and match hunter.patrol.kind {
+    :wrasse => worn.hue != ground.hue
+    :shark => worn.shade != ground.shade
+    :moray => worn != ground
+  }
 }
 
 // Plays one turn, and leaves this hunt as it is. A preview and the turn itself both come from here.
@@ -64,15 +87,35 @@ pub fn Hunt.after(self, plan: Plan) -> Hunt {
       and @reef.has_room_for(moved))
   claim if succeeds { some(result.body) == @body.after(plan.move) }
 
+  // **Hunters are fair.** Each one judges her as she lies at the end of the turn.
+  claim if succeeds {
+    result.hunters.size == @hunters.size and every i in 0..@hunters.size {
+      result.hunters[i] == @hunters[i].after(@reef.seabed, result.body, result.skin)
+    }
+  }
+
+  // The harm: nobody grows suspicious with nothing to show for it.
+  claim if succeeds {
+    every i in 0..@hunters.size {
+      if result.hunters[i].suspicion > @hunters[i].suspicion {
+        any patch in 0..patch_count { gives_her_away(result, result.hunters[i], patch) }
+      }
+    }
+  }
+
   if @outcome() is not :hunting { fail Refusal.over }
   body = @body.after(plan.move) else fail Refusal.tangled
   if not @reef.has_room_for(body) { fail Refusal.no_room }
 
+  skin = repainted(@skin, plan.strokes)
+  hunters = @hunters.map(hunter => hunter.after(@reef.seabed, body, skin))
   Hunt {
     reef: @reef,
     body,
-    skin: repainted(@skin, plan.strokes),
+    skin,
+    hunters,
     crabs: @crabs.filter(crab => not body.covers(crab)),
     turns: @turns + 1,
+    was_ever_noticed: @was_ever_noticed or hunters.any(hunter => hunter.is_staring()),
   }
 }

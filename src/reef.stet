@@ -1,6 +1,7 @@
 // Everything about a reef that stays the same during a hunt.
 import ./body { Body, Fan }
 import ./grid { Spot }
+import ./patrol { Patrol }
 import ./seabed { Seabed }
 
 pub data Reef {
@@ -10,6 +11,7 @@ pub data Reef {
   // How she lies at the start, with her head in the den.
   fan: Fan,
   crabs: List<Spot>,
+  patrols: List<Patrol>,
 }
 
 pub fn Reef.has_room_for(self, body: Body) -> Bool { body.spots.all(spot => @seabed.is_open(spot)) }
