@@ -51,6 +51,11 @@ pub fn Body.head(self) -> Spot { @spots[0] }
 
 pub fn Body.covers(self, spot: Spot) -> Bool { @spots.has(spot) }
 
+// How far her patches would travel in all, to lie as `other` does.
+pub fn Body.distance(self, other: Body) -> Int {
+  Body.patches().sum(patch => @spots[patch].distance(other.spots[patch]))
+}
+
 // Returns none if she would squeeze into herself. Rock is the caller's concern.
 pub fn Body.after(self, move: Move) -> Body? {
   match move {

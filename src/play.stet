@@ -1,0 +1,98 @@
+// A hunt as the player has it: each move is aimed and previewed before it's made, and can be
+// undone.
+import ./advice { suggested_plan }
+import ./body { Body, Fan, Move, Patch }
+import ./color { Color }
+import ./hunt { Hunt, Plan, Refusal }
+import ./reef { Reef }
+import ./skin { Stroke, max_strokes }
+
+// A plan, and the hunt as that plan would leave it.
+pub data Preview { plan: Plan, hunt: Hunt }
+
+pub type Play {
+  pub readonly now: Hunt,
+  pub readonly preview: Preview? = none,
+  past: List<Frozen<Hunt>> = [],
+}
+  // **The preview never lies.** It's always just what its plan would do now.
+  claim if @preview is some(preview) { preview.hunt == @now.after(preview.plan) }
+
+pub fn Play.new(take reef: Frozen<Reef>) -> Play { Play { now: Hunt.new(reef) } }
+
+// What the board shows.
+pub fn Play.shown(self) -> read Hunt {
+  if @preview is some(preview) { preview.hunt } else { @now }
+}
+
+pub fn Play.aimed_move(self) -> Move? { @preview?.plan.move }
+
+// Previews a move with the suggested strokes. If it's refused, nothing is aimed any more.
+pub fn Play.aim(edit self, move: Move) {
+  claim @now == old @now
+
+  @cancel()
+  @set_plan(suggested_plan(@now, move))
+}
+
+// Aims the next spread that has room, beginning with the one that moves her least.
+pub fn Play.aim_next_spread(edit self) {
+  claim @now == old @now
+
+  body = @now.body
+  var fans = Fan.all().filter(fan => @now.reef.has_room_for(Body.spread_from(body.head(), fan)))
+  fans.sort_by(fan => body.distance(Body.spread_from(body.head(), fan)))
+  last_aimed = fans.find_where(fan => @aimed_move() == some(:spread(fan)))
+  @cancel()
+  if fans.is_empty() { fail Refusal.no_room }
+  @aim(:spread(fans[if last_aimed is some(at) { (at + 1) % fans.size } else { 0 }]))
+}
+
+// Has a patch repainted to match the ground that it lands on, or no longer repainted if it was
+// going to be. A third stroke takes the place of the oldest. With no move aimed, she rests.
+pub fn Play.toggle_stroke(edit self, patch: Patch) {
+  claim @now == old @now
+
+  plan = @preview?.plan else Plan { move: :rest }
+  var strokes = plan.strokes.filter(stroke => stroke.patch != patch)
+  if strokes.size == plan.strokes.size {
+    if strokes.size == max_strokes { strokes.remove(0) }
+    strokes.push(Stroke { patch, color: @shown().ground_under(patch) })
+  }
+
+  @set_plan(Plan { move: plan.move, strokes })
+}
+
+// Gives the newest stroke the next color, as when she dresses for ground that's still ahead.
+// Returns false if there's no stroke.
+pub fn Play.cycle_color(edit self) -> Bool {
+  claim @now == old @now
+
+  var plan = @preview?.plan else return false
+  newest = plan.strokes.last() else return false
+  plan.strokes[plan.strokes.size - 1].color = Color.all[(Int(newest.color) + 1) % Color.all.size]
+  @set_plan(plan)
+  true
+}
+
+fn Play.set_plan(edit self, take plan: Plan) {
+  hunt = @now.after(plan)
+  @preview = Preview { plan, hunt }
+}
+
+pub fn Play.cancel(edit self) { @preview = none }
+
+// Makes the move that's being previewed, if there is one.
+pub fn Play.commit(edit self) {
+  claim @now == (old self).shown()
+  claim @preview is none
+
+  preview = @preview.take() else return
+  @past.push(Frozen.of(replace(edit @now, preview.hunt)))
+}
+
+// Takes back the last turn, if there is one.
+pub fn Play.undo(edit self) {
+  @cancel()
+  if @past.pop() is some(before) { @now = before.into_owned() }
+}
