@@ -1,13 +1,41 @@
 // Draws the reef. A cell takes four columns and two rows, which is about square.
 import extra/tui { Frame, Style }
-import ./grid { Spot }
+import ./body { Body, Patch }
+import ./grid { Direction, Spot }
+import ./hunt { Hunt }
+import ./hunter { Hunter }
+import ./play { Play }
 import ./palette
 import ./seabed { Seabed }
 
 const cell_columns = 4
 const cell_rows = 2
 
-pub fn draw(edit frame: Frame, seabed: Seabed) { draw_seabed(edit frame, seabed) }
+// Later layers cover earlier ones.
+pub fn draw(edit frame: Frame, play: Play) {
+  hunt = play.shown()
+  draw_seabed(edit frame, hunt.reef.seabed)
+  for hunter in hunt.hunters { draw_view_and_round(edit frame, hunt.reef.seabed, hunter) }
+  for index, hunter in hunt.hunters {
+    put(
+      edit frame,
+      hunter.pose().spot,
+      0,
+      1,
+      " {hunter_letter(index)}  ",
+      palette.hunter(hunter.patrol.kind),
+    )
+  }
+
+  put(edit frame, hunt.reef.den, 0, 0, "╭──╮", palette.den)
+  put(edit frame, hunt.reef.den, 0, 1, "home", palette.den)
+  for crab in hunt.crabs { put(edit frame, crab, 0, 1, "V°°V", palette.crab) }
+  for patch in Body.patches() {
+    draw_patch(edit frame, hunt, patch, play.is_repainting(patch))
+  }
+
+  for hunter in hunt.hunters { draw_hunter(edit frame, hunter) }
+}
 
 // Writes at a column and a row within a cell.
 fn put(edit frame: Frame, spot: Spot, column: Int, row: Int, text: Str, style: Style) {
@@ -29,3 +57,94 @@ fn draw_seabed(edit frame: Frame, seabed: Seabed) {
     }
   }
 }
+
+fn draw_view_and_round(edit frame: Frame, seabed: Seabed, hunter: Hunter) {
+  kind = hunter.patrol.kind
+  for y, row in seabed.rows {
+    for x, cell in row {
+      spot = Spot { x, y }
+      color = cell else continue
+      if hunter.sees(seabed, spot) {
+        put(edit frame, spot, 1 + Int(kind), 0, palette.sign(kind), palette.watched(color))
+      }
+
+      if hunter.patrol.round.any(pose => pose.spot == spot) {
+        put(edit frame, spot, 0, 1, "≈≈", palette.watched(color))
+      }
+    }
+  }
+}
+
+// Each patch is filled with the color that it wears. A line round her keeps her visible to the
+// player, however well she matches.
+fn draw_patch(edit frame: Frame, hunt: Hunt, patch: Patch, is_repainted: Bool) {
+  spot = hunt.body.spots[patch]
+  style = palette.ink(hunt.skin[patch])
+  put(edit frame, spot, 0, 0, border(hunt.body, spot, :north), style)
+  put(edit frame, spot, 0, 1, border(hunt.body, spot, :south), style)
+  put(edit frame, spot, 1, 0, if patch == 0 { "◉◉" } else { "{patch + 1}" }, style)
+
+  if hunt.stands_out(patch) {
+    put(edit frame, spot, 1, 1, "!!", palette.alarm)
+  } else if hunt.is_wrong(patch) {
+    put(edit frame, spot, 1, 1, "≠≠", palette.ink(hunt.ground_under(patch)))
+  }
+
+  if is_repainted { put(edit frame, spot, 2, 1, "*", style) }
+}
+
+// The north or the south row of a cell of hers.
+fn border(body: Body, spot: Spot, edge: Direction) -> Text {
+  beyond = spot.step(edge)
+  is_outer = not body.covers(beyond)
+  ends = [Direction.west, Direction.east].map(side => {
+    corner(
+      edge,
+      side,
+      is_outer,
+      not body.covers(spot.step(side)),
+      not body.covers(beyond.step(side)),
+    )
+  })
+
+  "{ends[0]}{if is_outer { "──" } else { "  " }}{ends[1]}"
+}
+
+// The three Bools say whether she ends at that edge, at that side, and diagonally between them.
+table corner(
+  edge: Direction,
+  side: Direction,
+  at_edge: Bool,
+  at_side: Bool,
+  at_diagonal: Bool,
+) -> Str {
+  :north | :west | true  | true  | _     => "╭"
+  :north | _     | true  | true  | _     => "╮"
+  _      | :west | true  | true  | _     => "╰"
+  _      | _     | true  | true  | _     => "╯"
+  _      | _     | true  | false | _     => "─"
+  _      | _     | false | true  | _     => "│"
+  :north | :west | false | false | true  => "╯"
+  :north | _     | false | false | true  => "╰"
+  _      | :west | false | false | true  => "╮"
+  _      | _     | false | false | true  => "╭"
+  _      | _     | false | false | false => " "
+}
+
+// A hunter takes only a cell's top row, so that it never hides the marks on a patch below it.
+fn draw_hunter(edit frame: Frame, hunter: Hunter) {
+  kind = hunter.patrol.kind
+  eye = palette.sign(kind)
+  sprite = match hunter.pose().facing {
+    :north => "/{eye}{eye}\\"
+    :east => "><{eye}>"
+    :south => "\\{eye}{eye}/"
+    :west => "<{eye}><"
+  }
+
+  style = if hunter.is_staring() { palette.alarm } else { palette.hunter(kind) }
+  put(edit frame, hunter.pose().spot, 0, 0, sprite, style)
+}
+
+// The letter that ties a hunter on the board to its line below.
+pub fn hunter_letter(index: Size) -> Char { Char(u8('A' + index)) }

@@ -7,7 +7,7 @@ import screen_io { ScreenIo }
 import terminal
 import extra/term_ui as ui
 import ./reefs
-import ./seabed { Seabed }
+import ./play { Play }
 import ./view
 
 // Wearing the Last Rock: sneak an octopus across a patterned reef.
@@ -17,9 +17,9 @@ data Options is cli.Cli {}
 const time_to_stop = 5s
 
 // Takes over the terminal, runs the view until it ends, and then puts the terminal back.
-fn run_on_screen(edit seabed: Seabed) -> ui.Ending {
+fn run_on_screen(edit play: Play) -> ui.Ending {
   (ending, received) = terminal.full_screen(time_to_stop, screen => with ScreenIo = screen.io() {
-    ui.run(edit seabed, (edit draft, edit provider) => with ui.View = edit provider {
+    ui.run(edit play, (edit draft, edit provider) => with ui.View = edit provider {
       view.show(draft)
     })
   })
@@ -31,8 +31,8 @@ fn run_on_screen(edit seabed: Seabed) -> ui.Ending {
 
 fn main() -> u8 {
   _ = cli.read<Options>("lastrock") catch e { return cli.report(e) }
-  var seabed = reefs.first()
-  ending = run_on_screen(edit seabed) catch e {
+  var play = Play.new(Frozen.of(reefs.first()))
+  ending = run_on_screen(edit play) catch e {
     return io.report(1, "lastrock: can't use the terminal: {e}")
   }
 

@@ -2,6 +2,7 @@
 // played without color.
 import extra/tui { Style }
 import ./color { Color }
+import ./senses { Kind }
 
 pub const rock = Style { color: :numbered(238), background: :numbered(234) }
 
@@ -35,4 +36,43 @@ pub table texture(color: Color) -> Str {
 
 pub fn ground(color: Color) -> Style {
   Style { color: :numbered(grain(color)), background: :numbered(fill(color)) }
+}
+
+// Text that has to be easy to read on this color.
+pub fn ink(color: Color) -> Style {
+  Style {
+    ..ground(color),
+    color: :numbered(if color.shade is :pale { 16 } else { 231 }),
+    bold: true,
+  }
+}
+
+pub const alarm = Style { color: :numbered(231), background: :numbered(196), bold: true }
+pub const crab = Style { color: :numbered(16), background: :numbered(208), bold: true }
+pub const den = Style { color: :numbered(230), background: :numbered(16), bold: true }
+pub const muted = Style { dim: true }
+pub const strong = Style { bold: true }
+pub const warning = Style { color: :red, bold: true }
+pub const success = Style { color: :green, bold: true }
+
+// The mark that a hunter leaves on each cell in its view, and which is also its eye.
+pub table sign(kind: Kind) -> Str {
+  :wrasse => "●"
+  :shark  => "◐"
+  :moray  => "◇"
+}
+
+table hunter_fill(kind: Kind) -> u8 {
+  :wrasse => 21
+  :shark  => 240
+  :moray  => 30
+}
+
+pub fn hunter(kind: Kind) -> Style {
+  Style { color: :numbered(231), background: :numbered(hunter_fill(kind)), bold: true }
+}
+
+// Marks a view. It's softer than `ink`, so that she stays the boldest thing on the reef.
+pub fn watched(color: Color) -> Style {
+  Style { ..ground(color), color: :numbered(if color.shade is :pale { 25 } else { 117 }) }
 }

@@ -27,6 +27,10 @@ pub fn Play.shown(self) -> read Hunt {
 
 pub fn Play.aimed_move(self) -> Move? { @preview?.plan.move }
 
+pub fn Play.is_repainting(self, patch: Patch) -> Bool {
+  @preview is some(preview) and preview.plan.strokes.any(stroke => stroke.patch == patch)
+}
+
 // Previews a move with the suggested strokes. If it's refused, nothing is aimed any more.
 pub fn Play.aim(edit self, move: Move) {
   claim @now == old @now

@@ -1,0 +1,45 @@
+import ./fixtures { reef_of, sand, sentry, stripes }
+import ./patrol { Patrol }
+
+fn picture(play: Play) -> Text {
+  var frame = Frame.new((32, 8))
+  draw(edit frame, play)
+  frame.text().lines().map(line => line.trim_end()).join("\n")
+}
+
+test "the board shows her outline, a crab, a hunter and its view" {
+  play = Play.new(Frozen.of(reef_of(sand, [sentry(:shark, range: 2)])))
+  expect picture(play) == """
+    ╭5───4───◉◉╮.   .   . ◐ . ◐ .
+    │          │  .   .   .   . V°°V
+    │6   3   2 │.   .   . ◐ . ◐ <◐><
+    ╰──────────╯  .   .   .   .  A
+    .   .   .   .   .   . ◐ . ◐ .
+      .   .   .   .   .   .   .   .
+    .   .   .   .   .   . ◐ .   .
+      .   .   .   .   .   .   .   .
+    """
+}
+
+test "a preview marks which patches are repainted, stand out or are merely wrong" {
+  var play = Play.new(Frozen.of(reef_of(stripes, [sentry(:wrasse, range: 6)])))
+  play.aim(:glide(:south))
+  expect picture(play) == """
+    "   "●  ╭──╮"●  "●  "●  "●  "
+      "   " home  "   "   "   " V°°V
+    ╭5───4───◉◉╮-●  -●  -●  -●  <●><
+    │≠≠  !!   *│  -   -   -   -  A
+    │6   3   2 │"●  "●  "●  "●  "
+    ╰≠≠──!!───*╯  "   "   "   "   "
+    -   -●  -●  -●  -●  -●  -   -
+      -   -   -   -   -   -   -   -
+    """
+}
+
+test "a hunter that's right above a patch doesn't hide its mark" {
+  above = Patrol.new(:wrasse, 3, Spot { x: 0, y: 2 }, "e")
+  var play = Play.new(Frozen.of(reef_of(stripes, [above])))
+  play.aim(:glide(:south))
+  rows = picture(play).lines().map(line => Text(line))
+  expect rows[4].starts_with("><●>") and rows[5].starts_with("╰!!─")
+}
