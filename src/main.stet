@@ -7,6 +7,7 @@ import screen_io { ScreenIo }
 import terminal
 import extra/term_ui as ui
 import ./reefs
+import ./app { App }
 import ./play { Play }
 import ./view
 
@@ -17,10 +18,10 @@ data Options is cli.Cli {}
 const time_to_stop = 5s
 
 // Takes over the terminal, runs the view until it ends, and then puts the terminal back.
-fn run_on_screen(edit play: Play) -> ui.Ending {
+fn run_on_screen(edit app: App) -> ui.Ending {
   (ending, received) = terminal.full_screen(time_to_stop, screen => with ScreenIo = screen.io() {
-    ui.run(edit play, (edit draft, edit provider) => with ui.View = edit provider {
-      view.show(draft)
+    ui.run(edit app, (edit draft, edit provider) => with ui.View = edit provider {
+      view.show(edit draft)
     })
   })
 
@@ -31,8 +32,8 @@ fn run_on_screen(edit play: Play) -> ui.Ending {
 
 fn main() -> u8 {
   _ = cli.read<Options>("lastrock") catch e { return cli.report(e) }
-  var play = Play.new(Frozen.of(reefs.first()))
-  ending = run_on_screen(edit play) catch e {
+  var app = App { play: Play.new(Frozen.of(reefs.first())) }
+  ending = run_on_screen(edit app) catch e {
     return io.report(1, "lastrock: can't use the terminal: {e}")
   }
 

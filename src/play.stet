@@ -95,6 +95,14 @@ pub fn Play.commit(edit self) {
   @past.push(Frozen.of(replace(edit @now, preview.hunt)))
 }
 
+// Goes back to the den. This can be undone too.
+pub fn Play.restart(edit self) {
+  @cancel()
+  if @now.turns == 0 { return }
+  fresh = Hunt.new(@now.reef)
+  @past.push(Frozen.of(replace(edit @now, fresh)))
+}
+
 // Takes back the last turn, if there is one.
 pub fn Play.undo(edit self) {
   @cancel()
