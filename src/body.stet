@@ -32,6 +32,11 @@ pub fn Fan.all() -> List<Fan> {
   Direction.all.flat_map(toward => Side.all.map(side => Fan { toward, side }))
 }
 
+pub fn Move.all_but_rest() -> List<Move> {
+  Direction.all.flat_map(direction => [Move.glide(direction), Move.squeeze(direction)])
+    + Fan.all().map(fan => Move.spread(fan))
+}
+
 pub fn Body.spread_from(head: Spot, fan: Fan) -> Body {
   claim result.spots[0] == head
 

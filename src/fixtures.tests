@@ -25,6 +25,8 @@ pub const stripes = """
 pub fn reef_of(map: Str, take patrols: List<Patrol> = []) -> Reef {
   Reef {
     name: "Test Reef",
+    hint: "A hint.",
+    par: 8,
     seabed: Seabed.from_map(map),
     den: Spot { x: 2, y: 0 },
     fan: Fan { toward: :west, side: :left },

@@ -56,6 +56,12 @@ pub fn Hunt.stands_out(self, patch: Patch) -> Bool {
   @hunters.any(hunter => hunter.noticed[patch] > 0)
 }
 
+// She has squeezed into a dead end, and can only rest.
+pub fn Hunt.is_wedged(self) -> Bool {
+  not Move.all_but_rest()
+    .any(move => @body.after(move) is some(moved) and @reef.has_room_for(moved))
+}
+
 // A strike counts even on the turn in which she reaches the den.
 pub fn Hunt.outcome(self) -> Outcome {
   if @hunters.any(hunter => hunter.has_struck()) { return :caught }

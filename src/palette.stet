@@ -1,6 +1,6 @@
 // How things look on a terminal. Hue and shade also show in the texture, so that the game can be
 // played without color.
-import extra/tui { Style }
+import extra/tui { Run, Style }
 import ./color { Color }
 import ./senses { Kind }
 
@@ -47,9 +47,12 @@ pub fn ink(color: Color) -> Style {
   }
 }
 
+pub fn swatch(color: Color) -> Run { Run { text: " {texture(color)} ", style: ink(color) } }
+
 pub const alarm = Style { color: :numbered(231), background: :numbered(196), bold: true }
 pub const crab = Style { color: :numbered(16), background: :numbered(208), bold: true }
 pub const den = Style { color: :numbered(230), background: :numbered(16), bold: true }
+pub const banner = Style { reverse: true, bold: true }
 pub const muted = Style { dim: true }
 pub const strong = Style { bold: true }
 pub const warning = Style { color: :red, bold: true }

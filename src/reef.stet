@@ -6,6 +6,10 @@ import ./seabed { Seabed }
 
 pub data Reef {
   name: Text,
+  // One line of advice, which is shown during the hunt.
+  hint: Text,
+  // The number of turns in which a good route gets her home unseen.
+  par: Size,
   seabed: Seabed,
   den: Spot,
   // How she lies at the start, with her head in the den.

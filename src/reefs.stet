@@ -20,6 +20,8 @@ pub fn first() -> Reef {
 
   Reef {
     name: "Along the Stripe",
+    hint: "Press an arrow to preview a glide, and press it again to go.",
+    par: 40,
     seabed,
     den: Spot { x: 2, y: 3 },
     fan: Fan { toward: :west, side: :left },

@@ -3,12 +3,33 @@ import extra/term_ui as ui
 import ./app { App }
 import ./board
 import ./controls
+import ./dashboard
+
+pub const columns = 80
+pub const rows = 24
 
 // This runs again after every key, so it changes the state only inside a handler.
 pub fn show(edit app: App) {
-  ui.label("Wearing the Last Rock")
+  ui.with_size((width, height) => {
+    // Part of a preview could be cut off in a smaller window, so no move can be made there.
+    if width < columns or height < rows { return too_small() }
+    ui.column(
+      height: :fill,
+      padding: ((width - columns) / 2, (height - rows) / 2),
+      () => hunt_screen(edit app),
+    )
+  })
+}
+
+fn too_small() {
+  ui.text("Please make the window at least {columns} by {rows}, or press q to quit.")
+  if ui.is_pressed(:char('q')) { ui.quit() }
+}
+
+fn hunt_screen(edit app: App) {
+  dashboard.above(app.play)
   ui.canvas((edit frame) => board.draw(edit frame, app.play))
-  ui.label(app.notice else "")
+  dashboard.below(app.play, app.notice)
   for (key, command) in controls.bindings {
     if ui.is_pressed(key) { app.command(command) }
   }

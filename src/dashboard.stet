@@ -1,0 +1,151 @@
+// The lines above and below the board, which say in words what the board shows.
+import extra/term_ui as ui
+import extra/tui { Run, Style }
+import ./board
+import ./body { Body, Move, Patch }
+import ./hunter { Hunter, strike_level }
+import ./palette
+import ./play { Play, Preview }
+
+const hunters_per_row = 2
+const hunter_rows = 2
+pub const max_hunters = hunters_per_row * hunter_rows
+
+const key_help = [
+  ("←↑↓→", "glide"),
+  ("wasd", "squeeze"),
+  ("e", "spread"),
+  ("space", "rest"),
+  ("1-6", "paint"),
+  ("u", "undo"),
+  ("?", "help"),
+]
+
+fn run(text: Str, style: Style = Style {}) -> Run { Run { text, style } }
+
+fn line(take runs: List<Run>, width: ui.Length = :auto) {
+  ui.styled_text(runs, wraps: false, width: width)
+}
+
+pub fn above(play: Play) {
+  hunt = play.now
+  eaten = hunt.reef.crabs.size - hunt.crabs.size
+  goal = if hunt.crabs.is_empty() { "Now get home" } else { "Crabs {eaten}/{hunt.reef.crabs.size}" }
+  ui.row(gap: 3, () => {
+    ui.label(hunt.reef.name, style: palette.strong, width: :fill)
+    ui.label(goal)
+    ui.label("Turn {hunt.turns}, par {hunt.reef.par}")
+    ui.label(if hunt.was_ever_noticed { "Noticed" } else { "Unseen" })
+  })
+}
+
+pub fn below(play: Play, notice: Text?) {
+  line(if notice is some(message) { [run(message, palette.warning)] } else { status(play) })
+  ui.row(() => for patch in Body.patches() { line(patch_runs(play, patch), :fill) })
+
+  hunters = play.shown().hunters
+  ui.column(height: :fixed(hunter_rows), () => {
+    for first in 0..hunters.size by hunters_per_row {
+      ui.row(() => {
+        for index in first..min(first + hunters_per_row, hunters.size) {
+          line(hunter_runs(index, hunters[index]), :fill)
+        }
+      })
+    }
+  })
+
+  keys(key_help)
+}
+
+pub fn keys(help: [(Str, Str)]) {
+  line(help.flat_map(((key, action)) => [
+    run(key, palette.strong),
+    run(" {action}  ", palette.muted),
+  ]))
+}
+
+fn status(play: Play) -> List<Run> {
+  if play.preview is some(preview) { return forecast(preview) }
+
+  hunt = play.now
+  match hunt.outcome() {
+    :caught => [
+      run("Caught!", palette.warning),
+      run(" Press u to take that back, or r to start again."),
+    ]
+    :home => [run("Home and fed!", palette.success)]
+    :hunting if hunt.is_wedged() => [
+      run("She's wedged in.", palette.warning),
+      run(" Press u to back out."),
+    ]
+    :hunting if hunt.hunters.any(hunter => hunter.is_staring()) => [
+      run("Noticed!", palette.warning),
+      run(" A hunter stays and stares until it sees nothing wrong."),
+    ]
+    :hunting => [run(hunt.reef.hint)]
+  }
+}
+
+fn forecast(preview: Preview) -> List<Run> {
+  hunt = preview.hunt
+  exposed = Body.patches().filter(patch => hunt.stands_out(patch))
+  verdict = match exposed.size {
+    0 => run("nothing stands out.", palette.success)
+    1 => run("{numbers(exposed)} stands out.", palette.warning)
+    else => run("{numbers(exposed)} stand out.", palette.warning)
+  }
+
+  prompt = if hunt.outcome() is :caught {
+    run(" Enter would get her caught!", palette.warning)
+  } else if preview.plan.move is :spread(_) {
+    run(" Enter goes, e tries another way.")
+  } else {
+    run(" Same key or Enter goes.")
+  }
+
+  [run(" PREVIEW ", palette.banner), run(" {describe(preview.plan.move)}: "), verdict, prompt]
+}
+
+fn describe(move: Move) -> Text {
+  match move {
+    :rest => "Rest"
+    :glide(direction) => "Glide {direction.name}"
+    :squeeze(direction) => "Squeeze {direction.name}"
+    :spread(_) => "Spread"
+  }
+}
+
+fn numbers(patches: [Patch]) -> Text { patches.map(patch => "{patch + 1}").join(" ") }
+
+// What a patch wears, beside the ground that's under it.
+fn patch_runs(play: Play, patch: Patch) -> List<Run> {
+  hunt = play.shown()
+  [
+    run("{patch + 1}{if play.is_repainting(patch) { "*" } else { " " }}", palette.strong),
+    palette.swatch(hunt.skin[patch]),
+    run(if hunt.is_wrong(patch) { "≠" } else { "=" }),
+    palette.swatch(hunt.ground_under(patch)),
+    if hunt.stands_out(patch) { run("!!", palette.alarm) } else { run("") },
+  ]
+}
+
+fn hunter_runs(index: Size, hunter: Hunter) -> List<Run> {
+  kind = hunter.patrol.kind
+  filled = min(hunter.suspicion, strike_level)
+  noticed = Body.patches().filter(patch => hunter.noticed[patch] > 0)
+  [
+    run("{board.hunter_letter(index)}{palette.sign(kind)}", palette.hunter(kind)),
+    run(" {kind.name} "),
+    run("{kind.sense} ", palette.muted),
+    run("■".repeat(filled), palette.warning),
+    run("□".repeat(strike_level - filled), palette.muted),
+    run(
+      if noticed.is_empty() {
+        ""
+      } else {
+        " +{hunter.noticed.sum()} by {numbers(noticed).replace(" ", "")}"
+      },
+      palette.warning,
+    ),
+  ]
+}
