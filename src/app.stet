@@ -1,11 +1,59 @@
-// The state of the interface. It knows nothing about the screen.
+// The state of the interface. It knows nothing about how it's drawn.
 import ./controls { Command, obey }
 import ./play { Play }
+import ./reef { Reef }
+import ./stars { Stars, stars_for }
 
-pub data App {
-  play: Play,
+pub type Screen = menu | hunt
+
+// A reef's hunt is kept while the player looks at another.
+pub data Entry { play: Play, best: Stars = 0 }
+
+pub type App {
+  pub readonly entries: List<Entry>,
+  pub readonly selected: Size = 0,
+  pub readonly screen: Screen = :menu,
   // Why the last key did nothing.
-  notice: Text? = none,
+  pub readonly notice: Text? = none,
+}
+  claim @selected < @entries.size
+
+pub fn App.new(reefs: [Reef]) -> App {
+  require not reefs.is_empty()
+
+  App { entries: reefs.map(reef => Entry { play: Play.new(Frozen.of(reef)) }) }
 }
 
-pub fn App.command(edit self, command: Command) { @notice = obey(edit @play, command) }
+pub fn App.play(self) -> read Play { @entries[@selected].play }
+
+pub fn App.select(edit self, index: Size) {
+  require index < @entries.size
+
+  @selected = index
+}
+
+// Carries on with the selected reef's hunt, or starts afresh if that one is over.
+pub fn App.dive(edit self) {
+  edit play = @entries[@selected].play
+  if play.now.outcome() is not :hunting { play.restart() }
+  @screen = :hunt
+}
+
+pub fn App.open_menu(edit self) {
+  @screen = :menu
+  @notice = none
+}
+
+pub fn App.command(edit self, command: Command) {
+  if command is :go and @play().now.outcome() is :home { return @move_on() }
+
+  edit entry = @entries[@selected]
+  @notice = obey(edit entry.play, command)
+  entry.best = max(entry.best, stars_for(entry.play.now))
+}
+
+// Goes to the menu with the next reef selected, so that its story is read before it's played.
+fn App.move_on(edit self) {
+  if @selected + 1 < @entries.size { @selected += 1 }
+  @open_menu()
+}

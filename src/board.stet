@@ -37,6 +37,27 @@ pub fn draw(edit frame: Frame, play: Play) {
   for hunter in hunt.hunters { draw_hunter(edit frame, hunter) }
 }
 
+// A small map, at two columns and one row for each cell.
+pub fn draw_chart(edit frame: Frame, hunt: Hunt) {
+  for y, row in hunt.reef.seabed.rows {
+    for x, cell in row {
+      if cell is some(color) {
+        frame.put(x * 2, y, "{palette.texture(color)} ", palette.ground(color))
+      } else {
+        frame.put(x * 2, y, "▓▓", palette.rock)
+      }
+    }
+  }
+
+  for crab in hunt.crabs { frame.put(crab.x * 2, crab.y, "°°", palette.crab) }
+  frame.put(hunt.body.head().x * 2, hunt.body.head().y, "◉◉", palette.ink(hunt.skin[0]))
+  for hunter in hunt.hunters {
+    kind = hunter.patrol.kind
+    spot = hunter.pose().spot
+    frame.put(spot.x * 2, spot.y, "{palette.sign(kind)} ", palette.hunter(kind))
+  }
+}
+
 // Writes at a column and a row within a cell.
 fn put(edit frame: Frame, spot: Spot, column: Int, row: Int, text: Str, style: Style) {
   frame.put(spot.x * cell_columns + column, spot.y * cell_rows + row, text, style)

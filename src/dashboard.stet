@@ -6,6 +6,7 @@ import ./body { Body, Move, Patch }
 import ./hunter { Hunter, strike_level }
 import ./palette
 import ./play { Play, Preview }
+import ./stars { stars_for, stars_text }
 
 const hunters_per_row = 2
 const hunter_rows = 2
@@ -15,9 +16,10 @@ const key_help = [
   ("←↑↓→", "glide"),
   ("wasd", "squeeze"),
   ("e", "spread"),
-  ("space", "rest"),
+  ("spc", "rest"),
   ("1-6", "paint"),
   ("u", "undo"),
+  ("q", "menu"),
   ("?", "help"),
 ]
 
@@ -73,7 +75,10 @@ fn status(play: Play) -> List<Run> {
       run("Caught!", palette.warning),
       run(" Press u to take that back, or r to start again."),
     ]
-    :home => [run("Home and fed!", palette.success)]
+    :home => [
+      run("Home and fed! {stars_text(stars_for(hunt))}", palette.success),
+      run(" Press Enter to go on, or r to try again."),
+    ]
     :hunting if hunt.is_wedged() => [
       run("She's wedged in.", palette.warning),
       run(" Press u to back out."),

@@ -25,6 +25,7 @@ pub const stripes = """
 pub fn reef_of(map: Str, take patrols: List<Patrol> = []) -> Reef {
   Reef {
     name: "Test Reef",
+    story: "A story.",
     hint: "A hint.",
     par: 8,
     seabed: Seabed.from_map(map),

@@ -8,7 +8,6 @@ import terminal
 import extra/term_ui as ui
 import ./reefs
 import ./app { App }
-import ./play { Play }
 import ./view
 
 // Wearing the Last Rock: sneak an octopus across a patterned reef.
@@ -32,7 +31,7 @@ fn run_on_screen(edit app: App) -> ui.Ending {
 
 fn main() -> u8 {
   _ = cli.read<Options>("lastrock") catch e { return cli.report(e) }
-  var app = App { play: Play.new(Frozen.of(reefs.first())) }
+  var app = App.new(reefs.all())
   ending = run_on_screen(edit app) catch e {
     return io.report(1, "lastrock: can't use the terminal: {e}")
   }

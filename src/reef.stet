@@ -6,6 +6,8 @@ import ./seabed { Seabed }
 
 pub data Reef {
   name: Text,
+  // A few lines for the menu.
+  story: Text,
   // One line of advice, which is shown during the hunt.
   hint: Text,
   // The number of turns in which a good route gets her home unseen.

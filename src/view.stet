@@ -4,6 +4,7 @@ import ./app { App }
 import ./board
 import ./controls
 import ./dashboard
+import ./menu
 
 pub const columns = 80
 pub const rows = 24
@@ -16,7 +17,10 @@ pub fn show(edit app: App) {
     ui.column(
       height: :fill,
       padding: ((width - columns) / 2, (height - rows) / 2),
-      () => hunt_screen(edit app),
+      () => match app.screen {
+        :menu => menu.show(edit app)
+        :hunt => hunt_screen(edit app)
+      },
     )
   })
 }
@@ -27,12 +31,13 @@ fn too_small() {
 }
 
 fn hunt_screen(edit app: App) {
-  dashboard.above(app.play)
-  ui.canvas((edit frame) => board.draw(edit frame, app.play))
-  dashboard.below(app.play, app.notice)
+  dashboard.above(app.play())
+  ui.canvas((edit frame) => board.draw(edit frame, app.play()))
+  dashboard.below(app.play(), app.notice)
   for (key, command) in controls.bindings {
     if ui.is_pressed(key) { app.command(command) }
   }
 
-  if ui.is_pressed(:char('q')) { ui.quit() }
+  // q is next to the keys that squeeze, so it mustn't lose the hunt.
+  if ui.is_pressed(:char('q')) { app.open_menu() }
 }

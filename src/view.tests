@@ -2,14 +2,14 @@
 import ./fixtures { reef_of, sand, sentry, stripes }
 import ./body
 import ./grid
-import ./play { Play }
 import ./reef { Reef }
 
 const down = "\x1b[B"
 const right = "\x1b[C"
 
 fn screen_after(reef: Reef, keys: Str, size: (Int, Int) = (80, 24)) -> Text {
-  var session = ui.Session.new(size), app = App { play: Play.new(Frozen.of(reef)) }
+  var session = ui.Session.new(size), app = App.new([reef])
+  app.dive()
   session.send_keys(keys)
   session.render((edit provider) => with ui.View = edit provider { show(edit app) }).text()
 }

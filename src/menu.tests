@@ -1,0 +1,38 @@
+import ./reefs
+import ./routes { keys_for, routes }
+import ./view
+
+const down = "\x1b[B"
+
+fn screen_after(keys: Str) -> Text {
+  var session = ui.Session.new((80, 24)), app = App.new(reefs.all())
+  session.send_keys(keys)
+  session.render((edit provider) => with ui.View = edit provider { view.show(edit app) }).text()
+}
+
+test "each reef's story fits, and Enter opens that reef" {
+  index = each(0..reefs.all().size)
+  reef = copy reefs.all()[index]
+  menu = screen_after(down.repeat(index))
+  expect reef.story.lines().all(line => menu.contains(line)) and menu.contains("within par")
+  expect screen_after(down.repeat(index) + "\r").contains(reef.hint)
+}
+
+test "q leaves a hunt where it is, and doesn't quit" {
+  expect screen_after("\rddq").contains("Reefs")
+  expect screen_after("\rddq\r").contains("Turn 1,")
+}
+
+test "a win earns stars, and a worse one later doesn't take them away" {
+  won = "\r{keys_for(routes[0])}"
+  expect screen_after(won).contains("★★★")
+
+  dawdled = "{won}q\r{keys_for(">><<".repeat(2) + routes[0])}"
+  expect screen_after(dawdled).contains("★★☆")
+  expect screen_after("{dawdled}q").contains("First Crab              ★★★")
+}
+
+test "Enter leads from each win to the next reef, and at last to a farewell" {
+  menu = screen_after(routes.map(route => "\r{keys_for(route)}\r").join(""))
+  expect menu.contains(farewell) and menu.count("★★★") == 8
+}
