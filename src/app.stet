@@ -13,6 +13,7 @@ pub type App {
   pub readonly entries: List<Entry>,
   pub readonly selected: Size = 0,
   pub readonly screen: Screen = :menu,
+  pub is_showing_help: Bool = false,
   // Why the last key did nothing.
   pub readonly notice: Text? = none,
 }

@@ -33,7 +33,7 @@ pub fn show(edit app: App) {
     ui.label("★ home with every crab   ★ never noticed   ★ within par", style: palette.muted)
   })
 
-  dashboard.keys([("↑↓", "choose"), ("enter", "hunt"), ("q", "quit")])
+  dashboard.keys([("↑↓", "choose"), ("enter", "hunt"), ("?", "help"), ("q", "quit")])
   if ui.is_pressed(:enter) { app.dive() }
   if ui.is_pressed(:char('q')) { ui.quit() }
 }

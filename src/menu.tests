@@ -36,3 +36,11 @@ test "Enter leads from each win to the next reef, and at last to a farewell" {
   menu = screen_after(routes.map(route => "\r{keys_for(route)}\r").join(""))
   expect menu.contains(farewell) and menu.count("★★★") == 8
 }
+
+test "the help fits, and the key that closes it does nothing else" {
+  help = screen_after(each("?", "\rd?"))
+  expect help.contains("How to hunt")
+    and help.contains("each pale and dark")
+    and not help.contains("…")
+  expect screen_after("\rd?d") == screen_after("\rd")
+}

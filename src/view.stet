@@ -4,6 +4,7 @@ import ./app { App }
 import ./board
 import ./controls
 import ./dashboard
+import ./help
 import ./menu
 
 pub const columns = 80
@@ -17,11 +18,28 @@ pub fn show(edit app: App) {
     ui.column(
       height: :fill,
       padding: ((width - columns) / 2, (height - rows) / 2),
-      () => match app.screen {
-        :menu => menu.show(edit app)
-        :hunt => hunt_screen(edit app)
-      },
+      () => current_screen(edit app),
     )
+  })
+}
+
+fn current_screen(edit app: App) {
+  if app.is_showing_help { return help_screen(edit app) }
+  match app.screen {
+    :menu => menu.show(edit app)
+    :hunt => hunt_screen(edit app)
+  }
+
+  if ui.is_pressed(:char('?')) { app.is_showing_help = true }
+}
+
+fn help_screen(edit app: App) {
+  help.show()
+  ui.on_event(event => {
+    // Keys such as Ctrl-C are left to do their usual job.
+    if event is not :key(_, :plain) { return false }
+    app.is_showing_help = false
+    true
   })
 }
 
