@@ -137,20 +137,12 @@ fn patch_runs(play: Play, patch: Patch) -> List<Run> {
 fn hunter_runs(index: Size, hunter: Hunter) -> List<Run> {
   kind = hunter.patrol.kind
   filled = min(hunter.suspicion, strike_level)
-  noticed = Body.patches().filter(patch => hunter.noticed[patch] > 0)
   [
     run("{board.hunter_letter(index)}{palette.sign(kind)}", palette.hunter(kind)),
     run(" {kind.name} "),
     run("{kind.sense} ", palette.muted),
     run("■".repeat(filled), palette.warning),
     run("□".repeat(strike_level - filled), palette.muted),
-    run(
-      if noticed.is_empty() {
-        ""
-      } else {
-        " +{hunter.noticed.sum()} by {numbers(noticed).replace(" ", "")}"
-      },
-      palette.warning,
-    ),
+    run(if hunter.is_staring() { " +{hunter.noticed.sum()}" } else { "" }, palette.warning),
   ]
 }

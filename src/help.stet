@@ -60,6 +60,7 @@ fn hunters() {
 }
 
 fn legend() {
+  ui.label("Below the reef, each patch's color is shown beside the ground under it.")
   ui.styled_text([
     Run { text: "!!", style: palette.alarm },
     Run { text: " stands out   ≠≠ wrong, but unnoticed   * repainted   ≈≈ a hunter's round" },

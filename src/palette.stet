@@ -31,7 +31,7 @@ pub table texture(color: Color) -> Str {
   :pale_weed  => "'"
   :dark_weed  => "\""
   :pale_coral => "-"
-  :dark_coral => "="
+  :dark_coral => "+"
 }
 
 pub fn ground(color: Color) -> Style {
@@ -67,7 +67,7 @@ pub table sign(kind: Kind) -> Str {
 
 table hunter_fill(kind: Kind) -> u8 {
   :wrasse => 21
-  :shark  => 240
+  :shark  => 61
   :moray  => 30
 }
 

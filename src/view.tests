@@ -27,7 +27,7 @@ test "the header counts crabs and turns" {
 test "a preview names the patches that will stand out, and who will notice them" {
   screen = screen_after(reef_of(stripes, [sentry(:shark, 6), sentry(:wrasse, 5)]), down)
   expect screen.contains("PREVIEW  Glide south: 3 4 stand out.")
-  expect screen.contains("A◐ shark brightness ■■□□□□ +2 by 34")
+  expect screen.contains("A◐ shark brightness ■■□□□□ +2")
   expect screen.contains("B● wrasse color □□□□□□")
 }
 
