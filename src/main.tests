@@ -35,3 +35,13 @@ test "it says so if there's no terminal" {
   Terminal.attached = false
   expect main() == 1 and Log.lines.any(line => line.contains("can't use the terminal"))
 }
+
+test "the reef has colors only on a terminal that can tell them apart" {
+  run_as_written()
+  (term, has_color) = each(("xterm-256color", true), ("xterm", false))
+  Env.vars["TERM"] = term
+  Stdin.after(1s, "q")
+  expect main() == 0
+  expect Stdout.out.contains("48;5;223") == has_color
+  expect not Stdout.out.contains("101m")
+}
