@@ -45,6 +45,9 @@ pub fn obey(edit play: Play, command: Command) -> Text? {
     play.now == (old play).now or play.now == (old play).shown()
   }
 
+  // A notice takes the preview's line on the screen, so there's never both.
+  claim result is none or play.preview is none
+
   if play.now.outcome() is not :hunting and command is not :undo | :restart { return none }
 
   match command {
@@ -55,10 +58,7 @@ pub fn obey(edit play: Play, command: Command) -> Text? {
     :aim(move) => play.aim(move) catch refusal { return refusal.message }
     :next_spread => play.aim_next_spread() catch refusal { return refusal.message }
     :toggle_stroke(patch) => play.toggle_stroke(patch) catch refusal { return refusal.message }
-    :cycle_color => {
-      has_stroke = play.cycle_color() catch refusal { return refusal.message }
-      if not has_stroke { return "Choose a patch with 1 to 6 first." }
-    }
+    :cycle_color => play.cycle_color() catch refusal { return refusal.message }
     :go => play.commit()
     :cancel => play.cancel()
     :undo => play.undo()

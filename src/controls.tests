@@ -42,5 +42,5 @@ test "a restart can be undone" {
 test "a command that can't be carried out says why" {
   var play = play_on(sand)
   expect obey(edit play, :aim(:glide(:north))) == "There's no room for her there."
-  expect obey(edit play, :cycle_color) == "Choose a patch with 1 to 6 first."
+  expect obey(edit play, :aim(:squeeze(:west))) == "She can't squeeze into herself."
 }

@@ -57,7 +57,7 @@ pub fn Play.aim_next_spread(edit self) {
 pub fn Play.toggle_stroke(edit self, patch: Patch) {
   claim @now == old @now
 
-  plan = @preview?.plan else Plan { move: :rest }
+  plan = @plan_or_rest()
   var strokes = plan.strokes.filter(stroke => stroke.patch != patch)
   if strokes.size == plan.strokes.size {
     if strokes.size == max_strokes { strokes.remove(0) }
@@ -68,18 +68,21 @@ pub fn Play.toggle_stroke(edit self, patch: Patch) {
 }
 
 // Gives the newest stroke the next color, as when she dresses for ground that's still ahead.
-// Returns false if there's no stroke.
-pub fn Play.cycle_color(edit self) -> Bool {
+// If there's no stroke, it begins with her head.
+pub fn Play.cycle_color(edit self) {
   claim @now == old @now
 
-  var plan = @preview?.plan else return false
-  newest = plan.strokes.last() else return false
-  plan.strokes[plan.strokes.size - 1].color = Color.all[(Int(newest.color) + 1) % Color.all.size]
-  @set_plan(plan)
-  true
+  plan = @plan_or_rest()
+  var strokes = copy plan.strokes
+  newest = strokes.pop() else Stroke { patch: 0, color: @shown().skin[0] }
+  strokes.push(Stroke { ..newest, color: Color.all[(Int(newest.color) + 1) % Color.all.size] })
+  @set_plan(Plan { move: plan.move, strokes })
 }
 
+fn Play.plan_or_rest(self) -> Plan { @preview?.plan else Plan { move: :rest } }
+
 fn Play.set_plan(edit self, take plan: Plan) {
+  @cancel()
   hunt = @now.after(plan)
   @preview = Preview { plan, hunt }
 }

@@ -43,12 +43,17 @@ test "choosing a third patch drops the oldest, and choosing one again drops that
 
 test "a patch can be painted in a color that isn't under it" {
   var play = play_on(sand)
-  expect not play.cycle_color()
-
   play.toggle_stroke(2)
-  expect play.cycle_color()
+  play.cycle_color()
   expect play.aimed_move() == some(:rest) and play.strokes() == [(2, :dark_sand)]
   expect play.shown().stands_out(2)
+}
+
+test "with no patch chosen, a new color goes on her head" {
+  var play = play_on(sand)
+  play.aim(:glide(:east))
+  play.cycle_color()
+  expect play.aimed_move() == some(:glide(:east)) and play.strokes() == [(0, :dark_sand)]
 }
 
 test "the spreads that have room come round in turn, the nearest first" {
