@@ -11,3 +11,17 @@
 4. **The preview never lies.** The patches that it marks are exactly those that stand out once the move is made, and no move is made without one.
 5. **Along a stripe is cheap, and across it is glaring.**
 6. **Every reef can be won,** within its par and without being noticed.
+
+## Other rules
+- In a turn, she moves and repaints, then the hunters move, and then they look.
+- A view is the cell below the hunter and a right-angled wedge ahead, out to that hunter's range. Rock blocks it.
+- A hunter that noticed something holds its place and its gaze on the next turn. On a turn when it notices nothing, its suspicion falls by 1.
+- Hunters swim above her, so they never block her, and sharing a cell with one does no harm.
+- Any patch can eat a crab or reach the den. Crabs don't move, and the den doesn't hide her.
+- A strike counts even on the turn in which she gets home.
+- A move that would get her caught can be made only with Enter, so that a held key can't do it.
+- Aiming another move brings back the suggested patches. Choosing a third patch drops the oldest choice.
+- She can squeeze into a dead end that she can't leave. The game says so, and undo frees her.
+- Undo is unlimited and costs no stars, and a restart can be undone too.
+- Leaving a reef keeps its hunt until the program ends. A reef shows the most stars of any one hunt.
+- In a window smaller than 80 by 24, no move can be made, since its preview might be cut off.
