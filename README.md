@@ -34,14 +34,14 @@ A hunter's sign marks the cells in its view. It strikes when its suspicion reach
 ## What's proved
 - She always covers six different cells, joined side to side, and never lies on rock.
 - At most two patches change color in a turn, and the others keep theirs.
-- A hunter's suspicion rises only if a patch in its view differs from the ground: in hue for a wrasse, in brightness for a shark, and in any way for a moray. A wrasse or a shark gains exactly 1 for each such patch. Nothing behind a hunter or beyond its range is in its view.
+- A hunter's suspicion rises only if a patch in its view differs from the ground: in hue for a wrasse, in brightness for a shark, and in any way for a moray. A wrasse or a shark gains exactly 1 for each such patch.
 - The preview holds exactly what its move would do, and apart from undoing and restarting, no command changes the hunt to anything but the preview.
 
 ## What's only tested
-- The rest of a view's shape, the shadows of rocks, a moray's count of sides and the hunters' rounds, against a slow model.
+- Which cells are in a view, a moray's count of sides and the hunters' rounds, against a slow model.
 - That the screen marks just the patches that then stand out, under random keys.
 - That moving along stripes leaves her right, and crossing them leaves her wrong.
 - That every reef can be won unseen within its par, by playing a recorded route.
-- Where each move takes her, the suggested patches, crabs, stars, undo, the menu and the terminal's handling.
+- Reading a map, where each move takes her, the suggested patches, crabs, stars, undo, the menu and the terminal's handling.
 
 The reefs' maps and rounds are checked as the program starts. It isn't proved free of panics.

@@ -47,7 +47,11 @@ pub fn Hunter.after(self, seabed: Seabed, body: Body, skin: Skin) -> Hunter {
   }
 
   claim result.suspicion
-    == if result.is_staring() { @suspicion + result.noticed.sum() } else { max(@suspicion - 1, 0) }
+    == if result.noticed.sum() > 0 {
+      @suspicion + result.noticed.sum()
+    } else {
+      max(@suspicion - 1, 0)
+    }
 
   var next = self
   if not @is_staring() { next.step = (@step + 1) % @patrol.round.size }
