@@ -2,6 +2,7 @@
 import random
 import ./fixtures { reef_of, sand, sentry, stripes }
 import ./body
+import ./game { Game, keyboard }
 import ./grid
 import ./reef { Reef }
 import ./reefs
@@ -50,9 +51,38 @@ test "she's told when only undoing can free her" {
   ).contains("wedged")
 }
 
-test "no move can be made in a window that's too small, and a larger one centers the game" {
+test "a window that's too small says so, and a larger one centers the game" {
   expect screen_after(reef_of(sand), "dd", each((79, 24), (80, 23))).contains("at least 80 by 24")
   expect screen_after(reef_of(sand), "", (101, 31)).lines()[3].starts_with("          Test Reef")
+}
+
+test "in a window that's too small, no key changes the game, then or later" {
+  // There's a turn to undo, and a preview to make.
+  var game = Game(reef_of(sand))
+  game.send("ddd")
+  before = game.app
+  screen = game.frame.text()
+
+  game.resize(each((79, 24), (80, 23), (200, 23), (79, 60), (1, 1)))
+  for key in keyboard().filter(each_key => each_key != :char('q')) {
+    for _ in 0..2 {
+      game.press(key)
+      expect game.app == before and not game.has_quit()
+    }
+  }
+
+  game.resize((80, 24))
+  expect game.app == before and game.frame.text() == screen
+
+  game.press(:enter)
+  expect game.app.play().now.turns == 2
+}
+
+test "q quits from a window that's too small" {
+  var game = Game(reef_of(sand))
+  game.resize((40, 10))
+  game.press(:char('q'))
+  expect game.has_quit()
 }
 
 fn lines_of(edit session: ui.Session, edit app: App) -> List<List<Char>> {

@@ -1,0 +1,51 @@
+// Runs the whole interface with no terminal, a key at a time.
+import extra/term_ui as ui
+import extra/tui { Frame, Key }
+import ./app { App }
+import ./reef { Reef }
+import ./view
+
+// `frame` is what's on the screen.
+pub type Game { pub readonly app: App, pub readonly frame: Frame, session: ui.Session }
+
+// Starts a hunt on this reef, in the smallest window that NOTES.md allows.
+pub fn Game.new(reef: Reef) -> Game {
+  var game = Game {
+    app: App.new([reef]),
+    frame: Frame.new((80, 24)),
+    session: ui.Session.new((80, 24)),
+  }
+
+  game.app.dive()
+  game.redraw()
+  game
+}
+
+pub fn Game.press(edit self, key: Key) {
+  @session.send_event(:key(key, :plain))
+  @redraw()
+}
+
+pub fn Game.send(edit self, keys: Str) {
+  @session.send_keys(keys)
+  @redraw()
+}
+
+pub fn Game.resize(edit self, size: (Int, Int)) {
+  @session.resize(size)
+  @redraw()
+}
+
+pub fn Game.has_quit(self) -> Bool { @session.has_quit() }
+
+fn Game.redraw(edit self) {
+  @frame = @session.render((edit provider) => with ui.View = edit provider { view.show(edit @app) })
+}
+
+// Every printable key and every named one, whether or not the game has a use for it.
+pub fn keyboard() -> List<Key> {
+  var keys: List<Key> = [:up, :down, :left, :right, :enter, :escape, :backspace, :tab]
+  keys.extend([:home, :end, :page_up, :page_down, :insert, :delete, :function(1)])
+  for byte in 32..127 { keys.push(:char(Char(u8(byte)))) }
+  keys
+}
