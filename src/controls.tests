@@ -1,4 +1,7 @@
 import ./fixtures { reef_of, sand, sentry, stripes }
+import ./game { Game, keyboard }
+import ./grid { Spot }
+import ./reef { Reef }
 
 fn play_on(map: Str) -> Play { Play.new(Frozen.of(reef_of(map, [sentry(:shark)]))) }
 
@@ -43,4 +46,112 @@ test "a command that can't be carried out says why" {
   var play = play_on(sand)
   expect obey(edit play, :aim(:glide(:north))) == "There's no room for her there."
   expect obey(edit play, :aim(:squeeze(:west))) == "She can't squeeze into herself."
+}
+
+// The rest press real keys, and take what each should do from README.md.
+
+// She lies as 541 above 632, with her head at (3, 1) and room on every side.
+fn game_in_the_open() -> Game { Game(Reef { ..reef_of(stripes), den: Spot { x: 3, y: 1 } }) }
+
+fn repainted_patches(game: Game) -> List<Int> {
+  preview = game.app.play().preview else return []
+  preview.plan.strokes.map(stroke => stroke.patch + 1)
+}
+
+test "each move's key aims that move, and the same key again or Enter makes it" {
+  // Her own body lies to the south and west of her head, until it has moved.
+  (first, key, move) = each(
+    ("", Key.up, Move.glide(:north)),
+    ("", Key.right, Move.glide(:east)),
+    ("", Key.down, Move.glide(:south)),
+    ("", Key.left, Move.glide(:west)),
+    ("", Key.char('w'), Move.squeeze(:north)),
+    ("", Key.char('d'), Move.squeeze(:east)),
+    ("dd", Key.char('s'), Move.squeeze(:south)),
+    ("ww", Key.char('a'), Move.squeeze(:west)),
+    ("", Key.char(' '), Move.rest),
+  )
+
+  var game = game_in_the_open()
+  game.send(first)
+  before = game.app.play().now
+  game.press(key)
+  expect game.app.play().aimed_move() == some(move) and game.app.play().now == before
+
+  game.press(each(key, Key.enter))
+  expect some(game.app.play().now.body) == before.body.after(move)
+  expect game.app.play().now.turns == before.turns + 1 and game.app.play().preview is none
+}
+
+test "e only ever tries another spread" {
+  var game = game_in_the_open()
+  for _ in 0..10 {
+    last = game.app.play().aimed_move()
+    game.press(:char('e'))
+    expect game.app.play().aimed_move() is some(:spread(_)) and game.app.play().aimed_move() != last
+    expect game.app.play().now.turns == 0
+  }
+}
+
+test "each number repaints the patch that has it, and c then changes that patch alone" {
+  number = each(1..=6)
+  var game = game_in_the_open(), skin = copy game.app.play().now.skin
+  game.send("{number}")
+  expect repainted_patches(game) == [number]
+
+  game.send("c\r")
+  skin[number - 1] = if number is 1 | 4 | 5 { :dark_coral } else { :pale_coral }
+  expect game.app.play().now.skin == skin
+}
+
+test "c comes round through every color" {
+  var game = game_in_the_open(), worn = List<Text>()
+  for _ in 0..7 {
+    game.press(:char('c'))
+    worn.push(game.app.play().shown().skin[0].name)
+  }
+
+  expect Set.of(worn).size == 6 and worn[6] == worn[0]
+}
+
+test "aiming another move brings back the suggested patches" {
+  var game = game_in_the_open()
+  game.press(:down)
+  game.send("56")
+  expect repainted_patches(game) == [5, 6]
+
+  game.press(:up)
+  expect repainted_patches(game) == [1, 2]
+}
+
+test "Esc drops a preview, and Enter then has nothing to make" {
+  var game = game_in_the_open()
+  game.send("dd")
+  before = game.app
+  game.send(each("d", "e", "3c", " "))
+  game.press(:escape)
+  expect game.app == before
+
+  game.press(:enter)
+  expect game.app == before
+}
+
+test "u and Backspace take back one turn, and r takes back all of them" {
+  var game = game_in_the_open()
+  game.send("ddddd")
+  (key, turns) = each((Key.char('u'), 1), (Key.backspace, 1), (Key.char('r'), 0))
+  game.press(key)
+  expect game.app.play().now.turns == turns and game.app.play().preview is none
+}
+
+test "no other key does anything" {
+  var game = game_in_the_open()
+  game.send("ddd")
+  before = game.app
+  for key in keyboard() {
+    if key is :up | :down | :left | :right | :enter | :escape | :backspace { continue }
+    if key is :char(letter) and "wasde 123456cur?q".char_list().has(letter) { continue }
+    game.press(key)
+    expect game.app == before and not game.has_quit()
+  }
 }
