@@ -38,11 +38,43 @@ pub const bindings: List<(Key, Command)> = [
   (:char('r'), :restart),
 ]
 
+// A previewed move is made by Enter, or by its own key again unless it would get her caught.
+spec fn confirms(play: Play, command: Command) -> Bool {
+  preview = play.preview else return false
+  command is :go or (command == :aim(preview.plan.move) and preview.hunt.outcome() is not :caught)
+}
+
 // Returns a notice for the player, if the command couldn't be carried out.
 pub fn obey(edit play: Play, command: Command) -> Text? {
-  // No command plays a turn other than the one that was being previewed.
-  claim if command is not :undo | :restart {
-    play.now == (old play).now or play.now == (old play).shown()
+  spec before = old play
+  spec is_hunting = before.now.outcome() is :hunting
+
+  // A turn is played just when its preview is confirmed, and it's kept for undoing.
+  claim if confirms(before, command) {
+    play.now == before.shown()
+      and play.preview is none
+      and play.past == before.past + [Frozen.of(before.now)]
+  } else if command is not :undo | :restart {
+    play.now == before.now and play.past == before.past
+  }
+
+  // The harm: a key that's held down never gets her caught.
+  claim if is_hunting and command is not :go | :undo | :restart {
+    play.now.outcome() is not :caught
+  }
+
+  claim if command is :cancel | :undo | :restart { play.preview is none }
+  claim if command is :undo and not before.past.is_empty() {
+    play.past + [Frozen.of(play.now)] == before.past
+  }
+
+  // Until it's confirmed, a move is either previewed or refused with a notice.
+  claim if is_hunting and command is :aim(move) and not confirms(before, command) {
+    play.aimed_move() == some(move) or result is not none
+  }
+
+  claim if is_hunting and command is :toggle_stroke(patch) {
+    play.is_repainting(patch) != before.is_repainting(patch)
   }
 
   // A notice takes the preview's line on the screen, so there's never both.
