@@ -79,3 +79,29 @@ pub fn hunter(kind: Kind) -> Style {
 pub fn watched(color: Color) -> Style {
   Style { ..ground(color), color: :numbered(if color.shade is :pale { 25 } else { 117 }) }
 }
+
+// The player can tell any two grounds apart, with color or without it.
+pub proof fn grounds_look_different(a: Color, b: Color) {
+  require a != b
+
+  claim ground(a).background != ground(b).background
+  claim texture(a) != texture(b)
+}
+
+// A color has one fill wherever it's drawn, so a patch looks like the ground just when it matches.
+// Nothing else on the board has that fill, and what's written on it can be read.
+pub proof fn a_fill_means_one_color(color: Color, kind: Kind) {
+  spec background = ground(color).background
+
+  claim every style in [ground(color), ink(color), watched(color), swatch(color).style] {
+    style.background == background and style.color != background
+  }
+
+  claim every style in [rock, alarm, crab, den, hunter(kind)] { style.background != background }
+}
+
+pub proof fn hunters_look_different(a: Kind, b: Kind) {
+  require a != b
+
+  claim sign(a) != sign(b) and hunter(a).background != hunter(b).background
+}
