@@ -18,7 +18,7 @@ fn ground(reef: Reef, x: Int, y: Int) -> Text {
 }
 
 // Walks a straight line from the hunter, and rounds to the nearest cell at each step.
-fn sees(reef: Reef, patrol: Patrol, pose: Pose, spot: Spot) -> Bool {
+pub fn sees(reef: Reef, patrol: Patrol, pose: Pose, spot: Spot) -> Bool {
   dx = spot.x - pose.spot.x
   dy = spot.y - pose.spot.y
   ahead = match pose.facing {

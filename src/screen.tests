@@ -1,0 +1,209 @@
+// Reads the screen back, with its colors, and compares it with the hunt that it should show. During
+// a preview, that's the hunt as it will be once the move is made.
+import random
+import extra/tui { Frame }
+import ./body { Patch }
+import ./color { Color }
+import ./controls
+import ./game { Game }
+import ./grid { Spot }
+import ./hunt { Hunt }
+import ./hunter { Hunter }
+import ./model
+import ./palette
+import ./reefs
+import ./routes { keys_for, routes }
+import ./senses { Kind }
+
+// Some columns of one line, and the background of each.
+data Strip { letters: List<Char>, fills: List<tui.Color> }
+
+fn Strip.text(self, from: Int = 0, to: Int = 4) -> Text {
+  @letters[from..to].map(letter => "{letter}").join("")
+}
+
+fn Strip.is_filled_with(self, fill: tui.Color) -> Bool {
+  @fills.all(each_fill => each_fill == fill)
+}
+
+fn lines_of(frame: Frame) -> List<Strip> {
+  frame.runs().map(runs => {
+    var line = Strip { letters: [], fills: [] }
+    for run in runs {
+      line.letters.extend(run.text.char_list())
+      line.fills.grow_to(line.letters.size, run.style.background)
+    }
+
+    line.letters.grow_to(80, ' ')
+    line.fills.grow_to(80, :usual)
+    line
+  })
+}
+
+// The top row of a cell of the board is 0, and the bottom row is 1.
+fn row_of_cell(lines: [Strip], spot: Spot, row: Int) -> Strip {
+  line = lines[1 + 2 * spot.y + row]
+  left = 4 * spot.x
+  Strip { letters: copy line.letters[left..left + 4], fills: copy line.fills[left..left + 4] }
+}
+
+fn fill_of(color: Color) -> tui.Color { palette.ground(color).background }
+
+table sign_of(kind: Kind) -> Str {
+  :wrasse => "●"
+  :shark  => "◐"
+  :moray  => "◇"
+}
+
+// What the player should be told. It's read from the hunt's fields, and not by the game's helpers.
+data Truth { hunt: Hunt, repainted: List<Patch> }
+
+fn truth_of(game: Game) -> Truth {
+  play = game.app.play()
+  preview = play.preview else return Truth { hunt: play.now, repainted: [] }
+  Truth {
+    hunt: play.now.after(preview.plan),
+    repainted: preview.plan.strokes.map(stroke => stroke.patch),
+  }
+}
+
+fn Truth.ground(self, spot: Spot) -> Color? { @hunt.reef.seabed.rows[spot.y][spot.x] }
+
+fn Truth.ground_under(self, patch: Patch) -> Color {
+  @ground(@hunt.body.spots[patch]) else panic("she lies on rock")
+}
+
+fn Truth.is_noticed(self, patch: Patch) -> Bool {
+  @hunt.hunters.any(hunter => hunter.noticed[patch] > 0)
+}
+
+// A cell has a column for each kind of hunter, which has its sign if one of them sees that cell.
+fn Truth.view_signs(self, spot: Spot, blank: Str) -> Text {
+  Kind.all
+    .map(kind => {
+      is_seen = @hunt.hunters.any(hunter => {
+        hunter.patrol.kind == kind and model.sees(@hunt.reef, hunter.patrol, hunter.pose(), spot)
+      })
+
+      Text(if is_seen { sign_of(kind) } else { blank })
+    })
+    .join("")
+}
+
+fn check_hunter(top: Strip, hunter: Hunter) {
+  kind = hunter.patrol.kind
+  expect top.text().replace(sign_of(kind), "o") == match hunter.pose().facing {
+    :north => `/oo\`
+    :east => "><o>"
+    :south => `\oo/`
+    :west => "<o><"
+  }
+
+  style = if hunter.noticed.sum() > 0 { palette.alarm } else { palette.hunter(kind) }
+  expect top.is_filled_with(style.background)
+}
+
+fn check_top_row(top: Strip, truth: Truth, spot: Spot) {
+  hunt = truth.hunt
+  ground = truth.ground(spot)
+  if hunt.hunters.first_where(each_one => each_one.pose().spot == spot) is some(hunter) {
+    check_hunter(top, hunter)
+  } else if hunt.body.spots.find(spot) is some(patch) {
+    expect top.text(1, 3).starts_with(["◉◉", "2", "3", "4", "5", "6"][patch])
+    expect top.is_filled_with(fill_of(hunt.skin[patch]))
+  } else if spot == hunt.reef.den {
+    expect top.text() == "╭──╮"
+  } else if ground is some(color) {
+    expect top.text() == palette.texture(color) + truth.view_signs(spot, " ")
+    expect top.is_filled_with(fill_of(color))
+  } else {
+    expect top.text() == "▓▒▓▓" and top.is_filled_with(palette.rock.background)
+  }
+}
+
+fn check_marks(bottom: Strip, truth: Truth, patch: Patch) {
+  worn = truth.hunt.skin[patch]
+  ground = truth.ground_under(patch)
+  (mark, fill) = if truth.is_noticed(patch) {
+    ('!', palette.alarm.background)
+  } else if worn != ground {
+    ('≠', fill_of(ground))
+  } else {
+    (' ', fill_of(worn))
+  }
+
+  // A patch that has no mark may have her outline there.
+  expect bottom.text(1, 3).replace("─", " ")
+    == "{mark}{if truth.repainted.has(patch) { '*' } else { mark }}"
+  expect bottom.fills[1] == fill
+  expect bottom.fills[0] == fill_of(worn) and bottom.fills[3] == fill_of(worn)
+}
+
+fn check_bottom_row(bottom: Strip, truth: Truth, spot: Spot) {
+  hunt = truth.hunt
+  if hunt.body.spots.find(spot) is some(patch) {
+    check_marks(bottom, truth, patch)
+  } else if hunt.crabs.has(spot) {
+    expect bottom.text() == "V°°V"
+  } else if spot == hunt.reef.den {
+    expect bottom.text() == "home"
+  } else if hunt.hunters.find_where(hunter => hunter.pose().spot == spot) is some(index) {
+    expect bottom.text() == [" A  ", " B  ", " C  ", " D  "][index]
+  } else if truth.ground(spot) is some(color) {
+    is_on_a_round = hunt.reef.patrols.any(patrol => patrol.round.any(pose => pose.spot == spot))
+    expect bottom.text() == "{if is_on_a_round { "≈≈" } else { "  " }}{palette.texture(color)} "
+    expect bottom.is_filled_with(fill_of(color))
+  } else {
+    expect bottom.text() == "▓▓▓▒" and bottom.is_filled_with(palette.rock.background)
+  }
+}
+
+// Returns the hunt that the screen shows.
+fn check_screen(game: Game) -> Hunt {
+  lines = lines_of(game.frame)
+  truth = truth_of(game)
+  for y in 0..9 {
+    for x in 0..20 {
+      spot = Spot { x, y }
+      check_top_row(row_of_cell(lines, spot, 0), truth, spot)
+      check_bottom_row(row_of_cell(lines, spot, 1), truth, spot)
+    }
+  }
+
+  truth.hunt
+}
+
+test "all the way round each reef, the screen shows each turn before it's played" {
+  index = each(0..routes.size)
+  var game = Game(reefs.all()[index])
+  for letter in routes[index].chars {
+    game.send(keys_for("{letter}").trim_suffix("\r"))
+    previewed = check_screen(game)
+    game.press(:enter)
+    expect game.app.play().now == previewed
+  }
+
+  expect check_screen(game).outcome() is :home
+}
+
+test "whatever is pressed, the screen shows the hunt or its preview" (seed: u64) {
+  var rng = random.new(seed)
+  index = rng.below(routes.size)
+  var game = Game(reefs.all()[index])
+
+  // Part of a good route takes her out among the hunters.
+  game.send(keys_for(routes[index][..6 + rng.below(15)]))
+  var shown = check_screen(game)
+  for _ in 0..20 {
+    (key, command) = controls.bindings[rng.below(controls.bindings.size)]
+    before = game.app.play().now
+    is_go = rng.below(3) == 0
+    game.press(if is_go { :enter } else { key })
+    if game.app.screen is :menu { return }
+    if is_go or command is not :undo | :restart {
+      expect game.app.play().now == before or game.app.play().now == shown
+    }
+
+    shown = check_screen(game)
+  }
+}
