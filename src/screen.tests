@@ -2,7 +2,7 @@
 // a preview, that's the hunt as it will be once the move is made.
 import random
 import extra/tui { Frame }
-import ./body { Patch }
+import ./body { Body, Move, Patch }
 import ./color { Color }
 import ./controls
 import ./game { Game }
@@ -158,6 +158,72 @@ fn check_bottom_row(bottom: Strip, truth: Truth, spot: Spot) {
   }
 }
 
+// The line with each run of spaces made into one.
+fn Strip.words(self) -> Text { @text(0, 80).words().list().join(" ") }
+
+// The header is the one line that stays with the turns that have been made.
+fn check_header(line: Strip, now: Hunt) {
+  reef = now.reef
+  eaten = reef.crabs.count(crab => not now.crabs.has(crab))
+  goal = if eaten == reef.crabs.size { "Now get home" } else { "Crabs {eaten}/{reef.crabs.size}" }
+  record = if now.was_ever_noticed { "Noticed" } else { "Unseen" }
+  expect line.words() == "{reef.name} {goal} Turn {now.turns}, par {reef.par} {record}"
+}
+
+fn check_forecast(line: Strip, truth: Truth, move: Move) {
+  name = match move {
+    :rest => "Rest"
+    :glide(direction) => "Glide {direction.name}"
+    :squeeze(direction) => "Squeeze {direction.name}"
+    :spread(_) => "Spread"
+  }
+
+  numbers = Body.patches().filter(patch => truth.is_noticed(patch)).map(patch => "{patch + 1}")
+  subject = if numbers.is_empty() { "nothing" } else { numbers.join(" ") }
+  verb = if numbers.size > 1 { "stand" } else { "stands" }
+  expect line.words().starts_with("PREVIEW {name}: {subject} {verb} out.")
+  expect line.words().contains("caught") == truth.hunt.hunters.any(hunter => hunter.suspicion >= 6)
+}
+
+fn check_row_of_patches(line: Strip, truth: Truth) {
+  var words = List<Text>(), fills = List<tui.Color>()
+  for patch in Body.patches() {
+    worn = truth.hunt.skin[patch]
+    ground = truth.ground_under(patch)
+    words.push("{patch + 1}{if truth.repainted.has(patch) { "*" } else { "" }}")
+    words.extend([palette.texture(worn), if worn == ground { "=" } else { "≠" }])
+    words.push(palette.texture(ground))
+    fills.extend([fill_of(worn), fill_of(ground)])
+    if truth.is_noticed(patch) {
+      words.push("!!")
+      fills.extend([palette.alarm.background; 2])
+    }
+  }
+
+  expect line.words() == words.join(" ")
+
+  // Of what's written there, only the textures and the marks have a fill.
+  var drawn = List<tui.Color>()
+  for column, fill in line.fills {
+    if fill is not :usual and line.letters[column] != ' ' { drawn.push(fill) }
+  }
+
+  expect drawn == fills
+}
+
+fn check_meters(lines: [Strip], hunters: [Hunter]) {
+  var meters = List<Text>()
+  for index, hunter in hunters {
+    kind = hunter.patrol.kind
+    sense = ["color", "brightness", "outline"][Int(kind)]
+    bar = [1, 2, 3, 4, 5, 6].map(level => if hunter.suspicion >= level { "■" } else { "□" })
+    gain = if hunter.noticed.sum() > 0 { " +{hunter.noticed.sum()}" } else { "" }
+    meters.push("{Char("ABCD"[index])}{sign_of(kind)} {kind.name} {sense} {bar.join("")}{gain}")
+  }
+
+  expect lines.map(line => line.words()).join(" ").trim() == meters.join(" ")
+}
+
 // Returns the hunt that the screen shows.
 fn check_screen(game: Game) -> Hunt {
   lines = lines_of(game.frame)
@@ -170,6 +236,15 @@ fn check_screen(game: Game) -> Hunt {
     }
   }
 
+  check_header(lines[0], game.app.play().now)
+  if game.app.play().preview is some(preview) {
+    check_forecast(lines[19], truth, preview.plan.move)
+  } else {
+    expect not lines[19].words().contains("PREVIEW")
+  }
+
+  check_row_of_patches(lines[20], truth)
+  check_meters(lines[21..23], truth.hunt.hunters)
   truth.hunt
 }
 
@@ -184,6 +259,24 @@ test "all the way round each reef, the screen shows each turn before it's played
   }
 
   expect check_screen(game).outcome() is :home
+}
+
+// A good route never lets a patch stand out, and random keys only sometimes do.
+test "the screen shows each turn of a blunder, up to the strike" {
+  var game = Game(reefs.all()[7])
+  game.send(keys_for(">>"))
+  while game.app.play().now.outcome() is :hunting {
+    game.press(if game.app.play().now.turns == 2 { :down } else { :char(' ') })
+
+    // She puts on a wrong color in place of those that are suggested.
+    game.send("c")
+    _ = check_screen(game)
+    game.press(:enter)
+    _ = check_screen(game)
+    expect game.app.play().now.turns < 30
+  }
+
+  expect game.app.play().now.outcome() is :caught
 }
 
 test "whatever is pressed, the screen shows the hunt or its preview" (seed: u64) {
