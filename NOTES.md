@@ -15,6 +15,7 @@
 ## Other rules
 - In a turn, she moves and repaints, then the hunters move, and then they look.
 - A view is the cell below the hunter and a right-angled wedge ahead, out to that hunter's range. Rock blocks it.
+- A view's signs show on every cell in it, even the den, except where she or a hunter is drawn over them.
 - A hunter that noticed something holds its place and its gaze on the next turn. On a turn when it notices nothing, its suspicion falls by 1.
 - Hunters swim above her, so they never block her, and sharing a cell with one does no harm.
 - Any patch can eat a crab or reach the den. Crabs don't move, and the den doesn't hide her.

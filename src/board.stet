@@ -15,6 +15,11 @@ const cell_rows = 2
 pub fn draw(edit frame: Frame, play: Play) {
   hunt = play.shown()
   draw_seabed(edit frame, hunt.reef.seabed)
+
+  // The den doesn't hide her, so a view is drawn over it.
+  put(edit frame, hunt.reef.den, 0, 0, "╭──╮", palette.den)
+  put(edit frame, hunt.reef.den, 0, 1, "home", palette.den)
+
   for hunter in hunt.hunters { draw_view_and_round(edit frame, hunt.reef.seabed, hunter) }
   for index, hunter in hunt.hunters {
     put(
@@ -27,8 +32,6 @@ pub fn draw(edit frame: Frame, play: Play) {
     )
   }
 
-  put(edit frame, hunt.reef.den, 0, 0, "╭──╮", palette.den)
-  put(edit frame, hunt.reef.den, 0, 1, "home", palette.den)
   for crab in hunt.crabs { put(edit frame, crab, 0, 1, "V°°V", palette.crab) }
   for patch in Body.patches() {
     draw_patch(edit frame, hunt, patch, play.is_repainting(patch))

@@ -25,7 +25,7 @@ test "a preview marks which patches are repainted, stand out or are merely wrong
   var play = Play.new(Frozen.of(reef_of(stripes, [sentry(:wrasse, range: 6)])))
   play.aim(:glide(:south))
   expect picture(play) == """
-    "   "●  ╭──╮"●  "●  "●  "●  "
+    "   "●  ╭●─╮"●  "●  "●  "●  "
       "   " home  "   "   "   " V°°V
     ╭5───4───◉◉╮-●  -●  -●  -●  <●><
     │≠≠  !!   *│  -   -   -   -  A

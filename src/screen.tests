@@ -112,7 +112,8 @@ fn check_top_row(top: Strip, truth: Truth, spot: Spot) {
     expect top.text(1, 3).starts_with(["◉◉", "2", "3", "4", "5", "6"][patch])
     expect top.is_filled_with(fill_of(hunt.skin[patch]))
   } else if spot == hunt.reef.den {
-    expect top.text() == "╭──╮"
+    // The den doesn't hide her, so it mustn't hide a view.
+    expect top.text().replace("─", " ").replace("╮", " ") == "╭" + truth.view_signs(spot, " ")
   } else if ground is some(color) {
     expect top.text() == palette.texture(color) + truth.view_signs(spot, " ")
     expect top.is_filled_with(fill_of(color))
