@@ -4,6 +4,7 @@ import ./color { Color }
 import ./grid { Spot }
 import ./hunter { Hunter }
 import ./reef { Reef }
+import ./senses { broken_sides, can_see }
 import ./skin { Skin, Strokes, changed_count, repainted }
 
 // All that the player chooses in one turn.
@@ -70,14 +71,16 @@ pub fn Hunt.outcome(self) -> Outcome {
 
 // The patch is in the hunter's view, and differs from the ground in a way that its kind can tell.
 spec fn gives_her_away(hunt: Hunt, hunter: Hunter, patch: Patch) -> Bool {
+  seabed = hunt.reef.seabed
   spot = hunt.body.spots[patch]
   worn = hunt.skin[patch]
-  ground = hunt.reef.seabed.color_at(spot) else return false
-  hunter.sees(hunt.reef.seabed, spot) and match hunter.patrol.kind {
-    :wrasse => worn.hue != ground.hue
-    :shark => worn.shade != ground.shade
-    :moray => worn != ground
-  }
+  ground = seabed.mapped(spot.x, spot.y) else return false
+  can_see(seabed, hunter.patrol.round[hunter.step], hunter.patrol.range, spot)
+    and match hunter.patrol.kind {
+      :wrasse => worn.hue != ground.hue
+      :shark => worn.shade != ground.shade
+      :moray => worn != ground and broken_sides(seabed, hunt.body, patch) > 0
+    }
 }
 
 // Plays one turn, and leaves this hunt as it is. A preview and the turn itself both come from here.

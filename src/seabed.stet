@@ -16,8 +16,15 @@ fn cell_of(letter: Char) -> Color? {
   Color.from_letter(letter) else panic("a map has an unknown letter")
 }
 
+// What the map has in that column and row. Claims use this, and not the code's own lookup.
+pub spec fn Seabed.mapped(self, x: Int, y: Int) -> Color? {
+  if 0 <= y < @rows.size and 0 <= x < @rows[y].size { @rows[y][x] } else { none }
+}
+
 // Returns none for rock, and for everything beyond the reef's edge.
 pub fn Seabed.color_at(self, spot: Spot) -> Color? {
+  claim result == @mapped(spot.x, spot.y)
+
   row = try @rows.get(spot.y)
   try row.get(spot.x)
 }
