@@ -33,6 +33,17 @@ pub type Hunt {
 
 // She starts out matching the ground at her den.
 pub fn Hunt.new(take reef: Frozen<Reef>) -> Hunt {
+  claim result.reef == reef and result.body.spots[0] == reef.den and result.crabs == reef.crabs
+  claim every patch in 0..patch_count { not result.is_wrong(patch) }
+  claim result.turns == 0 and not result.was_ever_noticed
+  claim result.hunters.size == reef.patrols.size
+  claim every i, hunter in result.hunters {
+    hunter.patrol == Frozen.of(reef.patrols[i])
+      and hunter.step == 0
+      and hunter.suspicion == 0
+      and hunter.noticed == [0; patch_count]
+  }
+
   body = Body.spread_from(reef.den, reef.fan)
   if not reef.has_room_for(body) { panic("a reef has no room at its den") }
   var skin = [Color.pale_sand; patch_count]
@@ -48,7 +59,12 @@ fn ground_at(reef: Reef, spot: Spot) -> Color {
 
 pub fn Hunt.ground_under(self, patch: Patch) -> Color { ground_at(@reef, @body.spots[patch]) }
 
-pub fn Hunt.is_wrong(self, patch: Patch) -> Bool { @skin[patch] != @ground_under(patch) }
+pub fn Hunt.is_wrong(self, patch: Patch) -> Bool {
+  claim result
+    == (some(@skin[patch]) != @reef.seabed.mapped(@body.spots[patch].x, @body.spots[patch].y))
+
+  @skin[patch] != @ground_under(patch)
+}
 
 pub fn Hunt.wrong_patches(self) -> List<Patch> { Body.patches().filter(patch => @is_wrong(patch)) }
 
@@ -65,6 +81,10 @@ pub fn Hunt.is_wedged(self) -> Bool {
 
 // A strike counts even on the turn in which she reaches the den.
 pub fn Hunt.outcome(self) -> Outcome {
+  claim (result is :caught) == any hunter in @hunters { hunter.suspicion >= 6 }
+  claim (result is :home)
+    == (result is not :caught and @crabs.size == 0 and @body.spots.has(@reef.den))
+
   if @hunters.any(hunter => hunter.has_struck()) { return :caught }
   if @crabs.is_empty() and @body.covers(@reef.den) { :home } else { :hunting }
 }
@@ -103,6 +123,14 @@ pub fn Hunt.after(self, plan: Plan) -> Hunt {
     }
   }
 
+  claim if succeeds {
+    every hunter in result.hunters {
+      every patch in 0..patch_count {
+        hunter.noticed[patch] == hunter.fair_gain(@reef.seabed, result.body, result.skin, patch)
+      }
+    }
+  }
+
   // The harm: nobody grows suspicious with nothing to show for it.
   claim if succeeds {
     every i in 0..@hunters.size {
@@ -110,6 +138,24 @@ pub fn Hunt.after(self, plan: Plan) -> Hunt {
         any patch in 0..patch_count { gives_her_away(result, result.hunters[i], patch) }
       }
     }
+  }
+
+  // What the preview marks is just what gives her away.
+  claim if succeeds {
+    every patch in 0..patch_count {
+      result.stands_out(patch)
+        == any hunter in result.hunters { gives_her_away(result, hunter, patch) }
+    }
+  }
+
+  claim if succeeds { result.reef == @reef and result.turns == @turns + 1 }
+  claim if succeeds {
+    result.crabs == @crabs.filter(crab => not result.body.spots.has(crab))
+  }
+
+  claim if succeeds {
+    result.was_ever_noticed
+      == (@was_ever_noticed or any hunter in result.hunters { hunter.noticed.sum() > 0 })
   }
 
   if @outcome() is not :hunting { fail Refusal.over }

@@ -3,7 +3,7 @@ import ./body { Body, Patch, patch_count }
 import ./grid { Spot }
 import ./patrol { Patrol }
 import ./seabed { Seabed }
-import ./senses { Pose, is_in_view, mismatch }
+import ./senses { Pose, broken_sides, can_see, is_in_view, mismatch }
 import ./skin { Skin }
 
 // A hunter strikes when its suspicion reaches this.
@@ -32,18 +32,37 @@ pub fn Hunter.is_staring(self) -> Bool { @noticed.any(amount => amount > 0) }
 
 pub fn Hunter.has_struck(self) -> Bool { @suspicion >= strike_level }
 
+// The suspicion that a patch should give it from where it is, as README.md's table has it.
+pub spec fn Hunter.fair_gain(self, seabed: Seabed, body: Body, skin: Skin, patch: Patch) -> Int {
+  spot = body.spots[patch]
+  worn = skin[patch]
+  ground = seabed.mapped(spot.x, spot.y) else return 0
+  if not can_see(seabed, @patrol.round[@step], @patrol.range, spot) { return 0 }
+  match @patrol.kind {
+    :wrasse => if worn.hue == ground.hue { 0 } else { 1 }
+    :shark => if worn.shade == ground.shade { 0 } else { 1 }
+    :moray => if worn == ground { 0 } else { broken_sides(seabed, body, patch) }
+  }
+}
+
 // The hunter moves on, and then looks at her as she now lies.
 pub fn Hunter.after(self, seabed: Seabed, body: Body, skin: Skin) -> Hunter {
   require every spot in body.spots { seabed.is_open(spot) }
 
   claim result.patrol == @patrol
+
+  // It takes the next step of its round, unless it noticed something on the last turn.
+  claim result.step
+    == if @noticed.sum() > 0 {
+      @step
+    } else if @step + 1 < @patrol.round.size {
+      @step + 1
+    } else {
+      0
+    }
+
   claim every patch in 0..patch_count {
-    result.noticed[patch]
-      == if result.sees(seabed, body.spots[patch]) {
-        mismatch(@patrol.kind, seabed, body, patch, skin[patch])
-      } else {
-        0
-      }
+    result.noticed[patch] == result.fair_gain(seabed, body, skin, patch)
   }
 
   claim result.suspicion
