@@ -37,8 +37,18 @@ pub fn Move.all_but_rest() -> List<Move> {
     + Fan.all().map(fan => Move.spread(fan))
 }
 
+spec fn is_in_block(head: Spot, fan: Fan, spot: Spot) -> Bool {
+  (east, south) = (spot.x - head.x, spot.y - head.y)
+  along = east * fan.toward.dx + south * fan.toward.dy
+  rightward = south * fan.toward.dx - east * fan.toward.dy
+  0 <= along <= 2 and (rightward == 0 or rightward == if fan.side is :right { 1 } else { -1 })
+}
+
 pub fn Body.spread_from(head: Spot, fan: Fan) -> Body {
   claim result.spots[0] == head
+
+  // Six different cells, all within a block of three by two, fill that block.
+  claim every spot in result.spots { is_in_block(head, fan, spot) }
 
   across = match fan.side {
     :left => fan.toward.left()
@@ -63,6 +73,21 @@ pub fn Body.distance(self, other: Body) -> Int {
 
 // Returns none if she would squeeze into herself. Rock is the caller's concern.
 pub fn Body.after(self, move: Move) -> Body? {
+  claim (result is none)
+    == (move is :squeeze(direction) and @spots[..5].has(@spots[0].step(direction)))
+  claim if result is some(moved) {
+    every patch in 0..patch_count {
+      spot = moved.spots[patch]
+      match move {
+        :rest => spot == @spots[patch]
+        :glide(direction) => spot == @spots[patch].step(direction)
+        :squeeze(direction) => spot
+          == if patch == 0 { @spots[0].step(direction) } else { @spots[patch - 1] }
+        :spread(fan) => is_in_block(@spots[0], fan, spot) and moved.spots[0] == @spots[0]
+      }
+    }
+  }
+
   match move {
     :rest => self
     :glide(direction) => @glided(direction)

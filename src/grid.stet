@@ -11,6 +11,13 @@ pub table Direction | dx: Int | dy: Int {
 }
 
 pub fn Spot.step(self, direction: Direction, count: Int = 1) -> Spot {
+  claim match direction {
+    :north => result.x == @x and result.y == @y - count
+    :east => result.x == @x + count and result.y == @y
+    :south => result.x == @x and result.y == @y + count
+    :west => result.x == @x - count and result.y == @y
+  }
+
   Spot { x: @x + direction.dx * count, y: @y + direction.dy * count }
 }
 
