@@ -33,19 +33,37 @@ pub fn App.select(edit self, index: Size) {
   @selected = index
 }
 
+// No reef loses a star, and only the selected one changes at all.
+spec fn keeps_progress(before: App, after: App) -> Bool {
+  after.entries.size == before.entries.size and every i in 0..before.entries.size {
+    after.entries[i].best >= before.entries[i].best
+      and (i == before.selected or after.entries[i] == before.entries[i])
+  }
+}
+
 // Carries on with the selected reef's hunt, or starts afresh if that one is over.
 pub fn App.dive(edit self) {
+  claim if (old self).play().now.outcome() is :hunting { @entries == old @entries }
+  claim @selected == old @selected and keeps_progress(old self, self)
+
   edit play = @entries[@selected].play
   if play.now.outcome() is not :hunting { play.restart() }
   @screen = :hunt
 }
 
 pub fn App.open_menu(edit self) {
+  claim @entries == old @entries
+
   @screen = :menu
   @notice = none
 }
 
 pub fn App.command(edit self, command: Command) {
+  claim keeps_progress(old self, self)
+
+  // The notice that's on the screen never hides a preview.
+  claim @notice is none or @play().preview is none
+
   if command is :go and @play().now.outcome() is :home { return @move_on() }
 
   edit entry = @entries[@selected]

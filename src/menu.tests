@@ -23,6 +23,27 @@ test "q leaves a hunt where it is, and doesn't quit" {
   expect screen_after("\rddq\r").contains("Turn 1,")
 }
 
+test "each reef keeps its own hunt, with its preview and its turns to undo" {
+  away = "\rdddq{down}\r    q\x1b[A\r"
+  expect screen_after(away) == screen_after("\rddd")
+  expect screen_after("{away}u") == screen_after("\r")
+}
+
+test "a notice doesn't follow her to the next reef" {
+  expect screen_after("\ra").contains("can't squeeze")
+  expect screen_after("\raq{down}\r") == screen_after("{down}\r")
+}
+
+test "a win that's only previewed earns nothing" {
+  almost = "\r{keys_for(routes[0]).trim_suffix("\r")}"
+  expect screen_after("{almost}q").contains("First Crab              ☆☆☆")
+}
+
+test "the farewell waits for the last reef" {
+  wins = routes[..7].map(route => "\r{keys_for(route)}\r").join("")
+  expect screen_after(wins).contains(tagline)
+}
+
 test "a win earns stars, and a worse one later doesn't take them away" {
   won = "\r{keys_for(routes[0])}"
   expect screen_after(won).contains("★★★")
