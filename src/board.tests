@@ -43,3 +43,28 @@ test "a hunter that's right above a patch doesn't hide its mark" {
   rows = picture(play).lines().map(line => Text(line))
   expect rows[4].starts_with("><●>") and rows[5].starts_with("╰!!─")
 }
+
+fn picture_after_squeezing(directions: [Direction]) -> Text {
+  var play = Play.new(Frozen.of(reef_of(sand)))
+  for direction in directions {
+    play.aim(:squeeze(direction))
+    play.commit()
+  }
+
+  picture(play).lines()[..4].join("\n")
+}
+
+test "her outline turns each of the four inner corners" {
+  expect picture_after_squeezing([:east, :south, :east, :north, :east]) == """
+    .   .   ╭6───5───2───◉◉╮.   .
+      .   . ╰───╮      ╭───╯  . V°°V
+    .   .   .   │4   3 │.   .   .
+      .   .   . ╰──────╯  .   .   .
+    """
+  expect picture_after_squeezing([:east, :south, :east, :east, :north, :east, :south, :east]) == """
+    .   .   ╭──╮.   .   ╭4───3─╮.
+      .   . home  .   . │      │V°°V
+    .   .   .   .   ╭6──╯5   2 ╰─◉◉╮
+      .   .   .   . ╰──────────────╯
+    """
+}

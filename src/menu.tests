@@ -1,3 +1,5 @@
+import ./fixtures { reef_of, sentry, stripes }
+import ./game { Game, keyboard }
 import ./reefs
 import ./routes { keys_for, routes }
 import ./view
@@ -64,4 +66,32 @@ test "the help fits, and the key that closes it does nothing else" {
     and help.contains("each pale and dark")
     and not help.contains("…")
   expect screen_after("\rd?d") == screen_after("\rd")
+}
+
+test "no key makes a move while the help hides its preview" {
+  var game = Game(reefs.all()[0])
+  game.send("ddd")
+  before = game.app
+  for key in keyboard() {
+    game.send("?")
+    expect game.frame.text().contains("How to hunt")
+    game.press(key)
+    expect game.app == before and not game.has_quit()
+  }
+}
+
+test "a hunt that ended in a strike starts afresh when it's opened again" {
+  var game = Game(reef_of(stripes, [sentry(:shark)]))
+  game.send("{down}12\r")
+  expect game.app.play().now.outcome() is :caught
+
+  game.send("q\r")
+  expect game.app.play().now.turns == 0 and game.app.screen is :hunt
+}
+
+test "the chart is the selected reef's, with her head, its crabs and its hunters" {
+  menu = screen_after(down)
+  expect menu.contains("│. . ◉◉. . + + + + + + + + + + . . . . . │")
+  expect menu.contains("│▓▓. . . . ' ' ' ' ' ' ' °°' ' . . . . ▓▓│")
+  expect menu.contains("│▓▓▓▓▓▓▓▓+ + + + ● + + + + + + + ▓▓▓▓▓▓▓▓│")
 }

@@ -182,8 +182,27 @@ fn check_forecast(line: Strip, truth: Truth, move: Move) {
   numbers = Body.patches().filter(patch => truth.is_noticed(patch)).map(patch => "{patch + 1}")
   subject = if numbers.is_empty() { "nothing" } else { numbers.join(" ") }
   verb = if numbers.size > 1 { "stand" } else { "stands" }
-  expect line.words().starts_with("PREVIEW {name}: {subject} {verb} out.")
-  expect line.words().contains("caught") == truth.hunt.hunters.any(hunter => hunter.suspicion >= 6)
+  prompt = if truth.hunt.hunters.any(hunter => hunter.suspicion >= 6) {
+    "Enter would get her caught!"
+  } else if move is :spread(_) {
+    "Enter goes, e tries another way."
+  } else {
+    "Same key or Enter goes."
+  }
+
+  expect line.words() == "PREVIEW {name}: {subject} {verb} out. {prompt}"
+}
+
+fn check_status(line: Strip, now: Hunt) {
+  opening: Text = match now.outcome() {
+    :caught => "Caught!"
+    :home => "Home and fed!"
+    :hunting if now.is_wedged() => "She's wedged in."
+    :hunting if now.hunters.any(hunter => hunter.noticed.sum() > 0) => "Noticed!"
+    :hunting => now.reef.hint
+  }
+
+  expect line.words().starts_with(opening)
 }
 
 fn check_row_of_patches(line: Strip, truth: Truth) {
@@ -240,8 +259,10 @@ fn check_screen(game: Game) -> Hunt {
   check_header(lines[0], game.app.play().now)
   if game.app.play().preview is some(preview) {
     check_forecast(lines[19], truth, preview.plan.move)
+  } else if game.app.notice is some(notice) {
+    expect lines[19].words() == notice
   } else {
-    expect not lines[19].words().contains("PREVIEW")
+    check_status(lines[19], truth.hunt)
   }
 
   check_row_of_patches(lines[20], truth)
@@ -278,6 +299,15 @@ test "the screen shows each turn of a blunder, up to the strike" {
   }
 
   expect game.app.play().now.outcome() is :caught
+}
+
+test "the screen shows a hunter losing interest once she's mended" {
+  var game = Game(reefs.all()[1])
+  game.send(keys_for(">>>>>>") + "c\r")
+  expect check_screen(game).was_ever_noticed
+
+  game.send(" \r")
+  expect check_screen(game).hunters.all(hunter => hunter.noticed.sum() == 0)
 }
 
 test "whatever is pressed, the screen shows the hunt or its preview" (seed: u64) {
