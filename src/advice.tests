@@ -36,3 +36,14 @@ test "no two strokes of any colors would be noticed less" {
     }
   }
 }
+
+test "escaping a strike comes before being noticed less" {
+  // The shark sees one cell, and is about to strike. Two wrasses see her head end.
+  shark = Patrol.new(:shark, 2, Spot { x: 0, y: 1 }, "w")
+  var hunt = hunt_on(stripes, [shark, sentry(:wrasse, 5), sentry(:wrasse, 5)])
+  for _ in 0..5 {
+    hunt = hunt.after(Plan { move: :rest, strokes: [Stroke { patch: 5, color: :dark_coral }] })
+  }
+
+  expect patches_for(hunt, :glide(:south)) == [0, 4]
+}

@@ -42,6 +42,14 @@ test "a squeeze takes her through a crack that's one cell wide" {
   expect hunt.body.spots.all(spot => spot.y == 0 and spot.x >= 4)
 }
 
+test "she isn't wedged while a spread can free her" {
+  hunt = hunt_on("...\n...\n#..\n#..")
+  expect hunt.moved(
+    each(Move.glide(each(Direction.all)), Move.squeeze(each(Direction.all)))
+  ) fails _
+  expect not hunt.is_wedged()
+}
+
 test "she's home once she has eaten every crab and covers the den again" {
   out = hunt_on(sand).moved(:glide(:east), times: 4)
   expect hunt_on(sand).outcome() is :hunting and out.crabs.size == 1

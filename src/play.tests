@@ -56,6 +56,12 @@ test "with no patch chosen, a new color goes on her head" {
   expect play.aimed_move() == some(:glide(:east)) and play.strokes() == [(0, :dark_sand)]
 }
 
+test "her head's new color is the one after its own" {
+  var play = play_on(stripes)
+  play.cycle_color()
+  expect play.now.skin[0] == :dark_weed and play.strokes() == [(0, :pale_coral)]
+}
+
 test "the spreads that have room come round in turn, the nearest first" {
   var play = play_on(sand), aimed = List<Move?>()
   for _ in 0..5 {
