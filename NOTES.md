@@ -25,4 +25,4 @@
 - She can squeeze into a dead end that she can't leave. The game says so, and undo frees her.
 - Undo is unlimited and costs no stars, and a restart can be undone too.
 - Leaving a reef keeps its hunt until the program ends. A reef shows the most stars of any one hunt.
-- In a window smaller than 80 by 24, no move can be made, since its preview might be cut off.
+- In a window smaller than 80 by 24, no move can be made, since its preview might be cut off. Only q works there, and it quits.
