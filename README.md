@@ -46,7 +46,7 @@ These hold on any reef, and not just the eight.
 - **The palette.** No two grounds have the same fill or the same texture, and no two kinds of hunter have the same sign.
 
 ## Where the proofs stop
-- They end at the commands and at the preview's data. Which key gives which command, and all drawing, are only tested.
+- They end at the commands and at the preview's data. Turning a key into a command for the right hunt is only tested, and so is all drawing.
 - They begin with a reef's data. Reading a map or a round from its text is only tested, and so is each color's hue and shade.
 - They cover the calls that return. The program isn't proved free of panics.
 

@@ -66,6 +66,10 @@ pub fn obey(edit play: Play, command: Command) -> Text? {
   claim if command is :cancel | :undo | :restart { play.preview is none }
   claim if command is :undo and not before.past.is_empty() {
     play.past + [Frozen.of(play.now)] == before.past
+  } else if command is :restart and before.now.turns > 0 {
+    play.now.turns == 0 and play.past == before.past + [Frozen.of(before.now)]
+  } else if command is :undo | :restart {
+    play.now == before.now and play.past == before.past
   }
 
   // Until it's confirmed, a move is either previewed or refused with a notice.

@@ -20,4 +20,8 @@ pub data Reef {
   patrols: List<Patrol>,
 }
 
-pub fn Reef.has_room_for(self, body: Body) -> Bool { body.spots.all(spot => @seabed.is_open(spot)) }
+pub fn Reef.has_room_for(self, body: Body) -> Bool {
+  claim result == every spot in body.spots { @seabed.mapped(spot.x, spot.y) is not none }
+
+  body.spots.all(spot => @seabed.is_open(spot))
+}
