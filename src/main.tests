@@ -2,6 +2,7 @@
 import sockets { FakeSignals }
 import system { FakeEnv, FakeLog, FakeStdin, FakeStdout }
 import unix { FakeTerminal }
+import extra/tui
 
 with Env = FakeEnv.new(),
   Log = FakeLog.new(),
@@ -51,4 +52,22 @@ test "the reef has colors only on a terminal that can tell them apart" {
   expect main() == 0
   expect Stdout.out.contains("48;5;223") == has_color
   expect not Stdout.out.contains("101m")
+}
+
+// Runs the program on the keys that are waiting, and returns what it showed after the last of them.
+fn last_screen() -> Text {
+  Stdin.after(1h, "\x03")
+  expect main() == 130
+  (drawn, _) = Stdout.out.cut_bytes("\x1b[?1049l")  // This puts the shell's screen back.
+  var screen = tui.Pane.new(80, 24, 0)
+  _ = screen.push(drawn)
+  screen.frame(0).text()
+}
+
+test "Esc drops a preview even if the next key is right behind it" {
+  run_as_written()
+  Stdin.after(1s, "\rd")
+  Stdin.after(2s, "\x1b")
+  Stdin.after(2020ms, "a")
+  expect last_screen().contains("She can't squeeze into herself.")
 }
