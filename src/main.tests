@@ -1,8 +1,10 @@
 // These tests run the real main on a fake terminal. Time is simulated, so waiting takes no time.
+import random
 import sockets { FakeSignals }
 import system { FakeEnv, FakeLog, FakeStdin, FakeStdout }
 import unix { FakeTerminal }
-import extra/tui
+import extra/tui { Key }
+import ./controls
 
 with Env = FakeEnv.new(),
   Log = FakeLog.new(),
@@ -70,4 +72,37 @@ test "Esc drops a preview even if the next key is right behind it" {
   Stdin.after(2s, "\x1b")
   Stdin.after(2020ms, "a")
   expect last_screen().contains("She can't squeeze into herself.")
+}
+
+// What a terminal sends for a key that the game uses.
+fn bytes_of(key: Key) -> Text {
+  match key {
+    :up => "\x1b[A"
+    :down => "\x1b[B"
+    :right => "\x1b[C"
+    :left => "\x1b[D"
+    :enter => "\r"
+    :escape => "\x1b"
+    :backspace => "\x7f"
+    :char(letter) => "{letter}"
+    else => panic("the game has a new key")
+  }
+}
+
+test "however quickly keys arrive, each does what it would do alone" (seed: u64) {
+  run_as_written()
+  var rng = random.new(seed), keys: List<Key> = [:enter]
+  for _ in 0..20 {
+    keys.push(controls.bindings[rng.below(controls.bindings.size)].0)
+  }
+
+  var session = ui.Session.new((80, 24)), app = App.new(reefs.all()), time = 1s
+  for key in keys {
+    session.send_event(:key(key, :plain))
+    Stdin.after(time, bytes_of(key))
+    time += [0ms, 20ms, 1s][rng.below(3)]
+  }
+
+  frame = session.render((edit provider) => with ui.View = edit provider { view.show(edit app) })
+  expect last_screen() == frame.text()
 }
