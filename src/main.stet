@@ -24,7 +24,12 @@ fn usable_colors(reported: ColorSupport) -> ColorSupport {
 
 // Takes over the terminal, runs the view until it ends, and then puts the terminal back.
 fn run_on_screen(edit app: App) -> ui.Ending {
-  options = ui.Options { uses_mouse: false, palette: usable_colors(terminal.palette(:output)) }
+  options = ui.Options {
+    uses_mouse: false,
+    uses_alt: false,  // Otherwise Esc and a key that's right behind it are read as one.
+    palette: usable_colors(terminal.palette(:output)),
+  }
+
   (ending, received) = terminal.full_screen(time_to_stop, screen => with ScreenIo = screen.io() {
     ui.run(edit app, options, (edit draft, edit provider) => with ui.View = edit provider {
       view.show(edit draft)
