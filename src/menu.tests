@@ -80,6 +80,16 @@ test "no key makes a move while the help hides its preview" {
   }
 }
 
+test "holding Enter to come back from the menu or the help doesn't get her caught" {
+  var game = Game(reef_of(stripes, [sentry(:shark)]))
+  game.send("{down}12")
+  expect game.frame.text().contains("Enter would get her caught!")
+
+  game.send(each("q", "?"))
+  game.send("\r".repeat(5))
+  expect game.app.play().now.turns == 0 and game.frame.text().contains("A hint.")
+}
+
 test "a hunt that ended in a strike starts afresh when it's opened again" {
   var game = Game(reef_of(stripes, [sentry(:shark)]))
   game.send("{down}12\r")
