@@ -13,11 +13,20 @@ pub type App {
   pub readonly entries: List<Entry>,
   pub readonly selected: Size = 0,
   pub readonly screen: Screen = :menu,
-  pub is_showing_help: Bool = false,
+  pub readonly is_showing_help: Bool = false,
   // Why the last key did nothing.
   pub readonly notice: Text? = none,
 }
   claim @selected < @entries.size
+  // A held Enter never gets her caught. Enter also leads back to a hunt, so a move that would end
+  // in a strike is never left waiting behind the menu or the help.
+  claim every i, entry in @entries {
+    if would_be_caught(entry.play) { i == @selected and @screen is :hunt and not @is_showing_help }
+  }
+
+spec fn would_be_caught(play: Play) -> Bool {
+  play.preview is some(preview) and preview.hunt.outcome() is :caught
+}
 
 pub fn App.new(reefs: [Reef]) -> App {
   require not reefs.is_empty()
@@ -28,7 +37,7 @@ pub fn App.new(reefs: [Reef]) -> App {
 pub fn App.play(self) -> read Play { @entries[@selected].play }
 
 pub fn App.select(edit self, index: Size) {
-  require index < @entries.size
+  require @screen is :menu, index < @entries.size
 
   @selected = index
 }
@@ -58,7 +67,13 @@ pub fn App.open_menu(edit self) {
   @notice = none
 }
 
+pub fn App.open_help(edit self) { @is_showing_help = true }
+
+pub fn App.close_help(edit self) { @is_showing_help = false }
+
 pub fn App.command(edit self, command: Command) {
+  require @screen is :hunt, not @is_showing_help
+
   claim keeps_progress(old self, self)
 
   // The notice that's on the screen never hides a preview.
@@ -73,6 +88,6 @@ pub fn App.command(edit self, command: Command) {
 
 // Goes to the menu with the next reef selected, so that its story is read before it's played.
 fn App.move_on(edit self) {
-  if @selected + 1 < @entries.size { @selected += 1 }
   @open_menu()
+  if @selected + 1 < @entries.size { @selected += 1 }
 }

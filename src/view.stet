@@ -30,7 +30,7 @@ fn current_screen(edit app: App) {
     :hunt => hunt_screen(edit app)
   }
 
-  if ui.is_pressed(:char('?')) { app.is_showing_help = true }
+  if ui.is_pressed(:char('?')) { app.open_help() }
 }
 
 fn help_screen(edit app: App) {
@@ -38,7 +38,7 @@ fn help_screen(edit app: App) {
   ui.on_event(event => {
     // Keys such as Ctrl-C are left to do their usual job.
     if event is not :key(_, :plain) { return false }
-    app.is_showing_help = false
+    app.close_help()
     true
   })
 }
