@@ -20,7 +20,7 @@
 - Hunters swim above her, so they never block her, and sharing a cell with one does no harm.
 - Any patch can eat a crab or reach the den. Crabs don't move, and the den doesn't hide her.
 - A strike counts even on the turn in which she gets home.
-- A move that would get her caught can be made only with Enter, so that a held key can't do it.
+- A move that would get her caught can be made only with Enter, so that a held key can't do it. Opening the menu or the help drops its preview, since Enter also leads back from those. Any other preview is kept.
 - Keys count the same however quickly they come. So Alt with a letter is Esc and then that letter, since a terminal sends them alike.
 - Aiming another move brings back the suggested patches. Choosing a third patch drops the oldest choice.
 - She can squeeze into a dead end that she can't leave. The game says so, and undo frees her.

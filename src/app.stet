@@ -60,16 +60,37 @@ pub fn App.dive(edit self) {
   @screen = :hunt
 }
 
-pub fn App.open_menu(edit self) {
-  claim @entries == old @entries
+// Nothing is lost, apart from the preview of a move that would get her caught.
+spec fn keeps_hunts(before: App, after: App) -> Bool {
+  after.entries.size == before.entries.size and every i, entry in before.entries {
+    after.entries[i].best == entry.best
+      and after.entries[i].play.now == entry.play.now
+      and after.entries[i].play.past == entry.play.past
+      and (would_be_caught(entry.play) or after.entries[i] == entry)
+  }
+}
 
+pub fn App.open_menu(edit self) {
+  claim keeps_hunts(old self, self)
+
+  @drop_fatal_preview()
   @screen = :menu
   @notice = none
 }
 
-pub fn App.open_help(edit self) { @is_showing_help = true }
+pub fn App.open_help(edit self) {
+  claim keeps_hunts(old self, self)
+
+  @drop_fatal_preview()
+  @is_showing_help = true
+}
 
 pub fn App.close_help(edit self) { @is_showing_help = false }
+
+fn App.drop_fatal_preview(edit self) {
+  edit play = @entries[@selected].play
+  if play.shown().outcome() is :caught { play.cancel() }
+}
 
 pub fn App.command(edit self, command: Command) {
   require @screen is :hunt, not @is_showing_help
