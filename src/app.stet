@@ -39,6 +39,8 @@ pub fn App.play(self) -> read Play { @entries[@selected].play }
 pub fn App.select(edit self, index: Size) {
   require @screen is :menu, index < @entries.size
 
+  claim @selected == index and @entries == old @entries
+
   @selected = index
 }
 
@@ -54,6 +56,7 @@ spec fn keeps_progress(before: App, after: App) -> Bool {
 pub fn App.dive(edit self) {
   claim if (old self).play().now.outcome() is :hunting { @entries == old @entries }
   claim @selected == old @selected and keeps_progress(old self, self)
+  claim @screen is :hunt
 
   edit play = @entries[@selected].play
   if play.now.outcome() is not :hunting { play.restart() }
@@ -71,7 +74,7 @@ spec fn keeps_hunts(before: App, after: App) -> Bool {
 }
 
 pub fn App.open_menu(edit self) {
-  claim keeps_hunts(old self, self)
+  claim @screen is :menu and keeps_hunts(old self, self)
 
   @drop_fatal_preview()
   @screen = :menu
@@ -79,13 +82,17 @@ pub fn App.open_menu(edit self) {
 }
 
 pub fn App.open_help(edit self) {
-  claim keeps_hunts(old self, self)
+  claim @is_showing_help and keeps_hunts(old self, self)
 
   @drop_fatal_preview()
   @is_showing_help = true
 }
 
-pub fn App.close_help(edit self) { @is_showing_help = false }
+pub fn App.close_help(edit self) {
+  claim not @is_showing_help and @entries == old @entries
+
+  @is_showing_help = false
+}
 
 fn App.drop_fatal_preview(edit self) {
   edit play = @entries[@selected].play
