@@ -22,7 +22,7 @@
 - A strike counts even on the turn in which she gets home.
 - A move that would get her caught can be made only with Enter, so that a held key can't do it. Opening the menu or the help drops its preview, since Enter also leads back from those. Any other preview is kept.
 - Keys count the same however quickly they come. So Alt with a letter is Esc and then that letter, since a terminal sends them alike.
-- Aiming another move brings back the suggested patches. Choosing a third patch drops the oldest choice.
+- Aiming another move brings back the suggested patches. Of two that are suggested, the lower number counts as the older.
 - She can squeeze into a dead end that she can't leave. The game says so, and undo frees her.
 - Undo is unlimited and costs no stars, and a restart can be undone too.
 - Leaving a reef keeps its hunt until the program ends. A reef shows the most stars of any one hunt.

@@ -10,7 +10,7 @@ Her body is six patches, which carry their colors with them, and she can repaint
 It needs a UTF-8 terminal of at least 80 by 24. With fewer than 256 colors, or with NO_COLOR set, it draws the ground by texture alone. It saves nothing.
 
 ## Playing
-A move's key previews it: the board shows where she and the hunters will be, with `!!` on each patch that will stand out. Press the same key again, or Enter, to go.
+A move's key previews it: the board shows where she and the hunters will be, with `!!` on each patch that will stand out, and `*` on up to two that it suggests repainting. Press the same key again, or Enter, to go.
 
 | Key | What it does |
 |-|-|
@@ -18,8 +18,8 @@ A move's key previews it: the board shows where she and the hunters will be, wit
 | `w` `a` `s` `d` | Squeeze: her head moves, and the rest follows it in a line. |
 | `e` | Spread into a block beside her head. `e` again tries another way, and Enter goes. |
 | space | Rest, and only repaint. |
-| `1` to `6` | Choose which patches to repaint, in place of the two that are suggested. 1 is her head. |
-| `c` | Try another color on the patch that was chosen last. |
+| `1` to `6` | Put a `*` on that patch, or take off the one that it has. A third `*` replaces the oldest. 1 is her head. |
+| `c` | Try another color on the patch that has the newest `*`, or on her head if none has one. |
 | Esc, `u`, `r` | Drop the preview, undo, restart. |
 | `?`, `q` | Help, and back to the list of reefs, where `q` quits. |
 

@@ -124,6 +124,18 @@ test "aiming another move brings back the suggested patches" {
   expect repainted_patches(game) == [1, 2]
 }
 
+test "a number takes off a suggested patch's *, and c goes to the newest that's left" {
+  (keys, patches) = each(("1", [2]), ("13", [2, 3]), ("23", [1, 3]), ("11", [2, 1]))
+  var game = game_in_the_open()
+  game.press(:down)
+  game.send(keys)
+  expect repainted_patches(game) == patches
+
+  game.send("c")
+  expect patches.filter(number => game.app.play().shown().is_wrong(number - 1))
+    == patches.last_items(1)
+}
+
 test "Esc drops a preview, and Enter then has nothing to make" {
   var game = game_in_the_open()
   game.send("dd")
