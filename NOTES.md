@@ -3,6 +3,9 @@
 ## Open questions about the spec
 - **What is a "broken outline"?** Here it's an outer side of a wrong patch where the seabed is one color on both sides, so that she draws a line that shouldn't be there. A wrong patch among speckles draws few such lines, and one on plain sand draws many.
 - **Should progress be kept?** The spec doesn't ask for it, so the program touches no files, and every reef is open from the start.
+- **Should quitting ask first?** It doesn't. But `q` is next to `w` and `a`, which are pressed twice to move, and `q` twice in a hunt quits and loses every star. So does one `q` if the window has become too small. It could ask whenever there's something to lose.
+- **Should a number ever take a suggested patch off?** It does, as it would one that the player chose. So with 1 and 2 suggested, typing `1` `3` repaints 2 and 3. The other way is that typed numbers always replace the suggestion, and dropping a suggested patch takes two presses.
+- **May she and the hunters hide what's under them?** They do. Both cover a cell's view signs, and a hunter covers its ground too, so the color under one that never moves shows only when she previews a move onto it. The preview's `!!` is still exact. Showing it all would take larger cells, and so a larger window.
 
 ## Rules that must always hold
 1. **She stays whole.** The octopus always covers six different cells, joined side to side, and never lies on rock.
@@ -25,5 +28,5 @@
 - Aiming another move brings back the suggested patches. Of two that are suggested, the lower number counts as the older.
 - She can squeeze into a dead end that she can't leave. The game says so, and undo frees her.
 - Undo is unlimited and costs no stars, and a restart can be undone too.
-- Leaving a reef keeps its hunt until the program ends. A reef shows the most stars of any one hunt.
+- Leaving a reef keeps its hunt until the program ends. One that's over starts afresh when it's opened again, and undo brings it back. A reef shows the most stars of any one hunt.
 - In a window smaller than 80 by 24, no move can be made, since its preview might be cut off. Only q works there, and it quits.
