@@ -58,7 +58,7 @@ pub fn obey(edit play: Play, command: Command) -> Text? {
     play.now == before.now and play.past == before.past
   }
 
-  // The harm: a key that's held down never gets her caught.
+  // The harm: a key that's held down never gets her caught. App's claim covers a held Enter.
   claim if is_hunting and command is not :go | :undo | :restart {
     play.now.outcome() is not :caught
   }
