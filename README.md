@@ -21,7 +21,7 @@ A move's key previews it: the board shows where she and the hunters will be, wit
 | `1` to `6` | Put a `*` on that patch, or take off the one that it has. A third `*` replaces the oldest. 1 is her head. |
 | `c` | Try another color on the patch that has the newest `*`, or on her head if none has one. |
 | Esc, `u`, `r` | Drop the preview, undo, restart. |
-| `?`, `q` | Help, and back to the list of reefs, where `q` quits. |
+| `?`, `q` | Help, and back to the list of reefs, where `q` quits. If there's a star or anything to undo, it asks first, and only `y` quits. |
 
 A hunter's sign marks the cells in its view. It strikes when its suspicion reaches 6.
 

@@ -14,14 +14,18 @@ pub type App {
   pub readonly selected: Size = 0,
   pub readonly screen: Screen = :menu,
   pub readonly is_showing_help: Bool = false,
+  // The question covers the screen or the help, which come back when it's closed.
+  pub readonly is_asking_to_quit: Bool = false,
   // Why the last key did nothing.
   pub readonly notice: Text? = none,
 }
   claim @selected < @entries.size
   // A held Enter never gets her caught. Enter also leads back to a hunt, so a move that would end
-  // in a strike is never left waiting behind the menu or the help.
+  // in a strike is never left waiting behind the menu, the help or the question about quitting.
   claim every i, entry in @entries {
-    if would_be_caught(entry.play) { i == @selected and @screen is :hunt and not @is_showing_help }
+    if would_be_caught(entry.play) {
+      i == @selected and @screen is :hunt and not @is_showing_help and not @is_asking_to_quit
+    }
   }
 
 spec fn would_be_caught(play: Play) -> Bool {
@@ -94,13 +98,32 @@ pub fn App.close_help(edit self) {
   @is_showing_help = false
 }
 
+// Returns true if the game may end at once. If there's something to lose, it asks instead.
+pub fn App.request_quit(edit self) -> Bool {
+  claim result == every entry in old @entries { entry.best == 0 and entry.play.past.size == 0 }
+  claim result or @is_asking_to_quit
+  claim keeps_hunts(old self, self)
+  claim self == App { ..old self, entries: @entries, is_asking_to_quit: @is_asking_to_quit }
+
+  if not @entries.any(entry => entry.best > 0 or not entry.play.past.is_empty()) { return true }
+  @drop_fatal_preview()
+  @is_asking_to_quit = true
+  false
+}
+
+pub fn App.close_question(edit self) {
+  claim self == App { ..old self, is_asking_to_quit: false }
+
+  @is_asking_to_quit = false
+}
+
 fn App.drop_fatal_preview(edit self) {
   edit play = @entries[@selected].play
   if play.shown().outcome() is :caught { play.cancel() }
 }
 
 pub fn App.command(edit self, command: Command) {
-  require @screen is :hunt, not @is_showing_help
+  require @screen is :hunt, not @is_showing_help, not @is_asking_to_quit
 
   claim keeps_progress(old self, self)
 

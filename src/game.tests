@@ -1,6 +1,6 @@
 // Runs the whole interface with no terminal, a key at a time.
 import extra/term_ui as ui
-import extra/tui { Frame, Key }
+import extra/tui { Frame, Key, Mods }
 import ./app { App }
 import ./reef { Reef }
 import ./view
@@ -8,21 +8,28 @@ import ./view
 // `frame` is what's on the screen.
 pub type Game { pub readonly app: App, pub readonly frame: Frame, session: ui.Session }
 
-// Starts a hunt on this reef, in the smallest window that NOTES.md allows.
-pub fn Game.new(reef: Reef) -> Game {
+// Starts as the program does, in the smallest window that NOTES.md allows.
+pub fn Game.at_menu(reefs: [Reef]) -> Game {
   var game = Game {
-    app: App.new([reef]),
+    app: App.new(reefs),
     frame: Frame.new((80, 24)),
     session: ui.Session.new((80, 24)),
   }
 
+  game.redraw()
+  game
+}
+
+// Starts a hunt on this reef.
+pub fn Game.new(reef: Reef) -> Game {
+  var game = Game.at_menu([reef])
   game.app.dive()
   game.redraw()
   game
 }
 
-pub fn Game.press(edit self, key: Key) {
-  @session.send_event(:key(key, :plain))
+pub fn Game.press(edit self, key: Key, mods: Mods = :plain) {
+  @session.send_event(:key(key, mods))
   @redraw()
 }
 

@@ -11,7 +11,7 @@ const keys = [
   ("wasd", "squeeze: she follows her head", "c", "another color for the newest *"),
   ("e", "spread: e again for another way", "esc", "drop the preview"),
   ("space", "rest, and only repaint", "u r", "undo, restart"),
-  ("enter", "go (or a move's key again)", "q", "back to the list of reefs"),
+  ("enter", "go (or a move's key again)", "q", "back to the list, where q quits"),
 ]
 
 table notices(kind: Kind) -> Str {

@@ -34,8 +34,22 @@ test "Ctrl-C works on the help screen too" {
   expect main() == 130
 }
 
-test "the terminal is put back after SIGTERM" {
+test "with a turn to lose, y quits, and Ctrl-C ends the game whether or not it has asked" {
+  run_as_written()
+  (keys, status) = each(("qqy", 0), ("\x03", 130), ("q\x03", 130), ("qq\x03", 130))
+  Stdin.after(1s, "\rdd{keys}")
+  expect main() == status and Terminal.mode is :normal
+}
+
+test "q q quits once the only turn is undone" {
+  run_as_written()
+  Stdin.after(1s, "\rdduqq")
+  expect main() == 0
+}
+
+test "the terminal is put back after SIGTERM, even with a turn to lose or the question up" {
   run_as_written()  // If the signal were lost, the program would rightly keep running.
+  Stdin.after(500ms, each("", "\rdd", "\rddqq"))
   Signals.after(1s, :term)
   _ = main()
   expect Terminal.mode is :normal and Signals.exit_signal == :term

@@ -4,6 +4,7 @@ import ./app { App }
 import ./board
 import ./dashboard
 import ./palette
+import ./quit
 import ./stars { stars_text }
 
 const tagline = "Sneak out, eat every crab and get home, with a skin that can't keep up."
@@ -35,7 +36,7 @@ pub fn show(edit app: App) {
 
   dashboard.keys([("↑↓", "choose"), ("enter", "hunt"), ("?", "help"), ("q", "quit")])
   if ui.is_pressed(:enter) { app.dive() }
-  if ui.is_pressed(:char('q')) { ui.quit() }
+  quit.handle_q(edit app)
 }
 
 fn reef_list(edit app: App) {

@@ -6,6 +6,7 @@ import ./controls
 import ./dashboard
 import ./help
 import ./menu
+import ./quit
 
 pub const columns = 80
 pub const rows = 24
@@ -13,8 +14,10 @@ pub const rows = 24
 // This runs again after every key, so it changes the state only inside a handler.
 pub fn show(edit app: App) {
   ui.with_size((width, height) => {
+    if app.is_asking_to_quit { return quit.question(edit app) }
+
     // Part of a preview could be cut off in a smaller window, so no move can be made there.
-    if width < columns or height < rows { return too_small() }
+    if width < columns or height < rows { return too_small(edit app) }
     ui.column(
       height: :fill,
       padding: ((width - columns) / 2, (height - rows) / 2),
@@ -43,9 +46,9 @@ fn help_screen(edit app: App) {
   })
 }
 
-fn too_small() {
+fn too_small(edit app: App) {
   ui.text("Please make the window at least {columns} by {rows}, or press q to quit.")
-  if ui.is_pressed(:char('q')) { ui.quit() }
+  quit.handle_q(edit app)
 }
 
 fn hunt_screen(edit app: App) {

@@ -1,0 +1,138 @@
+import extra/tui { Key, Mods }
+import ./fixtures { reef_of, sand, sentry, stripes }
+import ./game { Game, keyboard }
+import ./reefs
+import ./routes { keys_for, routes }
+
+const up = "\x1b[A"
+const down = "\x1b[B"
+const full_size = (80, 24)
+const too_small = (70, 20)
+
+fn Game.is_asking(self) -> Bool {
+  words = @frame.text().words().list().join(" ")
+  words.contains("stars and hunts will be lost") and words.contains("y to quit") and not @has_quit()
+}
+
+fn game_after(keys: Str) -> Game {
+  var game = Game.at_menu(reefs.all())
+  game.send(keys)
+  game
+}
+
+// First Crab has its stars, and nothing to undo.
+fn win_and_undo() -> Text { "\r{keys_for(routes[0])}{"u".repeat(routes[0].size)}" }
+
+test "with nothing to lose, q quits at once" {
+  var game = game_after(each("", "\rdduq", "\rdq", "\rrq"))
+  game.resize(each(full_size, too_small))
+  expect not game.has_quit()
+
+  game.send("q")
+  expect game.has_quit()
+}
+
+test "after a turn, q leads to the list, asks and goes back, and only y quits" {
+  var game = game_after("\rddq")
+  list = game.frame.text()
+  expect list.contains("Reefs")
+
+  game.send("q")
+  expect game.is_asking()
+
+  game.send("q")
+  expect game.frame.text() == list
+
+  game.send("\r")
+  expect game.frame.text().contains("Turn 1,")
+
+  game.send("qq")
+  expect game.is_asking()
+
+  game.send("y")
+  expect game.has_quit()
+}
+
+test "q asks about a star, a turn or a restart, whichever reef has it" {
+  var game = game_after(each(win_and_undo(), "\rdd", "\rddr") + "q" + each("", down))
+  game.resize(each(full_size, too_small, (20, 6)))
+  game.send("q")
+  expect game.is_asking()
+
+  game.send("y")
+  expect game.has_quit()
+}
+
+test "any other key closes the question, and does nothing else" {
+  // It's asked over the list, over a hunt with a preview, over a notice and over the help.
+  (keys, size) =
+    each(("dddq", full_size), ("ddd", too_small), ("dda", too_small), ("ddd?", too_small))
+  var game = game_after("\r{keys}")
+  game.resize(size)
+  before = game.app
+  screen = game.frame.text()
+  presses = keyboard().filter(key => key != :char('y')).map(key => (key, Mods.plain))
+    + [(Key.char('y'), Mods.ctrl), (Key.tab, Mods.shift), (Key.down, Mods.ctrl)]
+  for (key, mods) in presses {
+    game.send("q")
+    expect game.is_asking()
+
+    game.press(key, mods)
+    expect game.app == before and game.frame.text() == screen and not game.has_quit()
+  }
+}
+
+test "the list still works after the question" {
+  expect game_after("\rddq{down}qq{down}{down}{up}").app.selected == 2
+}
+
+test "the question stays up when the window is resized" {
+  var game = game_after("\rddqq")
+  for size in [too_small, (120, 40), (79, 24), full_size] {
+    game.resize(size)
+    expect game.is_asking()
+  }
+}
+
+test "holding Enter to close the question doesn't get her caught" {
+  var game = Game(reef_of(stripes, [sentry(:shark)]))
+  game.send("  {down}12")
+  expect game.frame.text().contains("Enter would get her caught!")
+
+  game.resize(too_small)
+  game.send("q")
+  expect game.is_asking()
+
+  game.resize(full_size)
+  expect game.is_asking()
+
+  game.send("\r".repeat(5))
+  expect game.app.play().now.turns == 1 and game.frame.text().contains("A hint.")
+}
+
+type Step = q | enter | shrink | restore
+
+test "with something to lose, no run of q and Enter ends the game" (steps: List<Step>) {
+  var game = Game.at_menu([reef_of(stripes, [sentry(:shark)]), reef_of(sand)])
+
+  // A turn, a restart, a strike that's previewed, and one that has happened.
+  game.send("\r" + each("  ", "  r", "  {down}12", "{down}12\r"))
+  for step in steps {
+    match step {
+      :q => game.press(:char('q'))
+      :enter => game.press(:enter)
+      :shrink => game.resize(too_small)
+      :restore => game.resize(full_size)
+    }
+
+    expect not game.has_quit()
+  }
+}
+
+test "after a win, no run of q and Enter ends the game" {
+  var game = game_after(each("\r{keys_for(routes[0])}", win_and_undo()))
+  for _ in 0..4 {
+    game.send(each("q", "\r"))
+    expect not game.has_quit()
+  }
+}
