@@ -26,7 +26,7 @@
 - A move that would get her caught can be made only with Enter, so that a held key can't do it. Opening the menu, the help or the question about quitting drops its preview, since Enter also leads back from those. Any other preview is kept.
 - Keys count the same however quickly they come. So Alt with a letter is Esc and then that letter, since a terminal sends them alike.
 - While the `*`s are the game's suggestion, a number drops them all and puts one on that patch alone, in the color of the ground that it lands on, even if it was suggested. `c` keeps them, and recolors the newest. After either key they're the player's own.
-- Aiming another move or another spread brings back the suggestion, and a visit to the menu or the help doesn't. Of two patches that are suggested, the lower number counts as the older.
+- Aiming another move or another spread brings back the suggestion, as does `e` when there's only one way to spread. A visit to the menu, the help or the question doesn't. Of two patches that are suggested, the lower number counts as the older.
 - She can squeeze into a dead end that she can't leave. The game says so, and undo frees her.
 - Undo is unlimited and costs no stars, and a restart can be undone too.
 - Leaving a reef keeps its hunt until the program ends. One that's over starts afresh when it's opened again, and undo brings it back. A reef shows the most stars of any one hunt.

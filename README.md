@@ -18,8 +18,8 @@ A move's key previews it: the board shows where she and the hunters will be, wit
 | `w` `a` `s` `d` | Squeeze: her head moves, and the rest follows it in a line. |
 | `e` | Spread into a block beside her head. `e` again tries another way, and Enter goes. |
 | space | Rest, and only repaint. |
-| `1` to `6` | Put a `*` on that patch, or take off the one that it has. A third `*` replaces the oldest. 1 is her head. |
-| `c` | Try another color on the patch that has the newest `*`, or on her head if none has one. |
+| `1` to `6` | Drop the suggested `*`s, and put one on that patch alone. 1 is her head. After that the `*`s are your own: a number adds or removes one, and a third replaces the oldest. Aiming another move brings back the suggestion. |
+| `c` | Try another color on the patch that has the newest `*`, or on her head if none has one. Suggested `*`s stay, and become your own. |
 | Esc, `u`, `r` | Drop the preview, undo, restart. |
 | `?`, `q` | Help, and back to the list of reefs, where `q` quits. If there's a star or anything to undo, it asks first, and only `y` quits. |
 

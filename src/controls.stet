@@ -1,7 +1,7 @@
 // What each key does during a hunt.
 import extra/tui { Key }
 import ./body { Move, Patch }
-import ./play { Play }
+import ./play { Play, is_number_obeyed }
 
 pub type Command =
   | aim(Move)
@@ -78,7 +78,8 @@ pub fn obey(edit play: Play, command: Command) -> Text? {
   }
 
   claim if is_hunting and command is :toggle_stroke(patch) {
-    play.is_repainting(patch) != before.is_repainting(patch)
+    play.is_repainting(patch) == (before.is_suggesting() or not before.is_repainting(patch))
+      and is_number_obeyed(before, play, patch)
   }
 
   // A notice takes the preview's line on the screen, so there's never both.

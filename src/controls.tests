@@ -124,8 +124,18 @@ test "aiming another move brings back the suggested patches" {
   expect repainted_patches(game) == [1, 2]
 }
 
-test "a number takes off a suggested patch's *, and c goes to the newest that's left" {
-  (keys, patches) = each(("1", [2]), ("13", [2, 3]), ("23", [1, 3]), ("11", [2, 1]))
+test "a number replaces the suggestion, the next add or remove a *, and c goes to the newest" {
+  (keys, patches) = each(
+    ("1", [1]),
+    ("5", [5]),
+    ("13", [1, 3]),
+    ("23", [2, 3]),
+    ("21", [2, 1]),
+    ("121", [2]),
+    ("1134", [3, 4]),
+    ("136", [3, 6]),
+  )
+
   var game = game_in_the_open()
   game.press(:down)
   game.send(keys)
@@ -134,6 +144,71 @@ test "a number takes off a suggested patch's *, and c goes to the newest that's 
   game.send("c")
   expect patches.filter(number => game.app.play().shown().is_wrong(number - 1))
     == patches.last_items(1)
+}
+
+test "two different numbers over a suggestion repaint just those two patches" {
+  (first, second) = (each(0..6), each(0..6))
+  if first == second { return }
+  var game = game_in_the_open(), skin = copy game.app.play().now.skin
+  game.press(:down)
+  game.send("{first + 1}{second + 1}\r")
+  for patch in [first, second] { skin[patch] = game.app.play().now.ground_under(patch) }
+  expect game.app.play().now.skin == skin and game.app.play().now.wrong_patches().size == 4
+}
+
+test "another spread brings back the suggestion, which a number then replaces" {
+  // The third spread is the first that takes patches onto another color.
+  var game = game_in_the_open(), untouched = game_in_the_open()
+  game.send("ee56e")
+  untouched.send("eee")
+  expect game.app == untouched.app and repainted_patches(game).size == 2
+
+  game.send("1")
+  expect repainted_patches(game) == [1]
+}
+
+test "a visit to the menu or the help changes neither the *s nor whose they are" {
+  (keys, patches) = each(("", [3]), ("5", [5, 3]), ("c", [2, 3]))
+  var game = game_in_the_open()
+  game.press(:down)
+  game.send(keys + each("q\r", "??") + "3")
+  expect repainted_patches(game) == patches
+}
+
+test "at the crossing, 1 3 means 1 and 3, until another move is aimed" {
+  var game = Game.at_the_crossing()
+  expect repainted_patches(game) == [1, 2]
+
+  game.send("13")
+  expect repainted_patches(game) == [1, 3] and game.frame.text().contains(": 2 4 5 6 stand out.")
+  expect game.app.play().shown().hunters.map(hunter => hunter.noticed.sum()) == [4, 2]
+
+  game.send("6")
+  expect repainted_patches(game) == [3, 6]
+
+  game.press(:up)
+  game.press(:down)
+  expect repainted_patches(game) == [1, 2]
+}
+
+test "at the crossing, c recolors a typed number's patch" {
+  var game = Game.at_the_crossing()
+  game.send("1c")
+  expect repainted_patches(game) == [1] and game.app.play().shown().skin[0] == :dark_weed
+}
+
+test "at the crossing, c makes the suggestion the player's own" {
+  var game = Game.at_the_crossing()
+  game.send("c3")
+  skin = game.app.play().shown().skin
+  expect repainted_patches(game) == [2, 3] and skin[1] == :pale_sand and skin[2] == :dark_coral
+}
+
+test "at the crossing, 1 1 leaves no *" {
+  var game = Game.at_the_crossing()
+  game.send("11")
+  expect repainted_patches(game).is_empty()
+  expect game.frame.text().contains("Enter would get her caught!")
 }
 
 test "Esc drops a preview, and Enter then has nothing to make" {

@@ -3,15 +3,17 @@ import extra/term_ui as ui
 import extra/tui { Frame, Key, Mods }
 import ./app { App }
 import ./reef { Reef }
+import ./reefs
+import ./routes { keys_for }
 import ./view
 
 // `frame` is what's on the screen.
 pub type Game { pub readonly app: App, pub readonly frame: Frame, session: ui.Session }
 
 // Starts as the program does, in the smallest window that NOTES.md allows.
-pub fn Game.at_menu(reefs: [Reef]) -> Game {
+pub fn Game.at_menu(listed: [Reef]) -> Game {
   var game = Game {
-    app: App.new(reefs),
+    app: App.new(listed),
     frame: Frame.new((80, 24)),
     session: ui.Session.new((80, 24)),
   }
@@ -25,6 +27,14 @@ pub fn Game.new(reef: Reef) -> Game {
   var game = Game.at_menu([reef])
   game.app.dive()
   game.redraw()
+  game
+}
+
+// Along the Stripe, after five glides east, with a glide south previewed. 1 and 2 are suggested.
+pub fn Game.at_the_crossing() -> Game {
+  var game = Game(reefs.all()[1])
+  game.send(keys_for(">>>>>"))
+  game.press(:down)
   game
 }
 

@@ -7,7 +7,7 @@ import ./palette
 import ./senses { Kind }
 
 const keys = [
-  ("←↑↓→", "glide: all of her moves a cell", "1-6", "add or remove a patch's *"),
+  ("←↑↓→", "glide: all of her moves a cell", "1-6", "add or remove a * of your own"),
   ("wasd", "squeeze: she follows her head", "c", "another color for the newest *"),
   ("e", "spread: e again for another way", "esc", "drop the preview"),
   ("space", "rest, and only repaint", "u r", "undo, restart"),
@@ -24,7 +24,7 @@ pub fn show() {
   ui.panel("How to hunt", height: :fill, gap: 1, padding: (1, 0), () => {
     ui.text(
       "Cover every crab, and then get home. Her six patches carry their colors along, and only two can be repainted in a turn. "
-        + "Every move is previewed with a * on the two that need it most. You can choose others by number (1 is her head), and a third * replaces the oldest."
+        + "Every move is previewed with a * on the two that need it most. Type a number (1 is her head) to drop those and choose your own. A third * replaces the oldest."
     )
 
     ui.column(key_table)

@@ -82,7 +82,7 @@ test "no key makes a move while the help hides its preview" {
 
 test "holding Enter to come back from the menu or the help doesn't get her caught" {
   var game = Game(reef_of(stripes, [sentry(:shark)]))
-  game.send("{down}12")
+  game.send("{down}11")
   expect game.frame.text().contains("Enter would get her caught!")
 
   game.send(each("q", "?"))
@@ -92,7 +92,7 @@ test "holding Enter to come back from the menu or the help doesn't get her caugh
 
 test "a hunt that ended in a strike starts afresh when it's opened again" {
   var game = Game(reef_of(stripes, [sentry(:shark)]))
-  game.send("{down}12\r")
+  game.send("{down}11\r")
   expect game.app.play().now.outcome() is :caught
 
   game.send("q\r")

@@ -7,8 +7,11 @@ import ./hunt { Hunt, Plan, Refusal }
 import ./reef { Reef }
 import ./skin { Stroke, max_strokes }
 
+// Whose choice a plan's strokes are.
+pub type Chooser = game | player
+
 // A plan, and the hunt as that plan would leave it.
-pub data Preview { plan: Plan, hunt: Hunt }
+pub data Preview { plan: Plan, hunt: Hunt, chosen_by: Chooser }
 
 pub type Play {
   pub readonly now: Hunt,
@@ -32,19 +35,25 @@ pub fn Play.is_repainting(self, patch: Patch) -> Bool {
   @preview is some(preview) and preview.plan.strokes.any(stroke => stroke.patch == patch)
 }
 
+pub fn Play.is_suggesting(self) -> Bool { @preview is some(preview) and preview.chosen_by is :game }
+
 // Previews a move with the suggested strokes. If it's refused, nothing is aimed any more.
 pub fn Play.aim(edit self, move: Move) {
   claim @now == old @now and @past == old @past
-  claim if succeeds { @aimed_move() == some(move) } else { @preview is none }
+  claim if succeeds { @aimed_move() == some(move) and @is_suggesting() } else { @preview is none }
 
   @cancel()
-  @set_plan(suggested_plan(@now, move))
+  @set_plan(suggested_plan(@now, move), :game)
 }
 
 // Aims the next spread that has room, beginning with the one that moves her least.
 pub fn Play.aim_next_spread(edit self) {
   claim @now == old @now and @past == old @past
-  claim if succeeds { @aimed_move() is some(:spread(_)) } else { @preview is none }
+  claim if succeeds {
+    @aimed_move() is some(:spread(_)) and @is_suggesting()
+  } else {
+    @preview is none
+  }
 
   body = @now.body
   var fans = Fan.all().filter(fan => @now.reef.has_room_for(Body.spread_from(body.head(), fan)))
@@ -55,13 +64,59 @@ pub fn Play.aim_next_spread(edit self) {
   @aim(:spread(fans[if last_aimed is some(at) { (at + 1) % fans.size } else { 0 }]))
 }
 
-// Has a patch repainted to match the ground that it lands on, or no longer repainted if it was
-// going to be. A third stroke takes the place of the oldest. With no move aimed, she rests.
+// What typing a patch's number does to a move that's aimed: the move stays, and its strokes become
+// the player's own.
+pub spec fn is_number_obeyed(before: Play, after: Play, patch: Patch) -> Bool {
+  was = before.preview else return true
+  preview = after.preview else return false
+  typed = Stroke { patch, color: was.hunt.ground_under(patch) }
+  preview.chosen_by is :player
+    and preview.plan.move == was.plan.move
+    and if was.chosen_by is :game {
+      preview.plan.strokes == [typed]
+    } else if before.is_repainting(patch) {
+      preview.plan.strokes == was.plan.strokes.filter(stroke => stroke.patch != patch)
+    } else {
+      preview.plan.strokes == was.plan.strokes.last_items(1) + [typed]
+    }
+}
+
+// **Typed numbers are obeyed.** Two over a suggestion repaint just those two patches, each in the
+// color of the ground that it's shown on.
+pub proof fn two_numbers_mean_those_two(
+  play: Play,
+  between: Play,
+  typed: Play,
+  first: Patch,
+  second: Patch,
+) {
+  require play.is_suggesting(), first != second
+  require is_number_obeyed(play, between, first), is_number_obeyed(between, typed, second)
+
+  claim every patch: Patch {
+    typed.is_repainting(patch) == (patch == first or patch == second)
+  }
+
+  claim typed.preview is some(preview)
+    and preview.plan.strokes == [
+      Stroke { patch: first, color: play.shown().ground_under(first) },
+      Stroke { patch: second, color: between.shown().ground_under(second) },
+    ]
+}
+
+// Has a patch repainted to match the ground that it lands on, or no longer repainted if the player
+// had chosen it. Any suggested strokes are dropped first, and a third stroke takes the place of the
+// oldest. With no move aimed, she rests.
 pub fn Play.toggle_stroke(edit self, patch: Patch) {
   claim @now == old @now and @past == old @past
   claim succeeds == (@now.outcome() is :hunting)
   claim if succeeds { @aimed_move() == some((old self).aimed_move() else :rest) }
-  claim if succeeds { @is_repainting(patch) != (old self).is_repainting(patch) }
+  claim not @is_suggesting()
+  claim is_number_obeyed(old self, self, patch)
+  claim if succeeds and not (old self).is_suggesting() {
+    @is_repainting(patch) != (old self).is_repainting(patch)
+  }
+
   claim if succeeds and @is_repainting(patch) {
     @shown().skin[patch] == (old self).shown().ground_under(patch)
   }
@@ -70,36 +125,41 @@ pub fn Play.toggle_stroke(edit self, patch: Patch) {
     if other != patch and @is_repainting(other) { (old self).is_repainting(other) }
   }
 
-  plan = @plan_or_rest()
+  var plan = @plan_or_rest()
+  if @is_suggesting() { plan.strokes = [] }
   var strokes = plan.strokes.filter(stroke => stroke.patch != patch)
   if strokes.size == plan.strokes.size {
     if strokes.size == max_strokes { strokes.remove(0) }
     strokes.push(Stroke { patch, color: @shown().ground_under(patch) })
   }
 
-  @set_plan(Plan { move: plan.move, strokes })
+  @set_plan(Plan { move: plan.move, strokes }, :player)
 }
 
 // Gives the newest stroke the next color, as when she dresses for ground that's still ahead.
-// If there's no stroke, it begins with her head.
+// If there's no stroke, it begins with her head. Suggested strokes are kept, as the player's own.
 pub fn Play.cycle_color(edit self) {
   claim @now == old @now and @past == old @past
   claim succeeds == (@now.outcome() is :hunting)
   claim if succeeds { @aimed_move() == some((old self).aimed_move() else :rest) }
+  claim not @is_suggesting()
+  claim every patch: Patch {
+    if (old self).is_repainting(patch) { @is_repainting(patch) }
+  }
 
   plan = @plan_or_rest()
   var strokes = copy plan.strokes
   newest = strokes.pop() else Stroke { patch: 0, color: @shown().skin[0] }
   strokes.push(Stroke { ..newest, color: Color.all[(Int(newest.color) + 1) % Color.all.size] })
-  @set_plan(Plan { move: plan.move, strokes })
+  @set_plan(Plan { move: plan.move, strokes }, :player)
 }
 
 fn Play.plan_or_rest(self) -> Plan { @preview?.plan else Plan { move: :rest } }
 
-fn Play.set_plan(edit self, take plan: Plan) {
+fn Play.set_plan(edit self, take plan: Plan, chosen_by: Chooser) {
   @cancel()
   hunt = @now.after(plan)
-  @preview = Preview { plan, hunt }
+  @preview = Preview { plan, hunt, chosen_by }
 }
 
 pub fn Play.cancel(edit self) { @preview = none }

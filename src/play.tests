@@ -33,7 +33,7 @@ test "a refused move doesn't leave the one before it aimed" {
 test "choosing a third patch drops the oldest, and choosing one again drops that" {
   var play = play_on(stripes)
   play.aim(:glide(:south))
-  play.toggle_stroke(4)
+  for patch in [0, 1, 4] { play.toggle_stroke(patch) }
   expect play.strokes() == [(1, :dark_weed), (4, :pale_coral)]
 
   play.toggle_stroke(1)

@@ -95,8 +95,8 @@ test "the question stays up when the window is resized" {
 }
 
 test "holding Enter to close the question doesn't get her caught" {
-  var game = Game(reef_of(stripes, [sentry(:shark)]))
-  game.send("  {down}12")
+  var game = Game.at_the_crossing()
+  game.send("11")
   expect game.frame.text().contains("Enter would get her caught!")
 
   game.resize(too_small)
@@ -107,7 +107,8 @@ test "holding Enter to close the question doesn't get her caught" {
   expect game.is_asking()
 
   game.send("\r".repeat(5))
-  expect game.app.play().now.turns == 1 and game.frame.text().contains("A hint.")
+  expect game.app.play().now.turns == 5 and game.app.play().now.outcome() is :hunting
+  expect game.app.play().preview is none and game.frame.text().contains("Turn 5,")
 }
 
 type Step = q | enter | shrink | restore
@@ -116,7 +117,7 @@ test "with something to lose, no run of q and Enter ends the game" (steps: List<
   var game = Game.at_menu([reef_of(stripes, [sentry(:shark)]), reef_of(sand)])
 
   // A turn, a restart, a strike that's previewed, and one that has happened.
-  game.send("\r" + each("  ", "  r", "  {down}12", "{down}12\r"))
+  game.send("\r" + each("  ", "  r", "  {down}11", "{down}11\r"))
   for step in steps {
     match step {
       :q => game.press(:char('q'))

@@ -37,10 +37,10 @@ test "a preview names the patches that will stand out, and who will notice them"
 
 test "a preview warns of a strike, and the longest lines fit" {
   reef = reef_of(stripes, [sentry(:shark), sentry(:shark), sentry(:moray), sentry(:shark)])
-  expect screen_after(reef, "{down}12")
+  expect screen_after(reef, "{down}11")
     .contains("1 2 3 4 5 6 stand out. Enter would get her caught!")
-  expect not screen_after(reef, "{down}12").contains("…")
-  expect screen_after(reef, "{down}12\r").contains("Caught!")
+  expect not screen_after(reef, "{down}11").contains("…")
+  expect screen_after(reef, "{down}11\r").contains("Caught!")
 }
 
 test "she's told when only undoing can free her" {
