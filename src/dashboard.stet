@@ -3,7 +3,8 @@ import extra/term_ui as ui
 import extra/tui { Run, Style }
 import ./board
 import ./body { Body, Move, Patch }
-import ./hunter { Hunter, strike_level }
+import ./hunt { Hunt }
+import ./hunter { strike_level }
 import ./palette
 import ./play { Play, Preview }
 import ./stars { stars_for, stars_text }
@@ -50,7 +51,7 @@ pub fn below(play: Play, notice: Text?) {
     for first in 0..hunters.size by hunters_per_row {
       ui.row(() => {
         for index in first..min(first + hunters_per_row, hunters.size) {
-          line(hunter_runs(index, hunters[index]), :fill)
+          line(hunter_runs(play.shown(), index), :fill)
         }
       })
     }
@@ -120,7 +121,9 @@ fn describe(move: Move) -> Text {
   }
 }
 
-fn numbers(patches: [Patch]) -> Text { patches.map(patch => "{patch + 1}").join(" ") }
+fn numbers(patches: [Patch], separator: Str = " ") -> Text {
+  patches.map(patch => "{patch + 1}").join(separator)
+}
 
 // What a patch wears, beside the ground that's under it.
 fn patch_runs(play: Play, patch: Patch) -> List<Run> {
@@ -134,7 +137,10 @@ fn patch_runs(play: Play, patch: Patch) -> List<Run> {
   ]
 }
 
-fn hunter_runs(index: Size, hunter: Hunter) -> List<Run> {
+// This has half a row, so there's no room for spaces between the numbers of the patches in view.
+fn hunter_runs(hunt: Hunt, index: Size) -> List<Run> {
+  hunter = hunt.hunters[index]
+  seen = hunt.patches_seen_by(hunter)
   kind = hunter.patrol.kind
   filled = min(hunter.suspicion, strike_level)
   [
@@ -144,5 +150,6 @@ fn hunter_runs(index: Size, hunter: Hunter) -> List<Run> {
     run("■".repeat(filled), palette.warning),
     run("□".repeat(strike_level - filled), palette.muted),
     run(if hunter.is_staring() { " +{hunter.noticed.sum()}" } else { "" }, palette.warning),
+    run(if seen.is_empty() { "" } else { " [{numbers(seen, "")}]" }),
   ]
 }

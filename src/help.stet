@@ -61,6 +61,7 @@ fn hunters() {
 
 fn legend() {
   ui.label("Below the reef, each patch's color is shown beside the ground under it.")
+  ui.label("A hunter's line ends with the patches in its view: [124] is 1, 2 and 4.")
   ui.styled_text([
     Run { text: "!!", style: palette.alarm },
     Run { text: " stands out   ≠≠ wrong, but unnoticed   * repainted   ≈≈ a hunter's round" },

@@ -73,6 +73,22 @@ pub fn Hunt.stands_out(self, patch: Patch) -> Bool {
   @hunters.any(hunter => hunter.noticed[patch] > 0)
 }
 
+// **A hunter's line lists exactly the patches in its view,** whether they match or not.
+pub fn Hunt.patches_seen_by(self, hunter: Hunter) -> List<Patch> {
+  claim every patch: Patch {
+    result.has(patch) == can_see(
+      @reef.seabed,
+      hunter.patrol.round[hunter.step],
+      hunter.patrol.range,
+      @body.spots[patch],
+    )
+  }
+
+  claim every i in 1..result.size { result[i - 1] < result[i] }
+
+  Body.patches().filter(patch => hunter.sees(@reef.seabed, @body.spots[patch]))
+}
+
 // She has squeezed into a dead end, and can only rest.
 pub fn Hunt.is_wedged(self) -> Bool {
   not Move.all_but_rest()

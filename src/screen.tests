@@ -231,14 +231,20 @@ fn check_row_of_patches(line: Strip, truth: Truth) {
   expect drawn == fills
 }
 
-fn check_meters(lines: [Strip], hunters: [Hunter]) {
+fn check_meters(lines: [Strip], hunt: Hunt) {
   var meters = List<Text>()
-  for index, hunter in hunters {
+  for index, hunter in hunt.hunters {
     kind = hunter.patrol.kind
     sense = ["color", "brightness", "outline"][Int(kind)]
     bar = [1, 2, 3, 4, 5, 6].map(level => if hunter.suspicion >= level { "■" } else { "□" })
     gain = if hunter.noticed.sum() > 0 { " +{hunter.noticed.sum()}" } else { "" }
-    meters.push("{Char("ABCD"[index])}{sign_of(kind)} {kind.name} {sense} {bar.join("")}{gain}")
+    var seen = ""
+    for patch, spot in hunt.body.spots {
+      if model.sees(hunt.reef, hunter.patrol, hunter.pose(), spot) { seen.add_int(patch + 1) }
+    }
+
+    name = "{Char("ABCD"[index])}{sign_of(kind)} {kind.name} {sense}"
+    meters.push("{name} {bar.join("")}{gain}{if seen.is_empty() { "" } else { " [{seen}]" }}")
   }
 
   expect lines.map(line => line.words()).join(" ").trim() == meters.join(" ")
@@ -266,7 +272,7 @@ fn check_screen(game: Game) -> Hunt {
   }
 
   check_row_of_patches(lines[20], truth)
-  check_meters(lines[21..23], truth.hunt.hunters)
+  check_meters(lines[21..23], truth.hunt)
   truth.hunt
 }
 

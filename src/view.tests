@@ -4,9 +4,11 @@ import ./fixtures { reef_of, sand, sentry, stripes }
 import ./body
 import ./game { Game, keyboard }
 import ./grid
+import ./patrol { Patrol }
 import ./reef { Reef }
 import ./reefs
 import ./routes { keys_for, routes }
+import ./senses { Kind }
 
 const down = "\x1b[B"
 const right = "\x1b[C"
@@ -41,6 +43,35 @@ test "a preview warns of a strike, and the longest lines fit" {
     .contains("1 2 3 4 5 6 stand out. Enter would get her caught!")
   expect not screen_after(reef, "{down}11").contains("…")
   expect screen_after(reef, "{down}11\r").contains("Caught!")
+}
+
+fn hunters_row(game: Game) -> Text { game.frame.text().lines()[21].words().list().join(" ") }
+
+test "a hunter's line lists the patches in its view, whether they match or not" {
+  expect hunters_row(Game(reefs.all()[1])) == "A● wrasse color □□□□□□ B● wrasse color □□□□□□"
+
+  var game = Game.at_the_crossing()
+  expect hunters_row(game) == "A● wrasse color ■■■■□□ +4 [123456] B● wrasse color ■□□□□□ +1 [124]"
+
+  game.press(:escape)
+  expect hunters_row(game) == "A● wrasse color □□□□□□ [12346] B● wrasse color □□□□□□ [12345]"
+}
+
+test "four hunters that each see and notice all six patches fit, with a gap between them" {
+  (kind, rest) = each(
+    (Kind.wrasse, "● wrasse color ■■■■■■ +6 [123456]"),
+    (Kind.shark, "◐ shark brightness ■■■■■■ +6 [123456]"),
+    (Kind.moray, "◇ moray outline ■■■■■■ +10 [123456]"),
+  )
+
+  // She glides off dark weed without repainting. They only turn to look once she's in open sand.
+  patrol = Patrol.new(kind, 7, grid.Spot { x: 7, y: 3 }, "eeewe")
+  map = "WWW.....\nWWW.....\n" + sand
+  keys = "{down}11\r".repeat(3) + "{right}11"
+  lines = screen_after(reef_of(map, List.filled(4, patrol)), keys)
+    .lines()
+    .map(line => Text(line.trim_end()))
+  expect lines[21] == "A{rest.pad_end(39)}B{rest}" and lines[22] == "C{rest.pad_end(39)}D{rest}"
 }
 
 test "she's told when only undoing can free her" {
