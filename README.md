@@ -23,7 +23,7 @@ A move's key previews it: the board shows where she and the hunters will be, wit
 | Esc, `u`, `r` | Drop the preview, undo, restart. |
 | `?`, `q` | Help, and back to the list of reefs, where `q` quits. If there's a star or anything to undo, it asks first, and only `y` quits. |
 
-A hunter's sign marks the cells in its view. It strikes when its suspicion reaches 6. Its line below the board ends with the patches in its view, whether they match or not: `[124]` is 1, 2 and 4.
+A hunter's sign marks the cells in its view. It strikes when its suspicion reaches 6. Its line below the board ends with the patches in its view, whether they match or not: `[124]` is 1, 2 and 4. On the board, the ground that's under a hunter shows beside its letter.
 
 | Hunter | Gains 1 suspicion for |
 |-|-|

@@ -22,14 +22,11 @@ pub fn draw(edit frame: Frame, play: Play) {
 
   for hunter in hunt.hunters { draw_view_and_round(edit frame, hunt.reef.seabed, hunter) }
   for index, hunter in hunt.hunters {
-    put(
-      edit frame,
-      hunter.pose().spot,
-      0,
-      1,
-      " {hunter_letter(index)}  ",
-      palette.hunter(hunter.patrol.kind),
-    )
+    // The letter takes half of the row, so that the ground shows beside it. The den has none to
+    // show.
+    spot = hunter.pose().spot
+    label = " {hunter_letter(index)}{if spot == hunt.reef.den { "  " } else { "" }}"
+    put(edit frame, spot, 0, 1, label, palette.hunter(hunter.patrol.kind))
   }
 
   for crab in hunt.crabs { put(edit frame, crab, 0, 1, "V°°V", palette.crab) }

@@ -13,7 +13,7 @@ test "the board shows her outline, a crab, a hunter and its view" {
     ╭5───4───◉◉╮.   .   . ◐ . ◐ .
     │          │  .   .   .   . V°°V
     │6   3   2 │.   .   . ◐ . ◐ <◐><
-    ╰──────────╯  .   .   .   .  A
+    ╰──────────╯  .   .   .   .  A.
     .   .   .   .   .   . ◐ . ◐ .
       .   .   .   .   .   .   .   .
     .   .   .   .   .   . ◐ .   .
@@ -28,7 +28,7 @@ test "a preview marks which patches are repainted, stand out or are merely wrong
     "   "●  ╭●─╮"●  "●  "●  "●  "
       "   " home  "   "   "   " V°°V
     ╭5───4───◉◉╮-●  -●  -●  -●  <●><
-    │≠≠  !!   *│  -   -   -   -  A
+    │≠≠  !!   *│  -   -   -   -  A-
     │6   3   2 │"●  "●  "●  "●  "
     ╰≠≠──!!───*╯  "   "   "   "   "
     -   -●  -●  -●  -●  -●  -   -
@@ -42,6 +42,14 @@ test "a hunter that's right above a patch doesn't hide its mark" {
   play.aim(:glide(:south))
   rows = picture(play).lines().map(line => Text(line))
   expect rows[4].starts_with("><●>") and rows[5].starts_with("╰!!─")
+}
+
+test "a hunter above the den keeps its letter" {
+  above = Patrol.new(:wrasse, 3, Spot { x: 2, y: 0 }, "n")
+  var play = Play.new(Frozen.of(reef_of(sand, [above])))
+  play.aim(:glide(:south))
+  rows = picture(play).lines().map(line => Text(line))
+  expect rows[0].starts_with(`.   .   /●●\.`) and rows[1].starts_with("  .   .  A    .")
 }
 
 fn picture_after_squeezing(directions: [Direction]) -> Text {

@@ -48,7 +48,7 @@ fn key_table() {
 
 fn hunters() {
   ui.text(
-    "A hunter's sign marks the cells in its view. Its suspicion fades by 1 on a quiet turn, and at {strike_level} it strikes. It gains 1 for:"
+    "A hunter's sign marks its view, and its ground shows beside its letter. Its suspicion fades by 1 on a quiet turn, and at {strike_level} it strikes. It gains 1 for:"
   )
 
   for kind in Kind.all {

@@ -120,3 +120,13 @@ test "however quickly keys arrive, each does what it would do alone" (seed: u64)
   frame = session.render((edit provider) => with ui.View = edit provider { view.show(edit app) })
   expect last_screen() == frame.text()
 }
+
+test "with NO_COLOR, the ground under each hunter shows by its texture" {
+  run_as_written()
+  Env.vars["TERM"] = "xterm-256color"
+  Env.vars["NO_COLOR"] = "1"
+  Stdin.after(1s, bytes_of(:down).repeat(4) + "\r")
+  screen = last_screen()
+  expect screen.contains("Moray's Garden") and not Stdout.out.contains("48;5;")
+  expect [" A:", " B:", " C."].all(cell => screen.contains(cell))
+}

@@ -149,7 +149,10 @@ fn check_bottom_row(bottom: Strip, truth: Truth, spot: Spot) {
   } else if spot == hunt.reef.den {
     expect bottom.text() == "home"
   } else if hunt.hunters.find_where(hunter => hunter.pose().spot == spot) is some(index) {
-    expect bottom.text() == [" A  ", " B  ", " C  ", " D  "][index]
+    color = truth.ground(spot) else panic("a hunter is on rock")
+    own = palette.hunter(hunt.hunters[index].patrol.kind).background
+    expect bottom.text() == " {Char("ABCD"[index])}{palette.texture(color)} "
+    expect bottom.fills == [own, own, fill_of(color), fill_of(color)]
   } else if truth.ground(spot) is some(color) {
     is_on_a_round = hunt.reef.patrols.any(patrol => patrol.round.any(pose => pose.spot == spot))
     expect bottom.text() == "{if is_on_a_round { "≈≈" } else { "  " }}{palette.texture(color)} "
@@ -287,6 +290,17 @@ test "all the way round each reef, the screen shows each turn before it's played
   }
 
   expect check_screen(game).outcome() is :home
+}
+
+test "at Moray's Garden, each hunter's cell shows the sand that it lies on" {
+  (spot, text, color) = each(
+    (Spot { x: 10, y: 8 }, " A: ", Color.dark_sand),
+    (Spot { x: 9, y: 0 }, " B: ", Color.dark_sand),
+    (Spot { x: 19, y: 2 }, " C. ", Color.pale_sand),
+  )
+
+  bottom = row_of_cell(lines_of(Game(reefs.all()[4]).frame), spot, 1)
+  expect bottom.text() == text and bottom.fills[2] == fill_of(color)
 }
 
 // A good route never lets a patch stand out, and random keys only sometimes do.
