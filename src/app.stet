@@ -48,6 +48,10 @@ pub fn App.select(edit self, index: Size) {
   @selected = index
 }
 
+spec fn has_something_to_lose(app: App) -> Bool {
+  any entry in app.entries { entry.best > 0 or entry.play.past.size > 0 }
+}
+
 // No reef loses a star, and only the selected one changes at all.
 spec fn keeps_progress(before: App, after: App) -> Bool {
   after.entries.size == before.entries.size and every i in 0..before.entries.size {
@@ -61,6 +65,7 @@ pub fn App.dive(edit self) {
   claim if (old self).play().now.outcome() is :hunting { @entries == old @entries }
   claim @selected == old @selected and keeps_progress(old self, self)
   claim @screen is :hunt
+  claim if has_something_to_lose(old self) { has_something_to_lose(self) }
 
   edit play = @entries[@selected].play
   if play.now.outcome() is not :hunting { play.restart() }
@@ -100,8 +105,14 @@ pub fn App.close_help(edit self) {
 
 // Returns true if the game may end at once. If there's something to lose, it asks instead.
 pub fn App.request_quit(edit self) -> Bool {
-  claim result == every entry in old @entries { entry.best == 0 and entry.play.past.size == 0 }
+  claim result != has_something_to_lose(old self)
   claim result or @is_asking_to_quit
+
+  // The harm: the game never ends unasked with a star won, or with any hunt under way.
+  claim if result {
+    every entry in old @entries { entry.best == 0 and entry.play.now.turns == 0 }
+  }
+
   claim keeps_hunts(old self, self)
   claim self == App { ..old self, entries: @entries, is_asking_to_quit: @is_asking_to_quit }
 
@@ -126,6 +137,9 @@ pub fn App.command(edit self, command: Command) {
   require @screen is :hunt, not @is_showing_help, not @is_asking_to_quit
 
   claim keeps_progress(old self, self)
+
+  // So no run of q and Enter can bring the game to where q would quit at once.
+  claim if has_something_to_lose(old self) and command is not :undo { has_something_to_lose(self) }
 
   // The notice that's on the screen never hides a preview.
   claim @notice is none or @play().preview is none

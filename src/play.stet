@@ -21,6 +21,8 @@ pub type Play {
 }
   // **The preview never lies.** It's always just what its plan would do now.
   claim if @preview is some(preview) { preview.hunt == @now.after(preview.plan) }
+  // Undoing leads all the way back to the start, so a hunt that has begun has something to undo.
+  claim if @past.size == 0 { @now.turns == 0 } else { @past[0].turns == 0 }
 
 pub fn Play.new(take reef: Frozen<Reef>) -> Play { Play { now: Hunt.new(reef) } }
 

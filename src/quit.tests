@@ -82,6 +82,12 @@ test "any other key closes the question, and does nothing else" {
   }
 }
 
+test "Ctrl-L and Ctrl-Z leave the question up" {
+  var game = game_after("\rddqq")
+  game.press(:char(each('l', 'z')), :ctrl)
+  expect game.is_asking()
+}
+
 test "the list still works after the question" {
   expect game_after("\rddq{down}qq{down}{down}{up}").app.selected == 2
 }
