@@ -36,11 +36,13 @@ These hold on any reef, and not just the eight.
 
 - **Her body.** She always covers six different cells, joined side to side, and never lies on rock. A glide and a squeeze take each patch where it should go, and a spread fills the block beside her head. A turn is refused only if she wouldn't fit or the hunt is over.
 - **Her skin.** At most two patches change color in a turn, and the others keep theirs.
-- **Views.** A hunter sees just the cell below it and the wedge ahead, out to its range, apart from rock and what's behind rock.
+- **Views.** A hunter sees just the cell below it and the wedge ahead, out to its range, apart from rock and what's behind rock. The list that's worked out for its line has exactly the patches in that view, in rising order.
 - **Suspicion.** A hunter gains exactly what the table above says for the patches in its view, and loses 1 on a turn when that's nothing. It strikes at 6. It takes one step of its round on each turn, unless it has just noticed something.
 - **Stripes.** If she matches the ground, a glide that keeps every patch on its own color needs no repainting, and nobody notices it. One that takes every patch onto another color leaves at least four wrong, however she repaints.
 - **The preview** holds exactly what its move would do, and a patch stands out in it just when it gives some hunter suspicion.
-- **Commands.** A turn is played just when its preview is confirmed: by "go", or by aiming the same move again if that won't get her caught. Dropping a preview plays nothing. A move that would get her caught is never left waiting behind the menu or the help, where a held Enter could make it. Undo brings back the hunt as it was before the last turn or restart.
+- **Commands.** A turn is played just when its preview is confirmed: by "go", or by aiming the same move again if that won't get her caught. Dropping a preview plays nothing. A move that would get her caught is never left waiting behind the menu, the help or the question about quitting, where a held Enter could make it. Undo brings back the hunt as it was before the last turn or restart.
+- **Typed numbers.** A move is aimed with the game's suggestion. A number then leaves a `*` on its patch alone, in the color of the ground that it's shown on, and two different numbers leave one on just those two. Once the `*`s are the player's own, a number adds or removes one, and a third replaces the oldest.
+- **Quitting.** A request to quit is granted at once just when no reef has a star or anything to undo, and so never while a hunt is past turn 0. Otherwise the question opens. Opening and closing it change nothing else, apart from dropping a preview that would get her caught. No command but undo can take away the last thing that there is to lose.
 - **Crabs and home.** A turn removes just the crabs that she covers. She's home when none are left, she covers the den and nobody has struck.
 - **Progress.** No command takes away a reef's stars or changes another reef, and a hunt that's under way is kept when it's left and opened again.
 - **The palette.** No two grounds have the same fill or the same texture, and no two kinds of hunter have the same sign.
@@ -52,11 +54,13 @@ These hold on any reef, and not just the eight.
 
 ## What's only tested
 - That each key does what the table above says, however quickly it follows another, and that the others do nothing.
-- That the screen shows the previewed turn: each cell of the board with its fill, the hunters and their views, the forecast, the row of patches and the meters. It's read back on every turn of each reef's route, on the way to a strike, and under random keys. Her outline and the menu's chart have only a few examples.
-- That no key makes a move in a window that's too small, or while the help is open.
+- That the screen shows the previewed turn: each cell of the board with its fill, the hunters and their views, the forecast, the row of patches, and each hunter's meter and list of patches. It's read back on every turn of each reef's route, on the way to a strike, and under random keys. Her outline and the menu's chart have only a few examples.
+- That a hunter's cell shows its ground, and that the longest hunters' lines fit at 80 by 24.
+- That no key makes a move in a window that's too small, or while the help or the question is open.
+- That `q` goes through the request to quit, so that no run of `q` and Enter ends a game that has something to lose. That the question outlasts a resize, that only `y` answers it, and that Ctrl-C and SIGTERM don't wait for it.
 - That every reef can be won unseen within its par, by playing a recorded route.
 - That each ground's fill looks like its hue and shade.
-- The suggested patches, which patch goes where in a spread, the order of spreads and colors, being wedged in, how stars are earned, the menu and the terminal's handling.
+- The suggested patches, the color that `c` gives, which patch goes where in a spread, the order of spreads and colors, being wedged in, how stars are earned, the menu and the terminal's handling.
 
 ## What's checked as the program starts
 It stops if a map or a round has an unknown letter, if a round is empty or doesn't end where it began, or if she doesn't fit at a den.
