@@ -1,5 +1,8 @@
 # Notes
 
+## Open questions
+- **Should two lots of progress be merged?** A save that couldn't be read at the start may become readable during play, or another may be put in the folder. For now the game leaves that save alone, and says "Not saved" for the rest of the run. Merging would have to throw away one of two hunts on a reef.
+
 ## Rules that must always hold
 1. **She stays whole.** The octopus always covers six different cells, joined side to side, and never lies on rock.
 2. **Only two patches change color in a turn.** The others carry their old color to wherever they land.
@@ -7,10 +10,15 @@
 4. **The preview never lies.** The patches that it marks are exactly those that stand out once the move is made, and no move is made without one.
 5. **Along a stripe is cheap, and across it is glaring.**
 6. **Every reef can be won,** within its par and without being noticed.
-7. **Progress isn't lost by accident.** While there's something to lose, no run of q and Enter ends the game.
+7. **Progress isn't lost by accident.** While there's progress that couldn't be saved, no run of q and Enter ends the game.
 8. **A held key never gets her caught.**
 9. **Typed numbers are obeyed.** After two different numbers are typed over a suggestion, just those two patches are repainted.
 10. **A hunter's line lists exactly the patches in its view,** whether they match or not.
+11. **A hunt comes back exactly as it was left.** The same keys, undo included, then play it just as if the game had never quit.
+12. **What's found at the next start was really reached,** however the game was stopped, even while saving. Quitting, Ctrl-C, SIGTERM and a closed terminal lose nothing, and a kill loses at most the last second.
+13. **No keys but x and then y ever make a best result worse.**
+14. **A damaged save is never played or lost,** and one that couldn't be read or set aside is never written over.
+15. **Only one copy of the game writes to a folder,** and it touches nothing outside that folder.
 
 ## Other rules
 - In a turn, she moves and repaints, then the hunters move, and then they look.
@@ -29,8 +37,15 @@
 - Aiming another move or another spread brings back the suggestion, as does `e` when there's only one way to spread. A visit to the menu, the help or the question doesn't. Of two patches that are suggested, the lower number counts as the older.
 - She can squeeze into a dead end that she can't leave. The game says so, and undo frees her.
 - Undo is unlimited and costs no stars, and a restart can be undone too.
-- Leaving a reef keeps its hunt until the program ends. One that's over starts afresh when it's opened again, and undo brings it back. A reef shows the most stars of any one hunt.
-- Every reef is open from the start. Nothing is saved yet: keeping progress between runs is later work.
+- Leaving a reef keeps its hunt. One that's over starts afresh when it's opened again, and undo brings it back.
+- A reef's best is its win with the most stars, and among those the fewest turns. A tie isn't a new best. "New best" stays until the next undo or restart, or until she leaves the reef.
+- A preview says when its move eats a crab or gets her home, unless it gets her caught.
+- Each patch shows the texture of the color that it wears, even under a hunter.
+- Every reef is open from the start.
+- The game starts at the reef of the last turn, undo or restart. Opening a hunt that's over counts, since that restarts it. A key that changes nothing doesn't, and nor does forgetting.
+- A reef has something to forget if it has a best or anything to undo. A preview alone doesn't count.
+- With 5,000 turns to undo, keys feel instant, and the game starts within a second.
+- After a save fails, the game tries again at each change and on quitting. If the last try fails too, it says so on standard error, and its exit status stays the same.
 - In a window smaller than 80 by 24, no move can be made, since its preview might be cut off. Only q works there, as it does on the list of reefs.
-- There's something to lose when any reef has a star, or a turn or restart that can be undone. Then q asks before it quits, and otherwise it quits at once.
-- The question says that stars and hunts will be lost, and stays up when the window is resized. Only a small y quits. Any other key closes it and does nothing else, apart from Ctrl-C, Ctrl-Z and Ctrl-L, which still end, suspend and redraw the program. Signals end it without asking.
+- There's something to lose when a reef's best or hunt differs from what was last saved, even by having been forgotten. Then q asks before it quits, and says why. Otherwise it quits at once.
+- A question, about quitting or forgetting, stays up when the window is resized. Only a small y agrees. Any other key closes it and does nothing else, apart from Ctrl-C, Ctrl-Z and Ctrl-L, which still end, suspend and redraw the program. Signals end it without asking.
