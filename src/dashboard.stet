@@ -68,7 +68,7 @@ pub fn keys(help: [(Str, Str)]) {
 }
 
 fn status(play: Play) -> List<Run> {
-  if play.preview is some(preview) { return forecast(preview) }
+  if play.preview is some(preview) { return forecast(play.now, preview) }
 
   hunt = play.now
   match hunt.outcome() {
@@ -92,7 +92,7 @@ fn status(play: Play) -> List<Run> {
   }
 }
 
-fn forecast(preview: Preview) -> List<Run> {
+fn forecast(now: Hunt, preview: Preview) -> List<Run> {
   hunt = preview.hunt
   exposed = Body.patches().filter(patch => hunt.stands_out(patch))
   verdict = match exposed.size {
@@ -101,15 +101,29 @@ fn forecast(preview: Preview) -> List<Run> {
     else => run("{numbers(exposed)} stand out.", palette.warning)
   }
 
-  prompt = if hunt.outcome() is :caught {
-    run(" Enter would get her caught!", palette.warning)
-  } else if preview.plan.move is :spread(_) {
-    run(" Enter goes, e tries another way.")
-  } else {
-    run(" Same key or Enter goes.")
+  opening = [run(" PREVIEW ", palette.banner), run(" {describe(preview.plan.move)}: "), verdict]
+  if hunt.outcome() is :caught {
+    return opening + [run(" Enter would get her caught!", palette.warning)]
   }
 
-  [run(" PREVIEW ", palette.banner), run(" {describe(preview.plan.move)}: "), verdict, prompt]
+  (news, prompt) = outlook(
+    hunt.crabs.size < now.crabs.size,
+    hunt.outcome() is :home,
+    preview.plan.move is :spread(_),
+  )
+
+  opening + [run(news, palette.success), run(prompt)]
+}
+
+// What a move achieves, and as much about the keys as there's then room for.
+table outlook(eats_crab: Bool, gets_home: Bool, is_spread: Bool) -> (Str, Str) {
+  true  | true  | _     => (" Eats a crab and gets home!", "")
+  true  | false | true  => (" Eats a crab!", " Enter goes, e for another.")
+  true  | false | false => (" Eats a crab!", " Enter goes.")
+  false | true  | true  => (" Gets home!", " Enter goes, e for another.")
+  false | true  | false => (" Gets home!", " Enter goes.")
+  false | false | true  => ("", " Enter goes, e tries another way.")
+  false | false | false => ("", " Same key or Enter goes.")
 }
 
 fn describe(move: Move) -> Text {

@@ -13,6 +13,11 @@ pub const routes: List<Text> = [
   ">>dddd>d>>>>>>>2s1ss2avaa<<<4waaaaa<<<<sss^^^",
 ]
 
+// Two more ways round First Crab. The long one is unseen and just makes par, and the short one is
+// noticed.
+pub const long_way = ">>>>>>>>>>>>>>vvv^^^<<<<<<<<<<<<"
+pub const short_way = "4>>>>>>>>>>>>vvv5^<<<<<<<<<<<"
+
 // The keys that a player would press for a route.
 pub fn keys_for(route: Str) -> Text {
   route.char_list().map(letter => keys_to_aim(letter) + "\r").join("")

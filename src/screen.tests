@@ -174,7 +174,7 @@ fn check_header(line: Strip, now: Hunt) {
   expect line.words() == "{reef.name} {goal} Turn {now.turns}, par {reef.par} {record}"
 }
 
-fn check_forecast(line: Strip, truth: Truth, move: Move) {
+fn check_forecast(line: Strip, truth: Truth, now: Hunt, move: Move) {
   name = match move {
     :rest => "Rest"
     :glide(direction) => "Glide {direction.name}"
@@ -185,8 +185,14 @@ fn check_forecast(line: Strip, truth: Truth, move: Move) {
   numbers = Body.patches().filter(patch => truth.is_noticed(patch)).map(patch => "{patch + 1}")
   subject = if numbers.is_empty() { "nothing" } else { numbers.join(" ") }
   verb = if numbers.size > 1 { "stand" } else { "stands" }
-  prompt = if truth.hunt.hunters.any(hunter => hunter.suspicion >= 6) {
+  spots = truth.hunt.body.spots
+  eats = now.crabs.any(crab => spots.has(crab))
+  is_home = spots.has(now.reef.den) and now.crabs.all(crab => spots.has(crab))
+  prompt: Text = if truth.hunt.hunters.any(hunter => hunter.suspicion >= 6) {
     "Enter would get her caught!"
+  } else if eats or is_home {
+    news = if eats { "Eats a crab!" } else { "Gets home!" }
+    "{news} Enter goes{if move is :spread(_) { ", e for another" } else { "" }}."
   } else if move is :spread(_) {
     "Enter goes, e tries another way."
   } else {
@@ -267,7 +273,7 @@ fn check_screen(game: Game) -> Hunt {
 
   check_header(lines[0], game.app.play().now)
   if game.app.play().preview is some(preview) {
-    check_forecast(lines[19], truth, preview.plan.move)
+    check_forecast(lines[19], truth, game.app.play().now, preview.plan.move)
   } else if game.app.notice is some(notice) {
     expect lines[19].words() == notice
   } else {

@@ -7,7 +7,7 @@ import ./grid
 import ./patrol { Patrol }
 import ./reef { Reef }
 import ./reefs
-import ./routes { keys_for, routes }
+import ./routes { keys_for, long_way, routes }
 import ./senses { Kind }
 
 const down = "\x1b[B"
@@ -43,6 +43,43 @@ test "a preview warns of a strike, and the longest lines fit" {
     .contains("1 2 3 4 5 6 stand out. Enter would get her caught!")
   expect not screen_after(reef, "{down}11").contains("…")
   expect screen_after(reef, "{down}11\r").contains("Caught!")
+}
+
+test "on the long way, only turn 17's preview eats a crab, and only turn 32's gets home" {
+  var game = Game(reefs.all()[0])
+  for index, letter in long_way.char_list() {
+    game.send(keys_for("{letter}").trim_suffix("\r"))
+    forecast = game.frame.text().lines()[19].lower_ascii()
+    expect forecast.contains("crab") == (index + 1 == 17)
+    expect forecast.contains("home") == (index + 1 == 32)
+    game.press(:enter)
+  }
+}
+
+// Her first glide south eats the only crab, and leaves the den.
+fn reef_with_crab_below(map: Str) -> Reef {
+  Reef { ..reef_of(map, [sentry(:shark)]), crabs: [grid.Spot { x: 2, y: 2 }] }
+}
+
+test "a preview that gets her caught says nothing of a crab or of home" {
+  reef = reef_with_crab_below(stripes)
+  expect screen_after(reef, down).contains("stand out. Eats a crab! Enter goes.")
+
+  forecast = Text(screen_after(reef, "{down}11").lines()[19].trim())
+  expect forecast == "PREVIEW  Glide south: 1 2 3 4 5 6 stand out. Enter would get her caught!"
+
+  var game = Game(reef)
+  game.send(keys_for("v") + "\x1b[A")
+  expect game.frame.text().contains("Gets home!")
+
+  game.send("11")
+  expect game.app.play().shown().body.covers(reef.den) and game.app.play().now.crabs.is_empty()
+  expect game.frame.text().contains("get her caught!") and not game.frame.text().contains("Gets")
+}
+
+test "a preview can both eat a crab and get her home" {
+  reef = Reef { ..reef_of(sand), crabs: [grid.Spot { x: 3, y: 0 }] }
+  expect screen_after(reef, "d").contains("nothing stands out. Eats a crab and gets home!")
 }
 
 fn hunters_row(game: Game) -> Text { game.frame.text().lines()[21].words().list().join(" ") }
