@@ -2,12 +2,12 @@
 import ./controls { Command, obey }
 import ./play { Play }
 import ./reef { Reef }
-import ./stars { Stars, stars_for }
+import ./stars { Score, is_no_worse, score_for }
 
 pub type Screen = menu | hunt
 
 // A reef's hunt is kept while the player looks at another.
-pub data Entry { play: Play, best: Stars = 0 }
+pub data Entry { play: Play, best: Score? = none }
 
 pub type App {
   pub readonly entries: List<Entry>,
@@ -18,6 +18,8 @@ pub type App {
   pub readonly is_asking_to_quit: Bool = false,
   // Why the last key did nothing.
   pub readonly notice: Text? = none,
+  // The turn that was just played won the reef for the first time, or beat its best.
+  pub readonly is_new_best: Bool = false,
 }
   claim @selected < @entries.size
   // A held Enter never gets her caught. Enter also leads back to a hunt, so a move that would end
@@ -49,13 +51,13 @@ pub fn App.select(edit self, index: Size) {
 }
 
 spec fn has_something_to_lose(app: App) -> Bool {
-  any entry in app.entries { entry.best > 0 or entry.play.past.size > 0 }
+  any entry in app.entries { entry.best is not none or entry.play.past.size > 0 }
 }
 
-// No reef loses a star, and only the selected one changes at all.
+// No reef's best gets worse, and only the selected one changes at all.
 spec fn keeps_progress(before: App, after: App) -> Bool {
   after.entries.size == before.entries.size and every i in 0..before.entries.size {
-    after.entries[i].best >= before.entries[i].best
+    is_no_worse(after.entries[i].best, before.entries[i].best)
       and (i == before.selected or after.entries[i] == before.entries[i])
   }
 }
@@ -88,6 +90,7 @@ pub fn App.open_menu(edit self) {
   @drop_fatal_preview()
   @screen = :menu
   @notice = none
+  @is_new_best = false
 }
 
 pub fn App.open_help(edit self) {
@@ -110,13 +113,16 @@ pub fn App.request_quit(edit self) -> Bool {
 
   // The harm: the game never ends unasked with a star won, or with any hunt under way.
   claim if result {
-    every entry in old @entries { entry.best == 0 and entry.play.now.turns == 0 }
+    every entry in old @entries { entry.best is none and entry.play.now.turns == 0 }
   }
 
   claim keeps_hunts(old self, self)
   claim self == App { ..old self, entries: @entries, is_asking_to_quit: @is_asking_to_quit }
 
-  if not @entries.any(entry => entry.best > 0 or not entry.play.past.is_empty()) { return true }
+  if not @entries.any(entry => entry.best is not none or not entry.play.past.is_empty()) {
+    return true
+  }
+
   @drop_fatal_preview()
   @is_asking_to_quit = true
   false
@@ -138,6 +144,18 @@ pub fn App.command(edit self, command: Command) {
 
   claim keeps_progress(old self, self)
 
+  // A reef's best is the better of what it was and the win that's on the board, if any.
+  spec played = old @selected
+  spec best_before = (old @entries)[played].best
+  claim if @screen is :hunt {
+    win = score_for(@play().now)
+    @entries[played].best == if is_no_worse(best_before, win) { best_before } else { win }
+  }
+
+  claim @is_new_best
+    == (@entries[played].best != best_before
+      or (old @is_new_best and @screen is :hunt and command is not :undo | :restart))
+
   // So no run of q and Enter can bring the game to where q would quit at once.
   claim if has_something_to_lose(old self) and command is not :undo { has_something_to_lose(self) }
 
@@ -148,7 +166,11 @@ pub fn App.command(edit self, command: Command) {
 
   edit entry = @entries[@selected]
   @notice = obey(edit entry.play, command)
-  entry.best = max(entry.best, stars_for(entry.play.now))
+  if command is :undo | :restart { @is_new_best = false }
+  if score_for(entry.play.now) is some(score) and score.beats(entry.best) {
+    entry.best = score
+    @is_new_best = true
+  }
 }
 
 // Goes to the menu with the next reef selected, so that its story is read before it's played.

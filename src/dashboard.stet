@@ -7,7 +7,7 @@ import ./hunt { Hunt }
 import ./hunter { strike_level }
 import ./palette
 import ./play { Play, Preview }
-import ./stars { stars_for, stars_text }
+import ./stars { is_unseen, is_within_par, stars_for, stars_text }
 
 const hunters_per_row = 2
 const hunter_rows = 2
@@ -24,6 +24,15 @@ const key_help = [
   ("?", "help"),
 ]
 
+// Once she's home, the result needs all of its line, so these take the place of the keys above.
+const key_help_at_home = [
+  ("enter", "go on"),
+  ("r", "try again"),
+  ("u", "undo"),
+  ("q", "menu"),
+  ("?", "help"),
+]
+
 fn run(text: Str, style: Style = Style {}) -> Run { Run { text, style } }
 
 fn line(take runs: List<Run>, width: ui.Length = :auto) {
@@ -32,18 +41,28 @@ fn line(take runs: List<Run>, width: ui.Length = :auto) {
 
 pub fn above(play: Play) {
   hunt = play.now
-  eaten = hunt.reef.crabs.size - hunt.crabs.size
-  goal = if hunt.crabs.is_empty() { "Now get home" } else { "Crabs {eaten}/{hunt.reef.crabs.size}" }
   ui.row(gap: 3, () => {
     ui.label(hunt.reef.name, style: palette.strong, width: :fill)
-    ui.label(goal)
+    ui.label(goal(hunt))
     ui.label("Turn {hunt.turns}, par {hunt.reef.par}")
     ui.label(if hunt.was_ever_noticed { "Noticed" } else { "Unseen" })
   })
 }
 
-pub fn below(play: Play, notice: Text?) {
-  line(if notice is some(message) { [run(message, palette.warning)] } else { status(play) })
+fn goal(hunt: Hunt) -> Text {
+  if hunt.outcome() is :home { return "Home" }
+  if hunt.crabs.is_empty() { return "Now get home" }
+  "Crabs {hunt.reef.crabs.size - hunt.crabs.size}/{hunt.reef.crabs.size}"
+}
+
+pub fn below(play: Play, notice: Text?, is_new_best: Bool) {
+  line(
+    if notice is some(message) {
+      [run(message, palette.warning)]
+    } else {
+      status(play, is_new_best)
+    }
+  )
   ui.row(() => for patch in Body.patches() { line(patch_runs(play, patch), :fill) })
 
   hunters = play.shown().hunters
@@ -57,7 +76,7 @@ pub fn below(play: Play, notice: Text?) {
     }
   })
 
-  keys(key_help)
+  if play.now.outcome() is :home { keys(key_help_at_home) } else { keys(key_help) }
 }
 
 pub fn keys(help: [(Str, Str)]) {
@@ -67,7 +86,7 @@ pub fn keys(help: [(Str, Str)]) {
   ]))
 }
 
-fn status(play: Play) -> List<Run> {
+fn status(play: Play, is_new_best: Bool) -> List<Run> {
   if play.preview is some(preview) { return forecast(play.now, preview) }
 
   hunt = play.now
@@ -78,7 +97,8 @@ fn status(play: Play) -> List<Run> {
     ]
     :home => [
       run("Home and fed! {stars_text(stars_for(hunt))}", palette.success),
-      run(" Press Enter to go on, or r to try again."),
+      run(if is_new_best { " New best!" } else { "" }, palette.strong),
+      run(missed_stars(is_unseen(hunt), is_within_par(hunt))),
     ]
     :hunting if hunt.is_wedged() => [
       run("She's wedged in.", palette.warning),
@@ -90,6 +110,14 @@ fn status(play: Play) -> List<Run> {
     ]
     :hunting => [run(hunt.reef.hint)]
   }
+}
+
+// The stars have the names that the menu gives them.
+table missed_stars(was_unseen: Bool, made_par: Bool) -> Str {
+  true  | true  => ""
+  true  | false => ` Missed the "within par" star.`
+  false | true  => ` Missed the "never noticed" star.`
+  false | false => ` Missed the "never noticed" and "within par" stars.`
 }
 
 fn forecast(now: Hunt, preview: Preview) -> List<Run> {

@@ -1,7 +1,9 @@
 import ./fixtures { reef_of, sentry, stripes }
 import ./game { Game, keyboard }
+import ./play { Play }
 import ./reefs
-import ./routes { keys_for, routes }
+import ./routes { keys_for, long_way, routes, short_way }
+import ./stars { Score }
 import ./view
 
 const down = "\x1b[B"
@@ -38,7 +40,7 @@ test "a notice doesn't follow her to the next reef" {
 
 test "a win that's only previewed earns nothing" {
   almost = "\r{keys_for(routes[0]).trim_suffix("\r")}"
-  expect screen_after("{almost}q").contains("First Crab              ☆☆☆")
+  expect screen_after("{almost}q").contains("First Crab         ☆☆☆ ")
 }
 
 test "the farewell waits for the last reef" {
@@ -52,7 +54,67 @@ test "a win earns stars, and a worse one later doesn't take them away" {
 
   dawdled = "{won}q\r{keys_for(">><<".repeat(2) + routes[0])}"
   expect screen_after(dawdled).contains("★★☆")
-  expect screen_after("{dawdled}q").contains("First Crab              ★★★")
+  expect screen_after("{dawdled}q").contains("First Crab         ★★★ 29 ")
+}
+
+fn Game.result(self) -> Text { @frame.text().lines()[19].trim() }
+
+test "a win is a new best if it has more stars, or as many in fewer turns" {
+  var game = Game(reefs.all()[0])
+  for (route, result, best) in [
+    (" {long_way}", `★★☆ New best! Missed the "within par" star.`, (2, 33)),
+    (short_way, `★★☆ New best! Missed the "never noticed" star.`, (2, 29)),
+    (" {long_way}", `★★☆ Missed the "within par" star.`, (2, 29)),
+    (long_way, "★★★ New best!", (3, 32)),
+    (long_way, "★★★", (3, 32)),
+    (short_way, `★★☆ Missed the "never noticed" star.`, (3, 32)),
+  ] {
+    game.send("r" + keys_for(route))
+    expect game.result() == "Home and fed! {result}"
+    expect game.app.entries[0].best is some(score) and (score.stars, score.turns) == best
+    expect not game.frame.text().contains("Now get home")
+  }
+}
+
+test "the longest result fits, and the keys say what to do next" {
+  var game = Game(reefs.all()[0])
+  game.send(keys_for(" ".repeat(10) + short_way))
+  expect game.result()
+    == `Home and fed! ★☆☆ New best! Missed the "never noticed" and "within par" stars.`
+  expect game.frame.text().lines()[23].starts_with("enter go on  r try again")
+}
+
+test "a win is only new until it's undone, restarted or left" {
+  (keys, is_new) =
+    each(("d", true), ("??", true), ("u{keys_for("<")}", false), ("ru", false), ("q\ru", false))
+
+  screen = screen_after("\r{keys_for(long_way)}{keys}")
+  expect screen.contains("Home and fed!") and screen.contains("New best") == is_new
+}
+
+test "the list shows the turn of a hunt that has begun and isn't over" {
+  (keys, row) = each(
+    ("\rd", "First Crab         ☆☆☆            "),
+    ("\rdd", "First Crab         ☆☆☆      turn 1"),
+    ("\rddr", "First Crab         ☆☆☆            "),
+    ("\r{keys_for(long_way)}", "First Crab         ★★★ 32         "),
+    ("\r{keys_for(long_way)}u", "First Crab         ★★★ 32  turn 31"),
+    ("{down}\r{keys_for(">>>>>")}{down}11\r", "Along the Stripe   ☆☆☆            "),
+  )
+
+  expect screen_after("{keys}q").contains("│ {row} │")
+}
+
+test "a row has room for the longest name and long hunts" {
+  var play = Play.new(Frozen.of(reefs.all()[6]))
+  for _ in 0..1000 {
+    play.aim(:rest)
+    play.commit()
+  }
+
+  entry = Entry { play, best: Score { stars: 2, turns: 99_999 } }
+  expect row_for(entry) == "Two Kinds of Blind ★★☆ 99999  1000"
+  expect reefs.all().all(reef => reef.name.char_count() < name_columns)
 }
 
 test "Enter leads from each win to the next reef, and at last to a farewell" {

@@ -169,7 +169,14 @@ fn Strip.words(self) -> Text { @text(0, 80).words().list().join(" ") }
 fn check_header(line: Strip, now: Hunt) {
   reef = now.reef
   eaten = reef.crabs.count(crab => not now.crabs.has(crab))
-  goal = if eaten == reef.crabs.size { "Now get home" } else { "Crabs {eaten}/{reef.crabs.size}" }
+  goal: Text = if now.outcome() is :home {
+    "Home"
+  } else if eaten == reef.crabs.size {
+    "Now get home"
+  } else {
+    "Crabs {eaten}/{reef.crabs.size}"
+  }
+
   record = if now.was_ever_noticed { "Noticed" } else { "Unseen" }
   expect line.words() == "{reef.name} {goal} Turn {now.turns}, par {reef.par} {record}"
 }

@@ -54,7 +54,7 @@ fn too_small(edit app: App) {
 fn hunt_screen(edit app: App) {
   dashboard.above(app.play())
   ui.canvas((edit frame) => board.draw(edit frame, app.play()))
-  dashboard.below(app.play(), app.notice)
+  dashboard.below(app.play(), app.notice, app.is_new_best)
   for (key, command) in controls.bindings {
     if ui.is_pressed(key) { app.command(command) }
   }
