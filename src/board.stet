@@ -96,14 +96,25 @@ fn draw_view_and_round(edit frame: Frame, seabed: Seabed, hunter: Hunter) {
   }
 }
 
-// Each patch is filled with the color that it wears. A line round her keeps her visible to the
-// player, however well she matches.
+// Each patch has the fill and the texture of the color that it wears. Her head's dome and her wavy
+// rim have a color of their own, so the player can find her however well she matches.
 fn draw_patch(edit frame: Frame, hunt: Hunt, patch: Patch, is_repainted: Bool) {
   spot = hunt.body.spots[patch]
   style = palette.ink(hunt.skin[patch])
-  put(edit frame, spot, 0, 0, border(hunt.body, spot, :north), style)
-  put(edit frame, spot, 0, 1, border(hunt.body, spot, :south), style)
-  put(edit frame, spot, 1, 0, if patch == 0 { "◉◉" } else { "{patch + 1}" }, style)
+  texture = palette.texture(hunt.skin[patch])
+  has_arms = patch == 0 or not hunt.body.covers(spot.step(:south))
+  put(edit frame, spot, 0, 0, " {patch + 1}{texture} ", style)
+  put(edit frame, spot, 0, 1, if has_arms { " )( " } else { "    " }, style)
+  draw_rim(edit frame, hunt.body, spot)
+  if patch == 0 {
+    put(edit frame, spot, 0, 0, "▟  ▙", palette.dome(hunt.skin[patch]))
+    put(edit frame, spot, 1, 0, "◉◉", palette.rim)
+  }
+
+  // Her dome or a hunter takes the whole top row.
+  if patch == 0 or hunt.hunters.any(hunter => hunter.pose().spot == spot) {
+    for column in [0, cell_columns - 1] { put(edit frame, spot, column, 1, texture, style) }
+  }
 
   if hunt.stands_out(patch) {
     put(edit frame, spot, 1, 1, "!!", palette.alarm)
@@ -114,42 +125,29 @@ fn draw_patch(edit frame: Frame, hunt: Hunt, patch: Patch, is_repainted: Bool) {
   if is_repainted { put(edit frame, spot, 2, 1, "*", style) }
 }
 
-// The north or the south row of a cell of hers.
-fn border(body: Body, spot: Spot, edge: Direction) -> Text {
-  beyond = spot.step(edge)
-  is_outer = not body.covers(beyond)
-  ends = [Direction.west, Direction.east].map(side => {
-    corner(
-      edge,
-      side,
-      is_outer,
-      not body.covers(spot.step(side)),
-      not body.covers(beyond.step(side)),
-    )
-  })
-
-  "{ends[0]}{if is_outer { "──" } else { "  " }}{ends[1]}"
+// The rim takes those corners of a cell of hers that are on her outside.
+fn draw_rim(edit frame: Frame, body: Body, spot: Spot) {
+  for (row, edge) in [(0, Direction.north), (1, Direction.south)] {
+    for (column, side) in [(0, Direction.west), (cell_columns - 1, Direction.east)] {
+      at_edge = not body.covers(spot.step(edge))
+      at_side = not body.covers(spot.step(side))
+      if corner(edge, side, at_edge, at_side) is some(sign) {
+        put(edit frame, spot, column, row, sign, palette.rim)
+      }
+    }
+  }
 }
 
-// The three Bools say whether she ends at that edge, at that side, and diagonally between them.
-table corner(
-  edge: Direction,
-  side: Direction,
-  at_edge: Bool,
-  at_side: Bool,
-  at_diagonal: Bool,
-) -> Str {
-  :north | :west | true  | true  | _     => "╭"
-  :north | _     | true  | true  | _     => "╮"
-  _      | :west | true  | true  | _     => "╰"
-  _      | _     | true  | true  | _     => "╯"
-  _      | _     | true  | false | _     => "─"
-  _      | _     | false | true  | _     => "│"
-  :north | :west | false | false | true  => "╯"
-  :north | _     | false | false | true  => "╰"
-  _      | :west | false | false | true  => "╮"
-  _      | _     | false | false | true  => "╭"
-  _      | _     | false | false | false => " "
+// The two Bools say whether she ends at that edge, and at that side.
+table corner(edge: Direction, side: Direction, at_edge: Bool, at_side: Bool) -> Str? {
+  _      | _     | false | false => none
+  :north | _     | true  | false => "~"
+  :north | :west | _     | _     => "("
+  :north | _     | _     | _     => ")"
+  _      | :west | true  | _     => "╯"
+  _      | _     | true  | _     => "╰"
+  _      | :west | false | _     => ")"
+  _      | _     | false | _     => "("
 }
 
 // A hunter takes only a cell's top row, so that it never hides the marks on a patch below it.

@@ -10,10 +10,10 @@ fn picture(play: Play) -> Text {
 test "the board shows her outline, a crab, a hunter and its view" {
   play = Play.new(Frozen.of(reef_of(sand, [sentry(:shark, range: 2)])))
   expect picture(play) == """
-    ╭5───4───◉◉╮.   .   . ◐ . ◐ .
-    │          │  .   .   .   . V°°V
-    │6   3   2 │.   .   . ◐ . ◐ <◐><
-    ╰──────────╯  .   .   .   .  A.
+    (5.~~4.~▟◉◉▙.   .   . ◐ . ◐ .
+    )       .)(.  .   .   .   . V°°V
+    (6.  3.  2.).   .   . ◐ . ◐ <◐><
+    ╯)(╰╯)(╰╯)(╰  .   .   .   .  A.
     .   .   .   .   .   . ◐ . ◐ .
       .   .   .   .   .   .   .   .
     .   .   .   .   .   . ◐ .   .
@@ -27,21 +27,21 @@ test "a preview marks which patches are repainted, stand out or are merely wrong
   expect picture(play) == """
     "   "●  ╭●─╮"●  "●  "●  "●  "
       "   " home  "   "   "   " V°°V
-    ╭5───4───◉◉╮-●  -●  -●  -●  <●><
-    │≠≠  !!   *│  -   -   -   -  A-
-    │6   3   2 │"●  "●  "●  "●  "
-    ╰≠≠──!!───*╯  "   "   "   "   "
+    (5"~~4"~▟◉◉▙-●  -●  -●  -●  <●><
+    )≠≠  !! -)*-  -   -   -   -  A-
+    (6-  3-  2")"●  "●  "●  "●  "
+    ╯≠≠╰╯!!╰╯)*╰  "   "   "   "   "
     -   -●  -●  -●  -●  -●  -   -
       -   -   -   -   -   -   -   -
     """
 }
 
-test "a hunter that's right above a patch doesn't hide its mark" {
+test "a hunter that's right above a patch doesn't hide its mark or its texture" {
   above = Patrol.new(:wrasse, 3, Spot { x: 0, y: 2 }, "e")
   var play = Play.new(Frozen.of(reef_of(stripes, [above])))
   play.aim(:glide(:south))
   rows = picture(play).lines().map(line => Text(line))
-  expect rows[4].starts_with("><●>") and rows[5].starts_with("╰!!─")
+  expect rows[4].starts_with("><●>") and rows[5].starts_with("-!!-")
 }
 
 test "a hunter above the den keeps its letter" {
@@ -62,17 +62,17 @@ fn picture_after_squeezing(directions: [Direction]) -> Text {
   picture(play).lines()[..4].join("\n")
 }
 
-test "her outline turns each of the four inner corners" {
+test "her rim follows each of the four inner corners" {
   expect picture_after_squeezing([:east, :south, :east, :north, :east]) == """
-    .   .   ╭6───5───2───◉◉╮.   .
-      .   . ╰───╮      ╭───╯  . V°°V
-    .   .   .   │4   3 │.   .   .
-      .   .   . ╰──────╯  .   .   .
+    .   .   (6.~~5.~~2.~▟◉◉▙.   .
+      .   . ╯)(╰        .)(.  . V°°V
+    .   .   .   (4.  3.).   .   .
+      .   .   . ╯)(╰╯)(╰  .   .   .
     """
   expect picture_after_squeezing([:east, :south, :east, :east, :north, :east, :south, :east]) == """
-    .   .   ╭──╮.   .   ╭4───3─╮.
-      .   . home  .   . │      │V°°V
-    .   .   .   .   ╭6──╯5   2 ╰─◉◉╮
-      .   .   .   . ╰──────────────╯
+    .   .   ╭──╮.   .   (4.~~3.).
+      .   . home  .   . )      (V°°V
+    .   .   .   .   (6.~ 5.  2. ▟◉◉▙
+      .   .   .   . ╯)(╰╯)(╰╯)(╰.)(.
     """
 }

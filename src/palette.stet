@@ -47,6 +47,17 @@ pub fn ink(color: Color) -> Style {
   }
 }
 
+// Her outline. Nothing else on the board is reversed, so she's easy to find without color too.
+pub const rim = Style {
+  color: :numbered(201),
+  background: :numbered(16),
+  bold: true,
+  reverse: true,
+}
+
+// The rounded sides of her head, against the color that it wears.
+pub fn dome(color: Color) -> Style { Style { ..ground(color), color: rim.color } }
+
 pub fn swatch(color: Color) -> Run { Run { text: " {texture(color)} ", style: ink(color) } }
 
 pub const alarm = Style { color: :numbered(231), background: :numbered(196), bold: true }
@@ -98,6 +109,7 @@ pub proof fn a_fill_means_one_color(color: Color, kind: Kind) {
   }
 
   claim every style in [rock, alarm, crab, den, hunter(kind)] { style.background != background }
+  claim rim.reverse and rim.color != background
 }
 
 pub proof fn hunters_look_different(a: Kind, b: Kind) {

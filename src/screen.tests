@@ -31,7 +31,8 @@ fn lines_of(frame: Frame) -> List<Strip> {
     var line = Strip { letters: [], fills: [] }
     for run in runs {
       line.letters.extend(run.text.char_list())
-      line.fills.grow_to(line.letters.size, run.style.background)
+      fill = if run.style.reverse { run.style.color } else { run.style.background }
+      line.fills.grow_to(line.letters.size, fill)
     }
 
     line.letters.grow_to(80, ' ')
@@ -103,14 +104,35 @@ fn check_hunter(top: Strip, hunter: Hunter) {
   expect top.is_filled_with(style.background)
 }
 
+// A corner of her cell has the rim's fill if it's on her outside, and otherwise the patch's.
+fn Truth.corner_fills(self, patch: Patch, dy: Int) -> List<tui.Color> {
+  spot = @hunt.body.spots[patch]
+  [-1, 1].map(dx => {
+    is_inside = @hunt.body.spots.has(Spot { x: spot.x + dx, y: spot.y })
+      and @hunt.body.spots.has(Spot { x: spot.x, y: spot.y + dy })
+    if is_inside { fill_of(@hunt.skin[patch]) } else { palette.rim.color }
+  })
+}
+
+fn check_number(top: Strip, truth: Truth, patch: Patch) {
+  worn = truth.hunt.skin[patch]
+  if patch == 0 {
+    expect top.text() == "▟◉◉▙"
+    expect top.fills == [fill_of(worn), palette.rim.color, palette.rim.color, fill_of(worn)]
+  } else {
+    corners = truth.corner_fills(patch, -1)
+    expect top.text(1, 3) == "{patch + 1}{palette.texture(worn)}"
+    expect top.fills == [corners[0], fill_of(worn), fill_of(worn), corners[1]]
+  }
+}
+
 fn check_top_row(top: Strip, truth: Truth, spot: Spot) {
   hunt = truth.hunt
   ground = truth.ground(spot)
   if hunt.hunters.first_where(each_one => each_one.pose().spot == spot) is some(hunter) {
     check_hunter(top, hunter)
   } else if hunt.body.spots.find(spot) is some(patch) {
-    expect top.text(1, 3).starts_with(["◉◉", "2", "3", "4", "5", "6"][patch])
-    expect top.is_filled_with(fill_of(hunt.skin[patch]))
+    check_number(top, truth, patch)
   } else if spot == hunt.reef.den {
     // The den doesn't hide her, so it mustn't hide a view.
     expect top.text().replace("─", " ").replace("╮", " ") == "╭" + truth.view_signs(spot, " ")
@@ -133,11 +155,19 @@ fn check_marks(bottom: Strip, truth: Truth, patch: Patch) {
     (' ', fill_of(worn))
   }
 
-  // A patch that has no mark may have her outline there.
-  expect bottom.text(1, 3).replace("─", " ")
+  // A patch that has no mark may have her arms there.
+  expect bottom.text(1, 3).replace(")", " ").replace("(", " ")
     == "{mark}{if truth.repainted.has(patch) { '*' } else { mark }}"
   expect bottom.fills[1] == fill
-  expect bottom.fills[0] == fill_of(worn) and bottom.fills[3] == fill_of(worn)
+
+  // Where the top row can't show the texture, this one does.
+  spot = truth.hunt.body.spots[patch]
+  if patch == 0 or truth.hunt.hunters.any(hunter => hunter.pose().spot == spot) {
+    expect bottom.text(0, 1) == palette.texture(worn) and bottom.text(3, 4) == palette.texture(worn)
+    expect bottom.fills[0] == fill_of(worn) and bottom.fills[3] == fill_of(worn)
+  } else {
+    expect truth.corner_fills(patch, 1) == [bottom.fills[0], bottom.fills[3]]
+  }
 }
 
 fn check_bottom_row(bottom: Strip, truth: Truth, spot: Spot) {

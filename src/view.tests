@@ -21,7 +21,7 @@ fn screen_after(reef: Reef, keys: Str, size: (Int, Int) = (80, 24)) -> Text {
 }
 
 test "keys reach the hunt" {
-  expect screen_after(reef_of(sand), "dd").contains("2───◉◉╮")
+  expect screen_after(reef_of(sand), "dd").contains("2.~▟◉◉▙")
   expect screen_after(reef_of(sand), "w").contains("There's no room")
 }
 
