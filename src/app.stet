@@ -5,6 +5,7 @@ import ./reef { Reef }
 import ./stars { Score, is_no_worse, score_for }
 
 pub type Screen = menu | hunt
+pub type Question = quit | forget
 
 // A reef's hunt is kept while the player looks at another.
 pub data Entry { play: Play, best: Score? = none }
@@ -14,8 +15,8 @@ pub type App {
   pub readonly selected: Size = 0,
   pub readonly screen: Screen = :menu,
   pub readonly is_showing_help: Bool = false,
-  // The question covers the screen or the help, which come back when it's closed.
-  pub readonly is_asking_to_quit: Bool = false,
+  // A question covers the screen or the help, which come back when it's closed.
+  pub readonly question: Question? = none,
   // Why the last key did nothing.
   pub readonly notice: Text? = none,
   // The turn that was just played won the reef for the first time, or beat its best.
@@ -23,10 +24,10 @@ pub type App {
 }
   claim @selected < @entries.size
   // A held Enter never gets her caught. Enter also leads back to a hunt, so a move that would end
-  // in a strike is never left waiting behind the menu, the help or the question about quitting.
+  // in a strike is never left waiting behind the menu, the help or a question.
   claim every i, entry in @entries {
     if would_be_caught(entry.play) {
-      i == @selected and @screen is :hunt and not @is_showing_help and not @is_asking_to_quit
+      i == @selected and @screen is :hunt and not @is_showing_help and @question is none
     }
   }
 
@@ -109,7 +110,7 @@ pub fn App.close_help(edit self) {
 // Returns true if the game may end at once. If there's something to lose, it asks instead.
 pub fn App.request_quit(edit self) -> Bool {
   claim result != has_something_to_lose(old self)
-  claim result or @is_asking_to_quit
+  claim result or @question is some(:quit)
 
   // The harm: the game never ends unasked with a star won, or with any hunt under way.
   claim if result {
@@ -117,21 +118,48 @@ pub fn App.request_quit(edit self) -> Bool {
   }
 
   claim keeps_hunts(old self, self)
-  claim self == App { ..old self, entries: @entries, is_asking_to_quit: @is_asking_to_quit }
+  claim self == App { ..old self, entries: @entries, question: @question }
 
   if not @entries.any(entry => entry.best is not none or not entry.play.past.is_empty()) {
     return true
   }
 
   @drop_fatal_preview()
-  @is_asking_to_quit = true
+  @question = :quit
   false
 }
 
-pub fn App.close_question(edit self) {
-  claim self == App { ..old self, is_asking_to_quit: false }
+// Asks whether to forget the selected reef, if it has a best or anything to undo.
+pub fn App.request_forget(edit self) {
+  require @screen is :menu
 
-  @is_asking_to_quit = false
+  spec chosen = (old @entries)[old @selected]
+  claim if chosen.best is none and chosen.play.past.size == 0 {
+    self == old self
+  } else {
+    self == App { ..old self, question: :forget }
+  }
+
+  entry = @entries[@selected]
+  if entry.best is not none or not entry.play.past.is_empty() { @question = :forget }
+}
+
+pub fn App.forget(edit self) {
+  require @question is some(:forget)
+
+  claim @question is none and @selected == old @selected
+  claim @entries[@selected].best is none and @play().past.size == 0 and @play().now.turns == 0
+  claim @entries.size == old @entries.size
+    and every i, entry in old @entries { i == @selected or @entries[i] == entry }
+
+  @entries[@selected] = Entry { play: Play.new(@play().now.reef) }
+  @question = none
+}
+
+pub fn App.close_question(edit self) {
+  claim self == App { ..old self, question: none }
+
+  @question = none
 }
 
 fn App.drop_fatal_preview(edit self) {
@@ -140,7 +168,7 @@ fn App.drop_fatal_preview(edit self) {
 }
 
 pub fn App.command(edit self, command: Command) {
-  require @screen is :hunt, not @is_showing_help, not @is_asking_to_quit
+  require @screen is :hunt, not @is_showing_help, @question is none
 
   claim keeps_progress(old self, self)
 

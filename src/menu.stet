@@ -3,6 +3,7 @@ import extra/term_ui as ui
 import ./app { App, Entry }
 import ./board
 import ./dashboard
+import ./forget
 import ./palette
 import ./quit
 import ./stars { stars_text }
@@ -40,8 +41,15 @@ pub fn show(edit app: App) {
     })
   })
 
-  dashboard.keys([("↑↓", "choose"), ("enter", "hunt"), ("?", "help"), ("q", "quit")])
+  dashboard.keys([
+    ("↑↓", "choose"),
+    ("enter", "hunt"),
+    ("x", "forget"),
+    ("?", "help"),
+    ("q", "quit"),
+  ])
   if ui.is_pressed(:enter) { app.dive() }
+  forget.handle_x(edit app)
   quit.handle_q(edit app)
 }
 

@@ -4,6 +4,7 @@ import ./app { App }
 import ./board
 import ./controls
 import ./dashboard
+import ./forget
 import ./help
 import ./menu
 import ./quit
@@ -14,7 +15,11 @@ pub const rows = 24
 // This runs again after every key, so it changes the state only inside a handler.
 pub fn show(edit app: App) {
   ui.with_size((width, height) => {
-    if app.is_asking_to_quit { return quit.question(edit app) }
+    match app.question {
+      some(:quit) => return quit.question(edit app)
+      some(:forget) => return forget.question(edit app)
+      none => {}
+    }
 
     // Part of a preview could be cut off in a smaller window, so no move can be made there.
     if width < columns or height < rows { return too_small(edit app) }

@@ -1,0 +1,89 @@
+import random
+import extra/tui { Key, Mods }
+import ./game { Game, keyboard }
+import ./reefs
+import ./routes { keys_for, long_way, short_way }
+
+const up = "\x1b[A"
+const down = "\x1b[B"
+
+fn Game.is_asking(self) -> Bool {
+  @frame.text().words().list().join(" ").contains("Forget First Crab?")
+}
+
+fn game_after(keys: Str) -> Game {
+  var game = Game.at_menu(reefs.all())
+  game.send(keys)
+  game
+}
+
+// First Crab is won and selected, and Along the Stripe is at turn 1.
+fn game_with_two_reefs_played() -> Game { game_after("\r{keys_for(long_way)}\r\r  q{up}") }
+
+test "x and y forget the selected reef, and no other" {
+  var game = game_with_two_reefs_played()
+  others = copy game.app.entries[1..]
+  game.send("x")
+  expect game.is_asking()
+
+  game.send("y")
+  expect game.app.entries[0] == game_after("").app.entries[0] and game.app.entries[1..] == others
+  expect game.frame.text().contains("First Crab         ☆☆☆")
+
+  game.send("\ru")
+  expect game.frame.text().contains("Turn 0,")
+
+  game.send(keys_for(short_way))
+  expect game.frame.text().contains("New best")
+}
+
+test "x asks about a best, a turn or a restart" {
+  won_and_undone = keys_for(long_way) + "u".repeat(32)
+  expect game_after("\r{each(won_and_undone, "dd", "ddr")}qx").is_asking()
+}
+
+test "x does nothing with nothing to forget, or anywhere but the list" {
+  var game = game_after(each("", "\rdq", "\rdduq", "\rddq{down}", "\rdd"))
+  before = game.app
+  game.send("xy")
+  expect game.app == before
+
+  game = game_with_two_reefs_played()
+  game.resize((70, 20))
+  game.send("xy")
+  expect game.app == game_with_two_reefs_played().app
+}
+
+test "any other key closes the question, and does nothing else" {
+  var game = game_with_two_reefs_played()
+  before = game.app
+  screen = game.frame.text()
+  presses = keyboard().filter(key => key != :char('y')).map(key => (key, Mods.plain))
+  for (key, mods) in presses + [(Key.char('y'), Mods.ctrl)] {
+    game.send("x")
+    expect game.is_asking()
+
+    game.press(key, mods)
+    expect game.app == before and game.frame.text() == screen and not game.has_quit()
+  }
+}
+
+test "the question outlasts a resize, Ctrl-L and Ctrl-Z" {
+  var game = game_after("\rddqx")
+  game.resize(each((30, 8), (120, 40)))
+  game.press(:char(each('l', 'z')), :ctrl)
+  expect game.is_asking()
+}
+
+test "no keys but x and then y make a best worse" (seed: u64) {
+  var rng = random.new(seed), game = game_with_two_reefs_played(), last = ""
+  best = game.app.entries[0].best
+  keys: List<Text> = ["x", "x", "y", "y", "u", "r", "q", "?", "\r", "\r", "dd", up, down]
+  for _ in 0..30 {
+    key = keys[rng.below(keys.size)]
+    if key == "y" and last == "x" { continue }
+    game.send(key)
+    last = key
+    expect game.app.entries[0].best == best
+  }
+}
