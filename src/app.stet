@@ -1,6 +1,7 @@
 // The state of the interface. It knows nothing about how it's drawn.
 import ./controls { Command, obey }
 import ./play { Play }
+import ./progress { Progress, Record }
 import ./reef { Reef }
 import ./stars { Score, is_no_worse, score_for }
 
@@ -21,8 +22,10 @@ pub type App {
   pub readonly notice: Text? = none,
   // The turn that was just played won the reef for the first time, or beat its best.
   pub readonly is_new_best: Bool = false,
+  // The reef of the last turn, undo or restart.
+  pub readonly last_played: Size = 0,
 }
-  claim @selected < @entries.size
+  claim @selected < @entries.size and @last_played < @entries.size
   // A held Enter never gets her caught. Enter also leads back to a hunt, so a move that would end
   // in a strike is never left waiting behind the menu, the help or a question.
   claim every i, entry in @entries {
@@ -39,6 +42,30 @@ pub fn App.new(reefs: [Reef]) -> App {
   require not reefs.is_empty()
 
   App { entries: reefs.map(reef => Entry { play: Play.new(Frozen.of(reef)) }) }
+}
+
+// Carries on from an earlier run. Returns none if that progress can't be made on these reefs.
+pub fn App.restored(reefs: [Reef], progress: Progress) -> App? {
+  if progress.records.size != reefs.size or progress.last_played >= reefs.size { return none }
+
+  var entries = List<Entry>()
+  for i, record in progress.records {
+    if record.reef != reefs[i].name { return none }
+    play = try Play.replayed(Frozen.of(reefs[i]), record.steps)
+    entries.push(Entry { play, best: record.best })
+  }
+
+  App { entries, selected: progress.last_played, last_played: progress.last_played }
+}
+
+pub fn App.progress(self) -> Progress {
+  records = @entries.map(entry => Record {
+    reef: entry.play.now.reef.name,
+    best: entry.best,
+    steps: entry.play.steps,
+  })
+
+  Progress { records, last_played: @last_played }
 }
 
 pub fn App.play(self) -> read Play { @entries[@selected].play }
@@ -71,7 +98,11 @@ pub fn App.dive(edit self) {
   claim if has_something_to_lose(old self) { has_something_to_lose(self) }
 
   edit play = @entries[@selected].play
-  if play.now.outcome() is not :hunting { play.restart() }
+  if play.now.outcome() is not :hunting {
+    play.restart()
+    @last_played = @selected
+  }
+
   @screen = :hunt
 }
 
@@ -193,7 +224,9 @@ pub fn App.command(edit self, command: Command) {
   if command is :go and @play().now.outcome() is :home { return @move_on() }
 
   edit entry = @entries[@selected]
+  step_count = entry.play.steps.size
   @notice = obey(edit entry.play, command)
+  if entry.play.steps.size != step_count { @last_played = @selected }
   if command is :undo | :restart { @is_new_best = false }
   if score_for(entry.play.now) is some(score) and score.beats(entry.best) {
     entry.best = score

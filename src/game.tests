@@ -11,12 +11,10 @@ import ./view
 pub type Game { pub readonly app: App, pub readonly frame: Frame, session: ui.Session }
 
 // Starts as the program does, in the smallest window that NOTES.md allows.
-pub fn Game.at_menu(listed: [Reef]) -> Game {
-  var game = Game {
-    app: App.new(listed),
-    frame: Frame.new((80, 24)),
-    session: ui.Session.new((80, 24)),
-  }
+pub fn Game.at_menu(listed: [Reef]) -> Game { Game.of(App.new(listed)) }
+
+pub fn Game.of(take app: App) -> Game {
+  var game = Game { app, frame: Frame.new((80, 24)), session: ui.Session.new((80, 24)) }
 
   game.redraw()
   game

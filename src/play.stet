@@ -13,18 +13,61 @@ pub type Chooser = game | player
 // A plan, and the hunt as that plan would leave it.
 pub data Preview { plan: Plan, hunt: Hunt, chosen_by: Chooser }
 
+// Something that can be undone.
+pub type Step = turn(Plan) | restart
+
 pub type Play {
   pub readonly now: Hunt,
   pub readonly preview: Preview? = none,
   // What undoing goes back through, the latest last.
   pub readonly past: List<Frozen<Hunt>> = [],
+  // What was done to each hunt in `past`, to get the next.
+  pub readonly steps: List<Frozen<Step>> = [],
 }
   // **The preview never lies.** It's always just what its plan would do now.
   claim if @preview is some(preview) { preview.hunt == @now.after(preview.plan) }
   // Undoing leads all the way back to the start, so a hunt that has begun has something to undo.
   claim if @past.size == 0 { @now.turns == 0 } else { @past[0].turns == 0 }
+  // The steps tell the whole story, from the start to now.
+  claim @steps.size == @past.size
+  claim hunt_at(@past, @now, 0) == Hunt.new(@now.reef)
+  claim every i, step in @steps { leads_to(@past[i], step, hunt_at(@past, @now, i + 1)) }
+  claim every hunt in @past { hunt.reef == @now.reef }
+
+// The hunt after that many steps.
+spec fn hunt_at(past: [Frozen<Hunt>], now: Hunt, count: Int) -> Hunt {
+  if 0 <= count < past.size { past[count] } else { now }
+}
+
+spec fn leads_to(before: Hunt, step: Step, after: Hunt) -> Bool {
+  match step {
+    :turn(plan) => after == (before.after(plan) catch _ { return false })
+    :restart => before.turns > 0 and after == Hunt.new(before.reef)
+  }
+}
 
 pub fn Play.new(take reef: Frozen<Reef>) -> Play { Play { now: Hunt.new(reef) } }
+
+// Plays the steps from the start. Returns none if one of them can't be made.
+pub fn Play.replayed(take reef: Frozen<Reef>, steps: [Frozen<Step>]) -> Play? {
+  claim if result is some(play) {
+    play.now.reef == reef and play.steps == steps and play.preview is none
+  }
+
+  var play = Play.new(reef)
+  for step in steps {
+    match step {
+      :turn(plan) => {
+        play.set_plan(plan, :player) catch _ { return none }
+        play.commit()
+      }
+      :restart if play.now.turns == 0 => return none
+      :restart => play.restart()
+    }
+  }
+
+  play
+}
 
 // What the board shows.
 pub fn Play.shown(self) -> read Hunt {
@@ -174,6 +217,7 @@ pub fn Play.commit(edit self) {
 
   preview = @preview.take() else return
   @past.push(Frozen.of(replace(edit @now, preview.hunt)))
+  @steps.push(Frozen.of(:turn(preview.plan)))
 }
 
 // Goes back to the den. This can be undone too.
@@ -189,6 +233,7 @@ pub fn Play.restart(edit self) {
   if @now.turns == 0 { return }
   fresh = Hunt.new(@now.reef)
   @past.push(Frozen.of(replace(edit @now, fresh)))
+  @steps.push(Frozen.of(:restart))
 }
 
 // Takes back the last turn, if there is one.
@@ -202,4 +247,5 @@ pub fn Play.undo(edit self) {
 
   @cancel()
   if @past.pop() is some(before) { @now = before.into_owned() }
+  _ = @steps.pop()
 }
