@@ -1,5 +1,7 @@
 // All that's kept between runs. A hunt is kept as the steps that led to it, so it comes back by
 // being played again, and can only come back as something that the rules allow.
+import bytes { Bytes }
+import crc
 import ./play { Step }
 import ./stars { Score }
 
@@ -8,3 +10,22 @@ pub data Record { reef: Text, best: Score?, steps: List<Frozen<Step>> }
 
 // There's a record for each reef, in order.
 pub data Progress { records: List<Record>, last_played: Size }
+
+Progress is Bytes { is_saved = true }
+
+// A save is this signature, the CRC-32 of the rest, and then the progress.
+const signature = "lastrock"
+const header_size = 12
+
+pub fn Progress.to_save(self) -> List<u8> {
+  body = bytes.encode(self)
+  concat([signature, crc.crc32(0, body).be_bytes(), body])
+}
+
+// Returns none if the save is cut short, has been changed or isn't the game's.
+pub fn Progress.from_save(save: [u8]) -> Progress? {
+  if save.size < header_size or not save.starts_with(signature) { return none }
+  body = save[header_size..]
+  if save.be32(signature.size) != crc.crc32(0, body) { return none }
+  bytes.try_decode<Progress>(body)
+}

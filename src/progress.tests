@@ -82,3 +82,31 @@ test "progress that the game couldn't have made is refused" {
 
   expect App.restored(reefs.all(), progress) is none
 }
+
+// It has a best, a restart, and turns with every kind of move and with strokes.
+fn sample() -> Progress {
+  game_after("\r{keys_for(routes[0])}r{keys_for(" >")}1\r").app.progress()
+}
+
+test "a save reads back as it was written" (progress: Progress) {
+  expect Progress.from_save(progress.to_save()) == progress
+}
+
+test "a save that's cut short, has a changed byte or goes on too long is refused" {
+  save = sample().to_save()
+  expect Progress.from_save(save) == sample()
+  expect Progress.from_save(save + [0]) is none
+  for at in 0..save.size {
+    expect Progress.from_save(save[..at]) is none
+    for flipped in [u8(1), 0x10, 0x80, 0xff] {
+      var changed = copy save
+      changed[at] ^= flipped
+      expect Progress.from_save(changed) is none
+    }
+  }
+}
+
+test "other bytes aren't a save" (other: List<u8>) {
+  expect Progress.from_save(other) is none
+  expect Progress.from_save(concat(["lastrock", other])) is none
+}
