@@ -1,0 +1,118 @@
+// The folder that holds the save. This is the only module that touches files.
+import io
+import system { FsError }
+import ./app { App }
+import ./progress { Progress }
+import ./reef { Reef }
+
+// Why the save couldn't be read or written.
+pub type Trouble = no_folder | in_use | other_save | disk(FsError)
+
+pub fn Trouble.reason(self) -> Text {
+  match self {
+    :no_folder => "neither XDG_STATE_HOME nor HOME is set"
+    :in_use => "another copy of the game is running"
+    :other_save => "another save is in the way, which the next start will use"
+    :disk(error) => "{error}"
+  }
+}
+
+// What became of a damaged save.
+pub type Damage = in_place | kept_as(Text)
+
+// `folder` identifies the one that was locked, which may since have been moved or removed.
+type Hold { _lock: io.Lock, folder: io.Stat }
+
+pub type Store {
+  folder: Path?,
+  reefs: List<Reef>,
+  hold: Hold? = none,
+  // The only saves that may be written over: the one that this run last found as its own, and the
+  // one that it last tried to write. A write that fails may have left either.
+  own_saves: List<List<u8>> = [],
+  pub readonly damage: Damage? = none,
+}
+
+// A copy that has just been killed may take a moment to let go.
+const lock_wait = 200ms
+
+pub fn Store.new(take folder: Path?, take reefs: List<Reef>) -> Store { Store { folder, reefs } }
+
+// Keeps other copies of the game out until the store is dropped. It makes the folder if need be.
+pub fn Store.lock(edit self) fails Trouble {
+  folder = @folder else fail Trouble.no_folder
+  {
+    if @hold is some(hold) and io.stat(folder) is some(now) and now.is_same_file(hold.folder) {
+      return
+    }
+
+    io.make_folders(folder)
+    opened = io.Folder.open_to_edit(folder)
+    lock = opened.lock(lock_wait) catch io.Error { reason: :busy, .. } { fail Trouble.in_use }
+    @hold = Hold { _lock: lock, folder: opened.stat() else fail Trouble.disk(:missing) }
+  } catch io.Error(error) {
+    fail Trouble.disk(error.reason)
+  }
+}
+
+// Returns none if there's no save, or if it's damaged.
+pub fn Store.load(edit self) -> App? fails Trouble {
+  found = try @read()
+  app = @game_in(found) else {
+    @set_aside()
+    return none
+  }
+
+  @own_saves = [found]
+  app
+}
+
+pub fn Store.save(edit self, progress: Progress) fails Trouble {
+  @lock()
+  var own_saves = List<List<u8>>()
+  if @read() is some(found) {
+    if @own_saves.has(found) {
+      own_saves.push(found)
+    } else if @game_in(found) is none {
+      @set_aside()
+    } else {
+      fail Trouble.other_save
+    }
+  }
+
+  save = progress.to_save()
+  @own_saves = own_saves + [save]
+  io.save(@path("save"), save) catch io.Error(error) { fail Trouble.disk(error.reason) }
+}
+
+fn Store.path(self, name: Str) -> Path fails Trouble {
+  folder = @folder else fail Trouble.no_folder
+  "{folder}/{name}"
+}
+
+fn Store.read(self) -> List<u8>? fails Trouble {
+  io.read(@path("save")) catch io.Error(error) {
+    if error.reason is :missing { return none }
+    fail Trouble.disk(error.reason)
+  }
+}
+
+fn Store.game_in(self, save: [u8]) -> App? { App.restored(@reefs, try Progress.from_save(save)) }
+
+// Gives the save the first name of damaged-1, damaged-2 and so on that's free.
+fn Store.set_aside(edit self) fails Trouble {
+  @damage = :in_place
+  @lock()
+  var number = 0
+  loop {
+    number += 1
+    name = "damaged-{number}"
+    io.rename_new(@path("save"), @path(name)) catch io.Error(error) {
+      if error.reason is :exists { continue }
+      fail Trouble.disk(error.reason)
+    }
+
+    @damage = :kept_as(name)
+    return
+  }
+}
