@@ -1,7 +1,7 @@
 // The state of the interface. It knows nothing about how it's drawn.
 import ./controls { Command, obey }
 import ./play { Play }
-import ./progress { Progress, Record }
+import ./progress { Progress, Record, SaveStatus }
 import ./reef { Reef }
 import ./stars { Score, is_no_worse, score_for }
 
@@ -24,6 +24,9 @@ pub type App {
   pub readonly is_new_best: Bool = false,
   // The reef of the last turn, undo or restart.
   pub readonly last_played: Size = 0,
+  // How many times the progress has changed in this run.
+  pub readonly changes: Size = 0,
+  pub readonly save_status: SaveStatus,
 }
   claim @selected < @entries.size and @last_played < @entries.size
   // A held Enter never gets her caught. Enter also leads back to a hunt, so a move that would end
@@ -41,7 +44,9 @@ spec fn would_be_caught(play: Play) -> Bool {
 pub fn App.new(reefs: [Reef]) -> App {
   require not reefs.is_empty()
 
-  App { entries: reefs.map(reef => Entry { play: Play.new(Frozen.of(reef)) }) }
+  entries = reefs.map(reef => Entry { play: Play.new(Frozen.of(reef)) })
+  blank = Progress { records: records_of(entries), last_played: 0 }
+  App { entries, save_status: SaveStatus { saved: Frozen.of(blank) } }
 }
 
 // Carries on from an earlier run. Returns none if that progress can't be made on these reefs.
@@ -55,18 +60,27 @@ pub fn App.restored(reefs: [Reef], progress: Progress) -> App? {
     entries.push(Entry { play, best: record.best })
   }
 
-  App { entries, selected: progress.last_played, last_played: progress.last_played }
+  App {
+    entries,
+    selected: progress.last_played,
+    last_played: progress.last_played,
+    save_status: SaveStatus { saved: Frozen.of(progress) },
+  }
 }
 
 pub fn App.progress(self) -> Progress {
-  records = @entries.map(entry => Record {
+  Progress { records: records_of(@entries), last_played: @last_played }
+}
+
+fn records_of(entries: [Entry]) -> List<Record> {
+  entries.map(entry => Record {
     reef: entry.play.now.reef.name,
     best: entry.best,
     steps: entry.play.steps,
   })
-
-  Progress { records, last_played: @last_played }
 }
+
+pub fn App.set_save_status(edit self, take status: SaveStatus) { @save_status = status }
 
 pub fn App.play(self) -> read Play { @entries[@selected].play }
 
@@ -78,8 +92,14 @@ pub fn App.select(edit self, index: Size) {
   @selected = index
 }
 
+// Some reef's best or hunt isn't what the next start would find.
 spec fn has_something_to_lose(app: App) -> Bool {
-  any entry in app.entries { entry.best is not none or entry.play.past.size > 0 }
+  saved = app.save_status.saved.records
+  saved.size != app.entries.size or any i, entry in app.entries {
+    saved[i].reef != entry.play.now.reef.name
+      or saved[i].best != entry.best
+      or saved[i].steps != entry.play.steps
+  }
 }
 
 // No reef's best gets worse, and only the selected one changes at all.
@@ -95,12 +115,12 @@ pub fn App.dive(edit self) {
   claim if (old self).play().now.outcome() is :hunting { @entries == old @entries }
   claim @selected == old @selected and keeps_progress(old self, self)
   claim @screen is :hunt
-  claim if has_something_to_lose(old self) { has_something_to_lose(self) }
+  claim @save_status == old @save_status
 
   edit play = @entries[@selected].play
   if play.now.outcome() is not :hunting {
     play.restart()
-    @last_played = @selected
+    @note_step()
   }
 
   @screen = :hunt
@@ -143,18 +163,10 @@ pub fn App.request_quit(edit self) -> Bool {
   claim result != has_something_to_lose(old self)
   claim result or @question is some(:quit)
 
-  // The harm: the game never ends unasked with a star won, or with any hunt under way.
-  claim if result {
-    every entry in old @entries { entry.best is none and entry.play.now.turns == 0 }
-  }
-
   claim keeps_hunts(old self, self)
   claim self == App { ..old self, entries: @entries, question: @question }
 
-  if not @entries.any(entry => entry.best is not none or not entry.play.past.is_empty()) {
-    return true
-  }
-
+  if records_of(@entries) == @save_status.saved.records { return true }
   @drop_fatal_preview()
   @question = :quit
   false
@@ -185,12 +197,18 @@ pub fn App.forget(edit self) {
 
   @entries[@selected] = Entry { play: Play.new(@play().now.reef) }
   @question = none
+  @changes += 1
 }
 
 pub fn App.close_question(edit self) {
   claim self == App { ..old self, question: none }
 
   @question = none
+}
+
+fn App.note_step(edit self) {
+  @last_played = @selected
+  @changes += 1
 }
 
 fn App.drop_fatal_preview(edit self) {
@@ -215,18 +233,18 @@ pub fn App.command(edit self, command: Command) {
     == (@entries[played].best != best_before
       or (old @is_new_best and @screen is :hunt and command is not :undo | :restart))
 
-  // So no run of q and Enter can bring the game to where q would quit at once.
-  claim if has_something_to_lose(old self) and command is not :undo { has_something_to_lose(self) }
+  claim @save_status == old @save_status
 
   // The notice that's on the screen never hides a preview.
   claim @notice is none or @play().preview is none
 
   if command is :go and @play().now.outcome() is :home { return @move_on() }
 
+  step_count = @play().steps.size
+  @notice = obey(edit @entries[@selected].play, command)
+  if @play().steps.size != step_count { @note_step() }
+
   edit entry = @entries[@selected]
-  step_count = entry.play.steps.size
-  @notice = obey(edit entry.play, command)
-  if entry.play.steps.size != step_count { @last_played = @selected }
   if command is :undo | :restart { @is_new_best = false }
   if score_for(entry.play.now) is some(score) and score.beats(entry.best) {
     entry.best = score

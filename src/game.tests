@@ -1,4 +1,5 @@
-// Runs the whole interface with no terminal, a key at a time.
+// Runs the whole interface with no terminal, a key at a time. Nothing writes its saves, so all
+// progress that's made here is something to lose.
 import extra/term_ui as ui
 import extra/tui { Frame, Key, Mods }
 import ./app { App }

@@ -13,6 +13,9 @@ pub data Progress { records: List<Record>, last_played: Size }
 
 Progress is Bytes { is_saved = true }
 
+// `saved` is what the next start would find, and `failure` is why the last try to save didn't work.
+pub data SaveStatus { saved: Frozen<Progress>, failure: Text? = none }
+
 // A save is this signature, the CRC-32 of the rest, and then the progress.
 const signature = "lastrock"
 const header_size = 12

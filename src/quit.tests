@@ -11,7 +11,9 @@ const too_small = (70, 20)
 
 fn Game.is_asking(self) -> Bool {
   words = @frame.text().words().list().join(" ")
-  words.contains("stars and hunts will be lost") and words.contains("y to quit") and not @has_quit()
+  words.contains("couldn't be saved, and will be lost")
+    and words.contains("y to quit")
+    and not @has_quit()
 }
 
 fn game_after(keys: Str) -> Game {
@@ -53,7 +55,7 @@ test "after a turn, q leads to the list, asks and goes back, and only y quits" {
   expect game.has_quit()
 }
 
-test "q asks about a star, a turn or a restart, whichever reef has it" {
+test "q asks about an unsaved star, turn or restart, whichever reef has it" {
   var game = game_after(each(win_and_undo(), "\rdd", "\rddr") + "q" + each("", down))
   game.resize(each(full_size, too_small, (20, 6)))
   game.send("q")
@@ -61,6 +63,15 @@ test "q asks about a star, a turn or a restart, whichever reef has it" {
 
   game.send("y")
   expect game.has_quit()
+}
+
+test "q asks just while a reef differs from its save" {
+  (keys, is_lost) =
+    each(("", false), ("\rdduq", false), ("\ruq", true), ("\ru  q", true), ("xy", true))
+  saved = game_after("\rdd").app.progress()
+  var game = Game.of(App.restored(reefs.all(), saved) else panic("it was refused"))
+  game.send("{keys}q")
+  expect game.is_asking() == is_lost and game.has_quit() != is_lost
 }
 
 test "any other key closes the question, and does nothing else" {

@@ -25,6 +25,7 @@ fn main() {
     output: :terminal,
     rows: 24,
     columns: 80,
+    settings: [exec.EnvVar { name: "XDG_STATE_HOME", value: "state" }],
     input_permit: exec.any_input(),
   }
 
@@ -50,8 +51,6 @@ fn main() {
   terminal.add("\r".bytes)
   wait_for(terminal, edit screen, "Gliding along a stripe")
   terminal.add("q".bytes)
-  wait_for(terminal, edit screen, "stars and hunts will be lost")
-  terminal.add("y".bytes)
 
   // Read to the end, since it can't end while the terminal's buffer is full.
   while tasks.limit_waits(10s, () => terminal.next()) is not none {}

@@ -1,0 +1,98 @@
+// Saves the game after each change. The writing is done by a task of its own, so that no key waits
+// for the disk, and changes that come during one write are saved together by the next.
+import tasks
+import extra/term_ui as ui
+import ./app { App }
+import ./progress { Progress, SaveStatus }
+import ./store { Store }
+
+// The view leaves its progress here, and the writer leaves how the last write went.
+shared port Tray = TrayState { offer, offered_changes, take_offer, report, status, is_settled }
+
+default Tray = TrayState {}
+
+type TrayState {
+  waiting: Frozen<Progress>? = none,
+  // The game's count of changes at the last offer.
+  changes: Size = 0,
+  is_writing: Bool = false,
+  last_status: SaveStatus? = none,
+}
+
+const offered = tasks.Notify.new()
+pub const reported = tasks.Notify.new()
+
+// How long quitting or suspending waits for the disk.
+const patience = 5s
+
+fn TrayState.offer(edit self, take progress: Frozen<Progress>, changes: Size) {
+  (@waiting, @changes) = (progress, changes)
+  offered.wake_all()
+}
+
+fn TrayState.offered_changes(self) -> Size { @changes }
+
+fn TrayState.take_offer(edit self) -> Frozen<Progress>? {
+  @is_writing = @waiting is not none
+  @waiting.take()
+}
+
+fn TrayState.report(edit self, take status: SaveStatus) {
+  (@last_status, @is_writing) = (status, false)
+  reported.wake_all()
+}
+
+fn TrayState.status(self) -> SaveStatus? { @last_status }
+
+fn TrayState.is_settled(self) -> Bool { @waiting is none and not @is_writing }
+
+pub data Writer { store: Store, status: SaveStatus }
+
+// Replaces a new game with the saved one, if there is one.
+pub fn Writer.restore(edit self, edit app: App) {
+  app = (@store.load() catch _ { none }) else return
+  @status = app.save_status
+}
+
+// Saves what the view offers, until the task is canceled.
+pub fn Writer.write_offers(edit self) {
+  while offered.wait_for_item(() => Tray.take_offer()) is :ok(progress) {
+    @write(progress)
+    Tray.report(@status)
+  }
+}
+
+// This goes ahead even after a signal. If a write has failed, the disk may hold what it tried, so
+// the next is never skipped.
+pub fn Writer.write(edit self, progress: Frozen<Progress>) {
+  if @status.failure is none and progress == @status.saved { return }
+  as_cleanup(() => @store.save(progress)) catch trouble {
+    @status.failure = trouble.reason()
+    return
+  }
+
+  @status = SaveStatus { saved: progress }
+}
+
+// Call this at the top of the view.
+pub fn keep_up(edit app: App) {
+  if app.changes != Tray.offered_changes() { Tray.offer(Frozen.of(app.progress()), app.changes) }
+  take_status(edit app)
+
+  // Nothing is written while the game is suspended, and it may never be resumed.
+  ui.intercept_keys(event => {
+    if event is :key(:char('z'), :ctrl) { save_now(edit app) }
+    false
+  })
+}
+
+// Waits until the game is saved or that has failed. It tries again after an earlier failure.
+pub fn save_now(edit app: App) {
+  Tray.offer(Frozen.of(app.progress()), app.changes)
+  _ = reported.wait_until(patience, () => Tray.is_settled())
+  take_status(edit app)
+}
+
+fn take_status(edit app: App) {
+  if Tray.status() is some(status) { app.set_save_status(status) }
+}

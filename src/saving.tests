@@ -1,0 +1,171 @@
+// Runs the real program, as processes on a simulated machine that share one disk.
+import extra/tui
+import server/scenarios { HostProcess, becomes_true, main_host, start_command, wait }
+import ./main
+import ./routes { keys_for, long_way, short_way }
+
+const up = "\x1b[A"
+const down = "\x1b[B"
+
+fn on_a_machine(settings: [Str] = ["XDG_STATE_HOME=/state"], story: fn()) {
+  scenarios.run(main.main, autostart: false, settings: settings, story)
+}
+
+// The screen, with each run of spaces made into one.
+fn screen(game: HostProcess) -> Text {
+  var pane = tui.Pane.new(80, 24, 0)
+  _ = pane.push(game.terminal_output().bytes)
+  pane.frame(0).text().words().list().join(" ")
+}
+
+fn press(game: HostProcess, keys: Str, expected: Str) {
+  game.type_text(keys)
+  _ = becomes_true(1s, () => screen(game).contains(expected))
+  expect screen(game).contains(expected)
+}
+
+fn start(expected: Str = "Reefs") -> HostProcess {
+  game = start_command("", has_terminal: true)
+  press(game, "", expected)
+  game
+}
+
+fn quit(game: HostProcess, keys: Str = "qq") {
+  game.type_text(keys)
+  expect game.wait_for_exit(10s) == 0
+}
+
+fn cross_the_stripe(game: HostProcess) {
+  press(game, "{down}\r{keys_for(">>>>>")}{down}c3\r", "Turn 6,")
+}
+
+test "q q quits without asking, and the hunt comes back with its undo" with scenarios {
+  on_a_machine(() => {
+    first = start()
+    cross_the_stripe(first)
+    left = screen(first)
+    quit(first)
+
+    game = start("Along the Stripe ☆☆☆ turn 6")
+    press(game, "\r", "Turn 6, par 36 Noticed")
+    expect screen(game) == left and left.contains(" 2 . ≠ ")
+    expect left.contains("A● wrasse color ■■■■■□") and left.contains("B● wrasse color ■■■□□□")
+    press(game, "u", "Turn 5, par 36 Unseen")
+  })
+}
+
+type Stop = ctrl_c | term | hangup | closed_input | kill | kill_while_suspended
+
+test "however the game is stopped, a restart is kept and can be undone" with scenarios {
+  on_a_machine(() => {
+    first = start()
+    cross_the_stripe(first)
+
+    // The restart comes while the disk is busy with an earlier save.
+    scenarios.set_disk_fault(:slow(50ms))
+    first.type_text("u")
+    wait(10ms)
+    first.type_text("{down}c3\rr")
+    wait(10ms)
+    expect screen(first).contains("Turn 0,")
+    match each(Stop.all) {
+      :ctrl_c => first.type_text("\x03")
+      :term => first.signal(:term)
+      :hangup => first.signal(:hup)
+      :closed_input => first.close_input()
+      :kill => {
+        wait(1s)
+        first.signal(:kill)
+      }
+      :kill_while_suspended => {
+        first.type_text("\x1a")
+        expect becomes_true(5s, () => first.terminal_output().contains("\x1b[?1049l"))
+        first.signal(:kill)
+      }
+    }
+
+    expect first.wait_for_exit(10s) is not none
+    game = start()
+    press(game, "\r", "Along the Stripe Crabs 0/2 Turn 0,")
+    press(game, "u", "Turn 6,")
+  })
+}
+
+test "the best of several wins is kept" with scenarios {
+  on_a_machine(() => {
+    first = start()
+    first.type_text("\r")
+    for route in [" {long_way}", short_way, long_way, long_way, short_way] {
+      first.type_text("r" + keys_for(route))
+    }
+
+    quit(first)
+    _ = start("First Crab ★★★ 32 │")
+  })
+}
+
+test "a forgotten reef stays forgotten" with scenarios {
+  on_a_machine(() => {
+    first = start()
+    press(first, "\r{keys_for(long_way)}\r\r  q{up}x", "Forget First Crab?")
+    press(first, "\r", "First Crab ★★★ 32")
+    quit(first, "xyq")
+
+    game = start("First Crab ☆☆☆ │")
+    expect screen(game).contains("Along the Stripe ☆☆☆ turn 1")
+    press(game, "{up}\rud", "PREVIEW")
+    expect screen(game).contains("First Crab Crabs 0/1 Turn 0,")
+  })
+}
+
+test "a second copy changes nothing, and the first carries on" with scenarios {
+  on_a_machine(() => {
+    first = start()
+    press(first, "\rdd", "Turn 1,")
+    wait(1s)
+    files = main_host().edit_disk(disk => copy disk.files)
+    second = start_command("", has_terminal: true)
+    expect second.wait_for_exit(1s) == 1 and second.stderr().contains("already running")
+    expect main_host().edit_disk(disk => disk.files == files)
+
+    quit(first, "ddqq")
+    _ = start("First Crab ☆☆☆ turn 2")
+  })
+}
+
+test "of copies that start at the same time, just one runs" with scenarios {
+  on_a_machine(() => {
+    copies = List.filled_by(3, _ => start_command("", has_terminal: true))
+    wait(1s)
+    expect copies.count(game => game.exit_code() == 1) == 2
+    expect copies.count(game => screen(game).contains("Reefs")) == 1
+  })
+}
+
+test "the save is under XDG_STATE_HOME, or else under HOME" with scenarios {
+  (state, path) = each(
+    ("XDG_STATE_HOME=/state", "/state/lastrock/save"),
+    ("XDG_STATE_HOME=", "/home/ann/.local/state/lastrock/save"),
+    ("OTHER=1", "/home/ann/.local/state/lastrock/save"),
+  )
+
+  on_a_machine(["HOME=/home/ann", state], () => {
+    quit(start(), "\rddqq")
+    expect main_host().edit_disk(disk => disk.files.keys()) == [path]
+  })
+}
+
+test "a kill or a power cut during a save leaves a turn that was reached" with scenarios {
+  on_a_machine(() => {
+    quit(start(), "\rddqq")
+    first = start()
+    scenarios.set_disk_fault(:slow(50ms), optional: true)
+    first.type_text("\rdddd")
+    wait(25ms * each(0..12))
+    if each(true, false) { first.signal(:kill) } else { scenarios.power_loss() }
+    scenarios.set_disk_fault(:ok)
+
+    list = screen(start())
+    expect [1, 2, 3].any(turn => list.contains("First Crab ☆☆☆ turn {turn} "))
+  })
+}
