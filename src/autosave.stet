@@ -4,7 +4,7 @@ import tasks
 import extra/term_ui as ui
 import ./app { App }
 import ./progress { Progress, SaveStatus }
-import ./store { Store }
+import ./store { Damage, Store }
 
 // The view leaves its progress here, and the writer leaves how the last write went.
 shared port Tray = TrayState { offer, offered_changes, take_offer, report, status, is_settled }
@@ -50,8 +50,21 @@ pub data Writer { store: Store, status: SaveStatus }
 
 // Replaces a new game with the saved one, if there is one.
 pub fn Writer.restore(edit self, edit app: App) {
-  app = (@store.load() catch _ { none }) else return
-  @status = app.save_status
+  loaded = @store.load() catch trouble {
+    @status.news = damage_news(@store.damage) else "Can't read the save: {trouble.reason()}."
+    return Tray.report(@status)
+  }
+
+  if loaded is some(restored) { app = restored }
+  @status = SaveStatus { ..app.save_status, news: damage_news(@store.damage) }
+  Tray.report(@status)
+}
+
+fn damage_news(damage: Damage?) -> Text? {
+  match try damage {
+    :in_place => "The save was damaged, so it wasn't used. It couldn't be set aside."
+    :kept_as(name) => "The save was damaged, so it wasn't used. It's been kept as {name}."
+  }
 }
 
 // Saves what the view offers, until the task is canceled.
@@ -68,10 +81,11 @@ pub fn Writer.write(edit self, progress: Frozen<Progress>) {
   if @status.failure is none and progress == @status.saved { return }
   as_cleanup(() => @store.save(progress)) catch trouble {
     @status.failure = trouble.reason()
+    if damage_news(@store.damage) is some(news) { @status.news = news }
     return
   }
 
-  @status = SaveStatus { saved: progress }
+  @status = SaveStatus { saved: progress, news: damage_news(@store.damage) }
 }
 
 // Call this at the top of the view.

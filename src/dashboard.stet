@@ -39,10 +39,11 @@ fn line(take runs: List<Run>, width: ui.Length = :auto) {
   ui.styled_text(runs, wraps: false, width: width)
 }
 
-pub fn above(play: Play) {
+pub fn above(play: Play, is_unsaved: Bool) {
   hunt = play.now
   ui.row(gap: 3, () => {
     ui.label(hunt.reef.name, style: palette.strong, width: :fill)
+    if is_unsaved { ui.label("Not saved", style: palette.warning) }
     ui.label(goal(hunt))
     ui.label("Turn {hunt.turns}, par {hunt.reef.par}")
     ui.label(if hunt.was_ever_noticed { "Noticed" } else { "Unseen" })

@@ -81,6 +81,11 @@ pub fn main() -> u8 {
     return io.report(1, "lastrock: can't use the terminal: {e}")
   }
 
+  if writer.status.failure is some(reason)
+      and app.progress().records != writer.status.saved.records {
+    io.print_error("lastrock: your latest progress wasn't saved: {reason}")
+  }
+
   match ending {
     :quit => 0
     :interrupted => 130  // as a shell reports Ctrl-C

@@ -35,6 +35,7 @@ test "Ctrl-C works on the help screen too" {
   expect main() == 130
 }
 
+// Neither XDG_STATE_HOME nor HOME is set unless a test sets one, so a turn can't be saved.
 test "with a turn to lose, y quits, and Ctrl-C ends the game whether or not it has asked" {
   run_as_written()
   (keys, status) = each(("qqy", 0), ("\x03", 130), ("q\x03", 130), ("qq\x03", 130))
@@ -106,6 +107,7 @@ fn bytes_of(key: Key) -> Text {
 
 test "however quickly keys arrive, each does what it would do alone" (seed: u64) {
   run_as_written()
+  Env.vars["XDG_STATE_HOME"] = "state"
   var rng = random.new(seed), keys: List<Key> = [:enter]
   for _ in 0..20 {
     keys.push(controls.bindings[rng.below(controls.bindings.size)].0)

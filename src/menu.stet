@@ -41,6 +41,11 @@ pub fn show(edit app: App) {
     })
   })
 
+  if app.save_status.news is some(news) { ui.label(news, style: palette.warning) }
+  if app.save_status.failure is some(reason) {
+    ui.label("Not saved: {reason}.", style: palette.warning)
+  }
+
   dashboard.keys([
     ("↑↓", "choose"),
     ("enter", "hunt"),

@@ -1,9 +1,12 @@
+import system { FsError }
 import ./fixtures { reef_of, sentry, stripes }
 import ./game { Game, keyboard }
 import ./play { Play }
+import ./progress { SaveStatus }
 import ./reefs
 import ./routes { keys_for, long_way, routes, short_way }
 import ./stars { Score }
+import ./store { Trouble }
 import ./view
 
 const down = "\x1b[B"
@@ -166,4 +169,23 @@ test "the chart is the selected reef's, with her head, its crabs and its hunters
   expect menu.contains("│. . ◉◉. . + + + + + + + + + + . . . . . │")
   expect menu.contains("│▓▓. . . . ' ' ' ' ' ' ' °°' ' . . . . ▓▓│")
   expect menu.contains("│▓▓▓▓▓▓▓▓+ + + + ● + + + + + + + ▓▓▓▓▓▓▓▓│")
+}
+
+test "news of the save and each reason for not saving fit on the list, the hunt and the question" {
+  trouble = each(FsError.all.map(error => Trouble.disk(error)) + [:no_folder, :in_use, :other_save])
+  var app = App.new(reefs.all())
+  news = "Can't read the save: {trouble.reason()}."
+  app.set_save_status(SaveStatus { ..app.save_status, failure: trouble.reason(), news })
+
+  var game = Game.of(app)
+  game.send(down.repeat(6))
+  for text in [news, "Not saved: {trouble.reason()}.", "within par", "q quit"] {
+    expect game.frame.text().contains(text)
+  }
+
+  game.send("\r  ")
+  expect game.frame.text().contains("Not saved") and not game.frame.text().contains("…")
+
+  game.send("qq")
+  expect game.frame.text().words().list().join(" ").contains("will be lost: {trouble.reason()}.")
 }

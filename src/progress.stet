@@ -13,8 +13,14 @@ pub data Progress { records: List<Record>, last_played: Size }
 
 Progress is Bytes { is_saved = true }
 
-// `saved` is what the next start would find, and `failure` is why the last try to save didn't work.
-pub data SaveStatus { saved: Frozen<Progress>, failure: Text? = none }
+pub data SaveStatus {
+  // What the next start would find.
+  saved: Frozen<Progress>,
+  // Why the last try to save didn't work.
+  failure: Text? = none,
+  // What happened to a save that couldn't be used.
+  news: Text? = none,
+}
 
 // A save is this signature, the CRC-32 of the rest, and then the progress.
 const signature = "lastrock"

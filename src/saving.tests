@@ -1,6 +1,9 @@
 // Runs the real program, as processes on a simulated machine that share one disk.
 import extra/tui
-import server/scenarios { HostProcess, becomes_true, main_host, start_command, wait }
+import server/scenarios {
+  HostProcess, becomes_true, main_host, read_file_bytes, remove_file, start_command, wait,
+  write_file,
+}
 import ./main
 import ./routes { keys_for, long_way, short_way }
 
@@ -167,5 +170,83 @@ test "a kill or a power cut during a save leaves a turn that was reached" with s
 
     list = screen(start())
     expect [1, 2, 3].any(turn => list.contains("First Crab ☆☆☆ turn {turn} "))
+  })
+}
+
+const save_path = "/state/lastrock/save"
+
+test "a save that's cut short is set aside each time, and the list says so" with scenarios {
+  on_a_machine(() => {
+    var halves = List<List<u8>>()
+    for route in [long_way, short_way] {
+      quit(start(), "\r{keys_for(route)}qq")
+      save = read_file_bytes(save_path) else panic("nothing was saved")
+      half = copy save[..save.size / 2]
+      write_file(save_path, half)
+      halves.push(half)
+
+      game =
+        start("The save was damaged, so it wasn't used. It's been kept as damaged-{halves.size}.")
+      expect screen(game).count("☆☆☆") == 8 and not screen(game).contains("Not saved")
+      quit(game, "q")
+    }
+
+    for index, half in halves {
+      expect read_file_bytes("/state/lastrock/damaged-{index + 1}") == half
+    }
+
+    expect not screen(start()).contains("damaged")
+  })
+}
+
+test "with a file in the folder's place, it says Not saved until saving works" with scenarios {
+  on_a_machine(() => {
+    write_file("/state", "a file")
+    game = start("Can't read the save")
+    press(game, "\rdd", "First Crab Not saved Crabs 0/1 Turn 1,")
+    press(game, "q", "Not saved: there's a file where its folder should be.")
+    press(game, "q", "couldn't be saved, and will be lost: ")
+    game.type_text("q\rqq\rqqq\r\r")
+    expect game.wait_for_exit(10s) is none
+
+    remove_file("/state")
+    press(game, "dd", "First Crab Crabs 0/1 Turn 2,")
+    press(game, "q", "Reefs")
+    expect not screen(game).contains("save")
+    quit(game, "q")
+    _ = start("First Crab ☆☆☆ turn 2")
+  })
+}
+
+test "leaving tries again, and says so if that fails too" with scenarios {
+  on_a_machine(() => {
+    game = start()
+    scenarios.set_disk_fault(:full)
+    press(game, "\rdd", "Not saved")
+    (before, keys, status) = each(("", "qqy", 0), ("qq", "y", 0), ("", "\x03", 130))
+    game.type_text(before)
+    wait(1s)
+
+    is_mended = each(true, false)
+    if is_mended { scenarios.set_disk_fault(:ok) }
+    game.type_text(keys)
+    expect game.wait_for_exit(10s) == status
+    expect game.stderr().contains("wasn't saved") != is_mended
+
+    scenarios.set_disk_fault(:ok)
+    expect screen(start()).contains("turn 1") == is_mended
+  })
+}
+
+test "a save that couldn't be read is left as it is" with scenarios {
+  on_a_machine(() => {
+    quit(start(), "\r{keys_for(long_way)}qq")
+    main_host().edit_disk(disk => disk.denied = [save_path])
+    game = start("Can't read the save: access is denied.")
+    press(game, "\rdd", "Not saved")
+    main_host().edit_disk(disk => disk.denied = [])
+    press(game, "ddq", "Not saved: another save is in the way, which the next start will use.")
+    quit(game, "qy")
+    _ = start("First Crab ★★★ 32 │")
   })
 }

@@ -13,6 +13,7 @@ pub fn Trouble.reason(self) -> Text {
     :no_folder => "neither XDG_STATE_HOME nor HOME is set"
     :in_use => "another copy of the game is running"
     :other_save => "another save is in the way, which the next start will use"
+    :disk(:not_folder | :exists) => "there's a file where its folder should be"
     :disk(error) => "{error}"
   }
 }

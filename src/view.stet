@@ -57,7 +57,7 @@ fn too_small(edit app: App) {
 }
 
 fn hunt_screen(edit app: App) {
-  dashboard.above(app.play())
+  dashboard.above(app.play(), is_unsaved: app.save_status.failure is not none)
   ui.canvas((edit frame) => board.draw(edit frame, app.play()))
   dashboard.below(app.play(), app.notice, app.is_new_best)
   for (key, command) in controls.bindings {
