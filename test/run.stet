@@ -1,8 +1,9 @@
-// Types into the built program, PROGRAM, on a terminal of its own, and checks what it draws.
+// Types into the built program, PROGRAM, on a terminal of its own, and checks what it draws
+// and what it keeps between runs.
 import exec
-import net
 import settings
 import tasks
+import unix
 import extra/tui
 
 const north = "\x1b[A"
@@ -10,19 +11,15 @@ const south = "\x1b[B"
 const east = "\x1b[C"
 const west = "\x1b[D"
 
-// Plays the program's output on `screen`, which is a terminal emulator, until that shows `text`.
-fn wait_for(terminal: net.Conn, edit screen: tui.Pane, text: Str) {
-  while not screen.frame(0).text().contains(text) {
-    output = tasks.limit_waits(10s, () => terminal.next()) catch _ { none }
-    _ = screen.push(output else panic("it didn't show {text}, but {screen.frame(0).text()}"))
-  }
-}
+// `screen` is a terminal emulator.
+type Game { child: exec.Child, screen: tui.Pane }
 
-fn main() {
+fn Game.start() -> Game {
   program = settings.program("PROGRAM") else panic("PROGRAM isn't set")
   options = exec.Start {
     input: :terminal,
     output: :terminal,
+    error: :terminal,
     rows: 24,
     columns: 80,
     settings: [exec.EnvVar { name: "XDG_STATE_HOME", value: "state" }],
@@ -30,29 +27,69 @@ fn main() {
   }
 
   :started(child) = exec.start(program, options) else panic("it didn't start")
-  terminal = Exec.stream(child, :input) else panic("it has no terminal")
-  var screen = tui.Pane.new(80, 24, 0)
-  wait_for(terminal, edit screen, "First Crab")
-  terminal.add("\r{east}".bytes)
-  wait_for(terminal, edit screen, "Glide east: nothing stands out.")
+  Game { child, screen: tui.Pane.new(80, 24, 0) }
+}
+
+// Types the keys, and plays the program's output on the screen until that shows `text`.
+fn Game.press(edit self, keys: Str, text: Str) {
+  terminal = Exec.stream(@child, :input) else panic("it has no terminal")
+  if not keys.is_empty() { terminal.add(keys.bytes) }
+  while not @screen.frame(0).text().contains(text) {
+    output = tasks.limit_waits(10s, () => terminal.next()) catch _ { none }
+    _ = @screen.push(output else panic("it didn't show {text}, but {@screen.frame(0).text()}"))
+  }
+}
+
+// Reads to the end, since it can't end while the terminal's buffer is full.
+fn Game.wait_for_end(self) -> exec.StopResult {
+  terminal = Exec.stream(@child, :input) else panic("it has no terminal")
+  while tasks.limit_waits(10s, () => terminal.next()) is not none {}
+  exec.wait_for_end(@child)
+}
+
+fn Game.signal(self, kind: unix.SignalKind) {
+  if Exec.signal(@child, kind, false) is not :done { panic("it couldn't be signaled") }
+  _ = @wait_for_end()
+}
+
+fn main() {
+  var game = Game.start()
+  game.press("", "First Crab")
+  game.press("\r{east}", "Glide east: nothing stands out.")
 
   // A long wait in the den, all of which is kept for undoing.
-  for batch in 1..=30 {
-    terminal.add("  ".repeat(100).bytes)
-    wait_for(terminal, edit screen, "Turn {batch * 100},")
-  }
+  for batch in 1..=50 { game.press("  ".repeat(100), "Turn {batch * 100},") }
 
-  terminal.add("r".bytes)
+  var second = Game.start()
+  second.press("", "already running")
+  if second.wait_for_end() is not :exited(1) { panic("a second copy didn't exit with 1") }
+
+  game.press("r", "Turn 0,")
+  _ = tasks.sleep(2s)
+  game.signal(:kill)
+
+  started = Clock.monotonic()
+  game = Game.start()
+  game.press("", "Reefs")
+  if Clock.monotonic() - started > 1s { panic("it took over a second to start") }
+  game.press("\r", "Turn 0,")
+  game.press("u", "Turn 5000,")
+  game.press("u", "Turn 4999,")
+  game.signal(:term)
+
+  game = Game.start()
+  game.press("", "turn 4999")
+  game.press("\rr", "Turn 0,")
   for (key, turns) in [(east, 14), (south, 3), (north, 3), (west, 12)] {
-    terminal.add(key.repeat(2 * turns).bytes)
+    game.press(key.repeat(2 * turns), "")
   }
 
-  wait_for(terminal, edit screen, "Home and fed!")
-  terminal.add("\r".bytes)
-  wait_for(terminal, edit screen, "Gliding along a stripe")
-  terminal.add("q".bytes)
+  game.press("", "Home and fed! ★★★ New best!")
+  game.press("\r", "Gliding along a stripe")
+  game.press("q", "")
+  if game.wait_for_end() is not :exited(0) { panic("it didn't end cleanly") }
 
-  // Read to the end, since it can't end while the terminal's buffer is full.
-  while tasks.limit_waits(10s, () => terminal.next()) is not none {}
-  if not exec.wait_for_end(child) is :exited(0) { panic("it didn't end cleanly") }
+  game = Game.start()
+  game.press("", "★★★ 32")
+  game.signal(:hup)
 }
