@@ -23,13 +23,16 @@ table notices(kind: Kind) -> Str {
 pub fn show() {
   ui.panel("How to hunt", height: :fill, gap: 1, padding: (1, 0), () => {
     ui.text(
-      "Cover every crab, and then get home. Her six patches carry their colors along, and only two can be repainted in a turn. "
-        + "Every move is previewed with a * on the two that need it most. Type a number (1 is her head) to drop those and choose your own. A third * replaces the oldest."
+      "Cover every crab, and then get home. Her six patches carry their colors, and only two can be repainted in a turn. "
+        + "A preview puts a * on the two that need it most, and a number (1 is her head) drops those. A third * replaces the oldest. "
+        + "The game saves each hunt by itself, and each reef's best: the most stars, and then the fewest turns. On the list, x forgets a reef."
     )
 
     ui.column(key_table)
-    ui.column(hunters)
-    ui.column(legend)
+    ui.column(() => {
+      hunters()
+      legend()
+    })
   })
 
   ui.label("Press any key to go back.", style: palette.muted)
@@ -60,7 +63,7 @@ fn hunters() {
 }
 
 fn legend() {
-  ui.label("Below the reef, each patch's color is shown beside the ground under it.")
+  ui.label("A patch shows the texture that it wears, and below the reef its ground too.")
   ui.label("A hunter's line ends with the patches in its view: [124] is 1, 2 and 4.")
   ui.styled_text([
     Run { text: "!!", style: palette.alarm },

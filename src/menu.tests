@@ -128,6 +128,7 @@ test "Enter leads from each win to the next reef, and at last to a farewell" {
 test "the help fits, and the key that closes it does nothing else" {
   help = screen_after(each("?", "\rd?"))
   expect help.contains("How to hunt")
+    and help.contains("x forgets a reef")
     and help.contains("each pale and dark")
     and not help.contains("…")
   expect screen_after("\rd?d") == screen_after("\rd")
