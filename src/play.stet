@@ -16,6 +16,14 @@ pub data Preview { plan: Plan, hunt: Hunt, chosen_by: Chooser }
 // Something that can be undone.
 pub type Step = turn(Plan) | restart
 
+// Returns none if the step can't be made.
+fn after_step(hunt: Hunt, step: Step) -> Hunt? {
+  match step {
+    :turn(plan) => hunt.after(plan) catch _ { return none }
+    :restart => if hunt.turns == 0 { none } else { Hunt.new(hunt.reef) }
+  }
+}
+
 pub type Play {
   pub readonly now: Hunt,
   pub readonly preview: Preview? = none,
@@ -31,7 +39,7 @@ pub type Play {
   // The steps tell the whole story, from the start to now.
   claim @steps.size == @past.size
   claim hunt_at(@past, @now, 0) == Hunt.new(@now.reef)
-  claim every i, step in @steps { leads_to(@past[i], step, hunt_at(@past, @now, i + 1)) }
+  claim every i, step in @steps { after_step(@past[i], step) == hunt_at(@past, @now, i + 1) }
   claim every hunt in @past { hunt.reef == @now.reef }
 
 // The hunt after that many steps.
@@ -39,31 +47,31 @@ spec fn hunt_at(past: [Frozen<Hunt>], now: Hunt, count: Int) -> Hunt {
   if 0 <= count < past.size { past[count] } else { now }
 }
 
-spec fn leads_to(before: Hunt, step: Step, after: Hunt) -> Bool {
-  match step {
-    :turn(plan) => after == (before.after(plan) catch _ { return false })
-    :restart => before.turns > 0 and after == Hunt.new(before.reef)
-  }
-}
-
 pub fn Play.new(take reef: Frozen<Reef>) -> Play { Play { now: Hunt.new(reef) } }
 
 // Plays the steps from the start. Returns none if one of them can't be made.
-pub fn Play.replayed(take reef: Frozen<Reef>, steps: [Frozen<Step>]) -> Play? {
+pub fn Play.replayed(reef: Frozen<Reef>, steps: [Frozen<Step>]) -> Play? {
   claim if result is some(play) {
     play.now.reef == reef and play.steps == steps and play.preview is none
   }
 
-  var play = Play.new(reef)
-  for step in steps {
-    match step {
-      :turn(plan) => {
-        play.set_plan(plan, :player) catch _ { return none }
-        play.commit()
-      }
-      :restart if play.now.turns == 0 => return none
-      :restart => play.restart()
+  // **A hunt comes back exactly as it was left,** with all that can be undone.
+  claim every left: Play {
+    if left.now.reef == reef and left.steps == steps {
+      result is some(play) and play.now == left.now and play.past == left.past
     }
+  }
+
+  var play = Play.new(reef)
+  for done, step in steps {
+    invariant play.now.reef == reef and play.steps == steps[..done] and play.preview is none
+    invariant every left: Play {
+      if left.now.reef == reef and left.steps == steps {
+        play.now == hunt_at(left.past, left.now, done) and play.past == left.past[..done]
+      }
+    }
+
+    if not play.make(step) { return none }
   }
 
   play
@@ -209,6 +217,16 @@ fn Play.set_plan(edit self, take plan: Plan, chosen_by: Chooser) {
 
 pub fn Play.cancel(edit self) { @preview = none }
 
+// Returns false, and does nothing, if the step can't be made.
+fn Play.make(edit self, take step: Step) -> Bool {
+  require @preview is none
+
+  next = after_step(@now, step) else return false
+  @past.push(Frozen.of(replace(edit @now, next)))
+  @steps.push(Frozen.of(step))
+  true
+}
+
 // Makes the move that's being previewed, if there is one.
 pub fn Play.commit(edit self) {
   claim @now == (old self).shown()
@@ -216,8 +234,7 @@ pub fn Play.commit(edit self) {
   claim @past == if old @preview is none { old @past } else { old @past + [Frozen.of(old @now)] }
 
   preview = @preview.take() else return
-  @past.push(Frozen.of(replace(edit @now, preview.hunt)))
-  @steps.push(Frozen.of(:turn(preview.plan)))
+  _ = @make(:turn(preview.plan))
 }
 
 // Goes back to the den. This can be undone too.
@@ -230,10 +247,7 @@ pub fn Play.restart(edit self) {
   }
 
   @cancel()
-  if @now.turns == 0 { return }
-  fresh = Hunt.new(@now.reef)
-  @past.push(Frozen.of(replace(edit @now, fresh)))
-  @steps.push(Frozen.of(:restart))
+  _ = @make(:restart)
 }
 
 // Takes back the last turn, if there is one.
