@@ -49,12 +49,61 @@ pub fn App.new(reefs: [Reef]) -> App {
   App { entries, save_status: SaveStatus { saved: Frozen.of(blank) } }
 }
 
+spec fn is_progress_of(app: App, progress: Progress) -> Bool {
+  progress.last_played == app.last_played and are_recorded(app, progress.records)
+}
+
+spec fn are_recorded(app: App, records: [Record]) -> Bool {
+  records.size == app.entries.size and every i, entry in app.entries {
+    records[i].reef == entry.play.now.reef.name
+      and records[i].best == entry.best
+      and records[i].steps == entry.play.steps
+  }
+}
+
+spec fn is_played_on(app: App, reefs: [Reef]) -> Bool {
+  reefs.size == app.entries.size
+    and every i, entry in app.entries { entry.play.now.reef == reefs[i] }
+}
+
+// The entries are those that `left` begins with, apart from their previews.
+spec fn are_restored(entries: [Entry], left: App) -> Bool {
+  entries.size <= left.entries.size and every i, entry in entries {
+    entry.best == left.entries[i].best
+      and entry.play.now == left.entries[i].play.now
+      and entry.play.past == left.entries[i].play.past
+      and entry.play.steps == left.entries[i].play.steps
+  }
+}
+
 // Carries on from an earlier run. Returns none if that progress can't be made on these reefs.
 pub fn App.restored(reefs: [Reef], progress: Progress) -> App? {
+  claim if result is some(app) {
+    app.screen is :menu
+      and app.selected == progress.last_played
+      and app.save_status.saved == progress
+  }
+
+  // Any game's own progress is accepted, and brings back each reef's best, hunt and undo.
+  claim every left: App {
+    if is_progress_of(left, progress) and is_played_on(left, reefs) {
+      result is some(app)
+        and app.entries.size == left.entries.size
+        and are_restored(app.entries, left)
+    }
+  }
+
   if progress.records.size != reefs.size or progress.last_played >= reefs.size { return none }
 
   var entries = List<Entry>()
   for i, record in progress.records {
+    invariant entries.size == i and every entry in entries { entry.play.preview is none }
+    invariant every left: App {
+      if is_progress_of(left, progress) and is_played_on(left, reefs) {
+        are_restored(entries, left)
+      }
+    }
+
     if record.reef != reefs[i].name { return none }
     play = try Play.replayed(Frozen.of(reefs[i]), record.steps)
     entries.push(Entry { play, best: record.best })
@@ -69,6 +118,8 @@ pub fn App.restored(reefs: [Reef], progress: Progress) -> App? {
 }
 
 pub fn App.progress(self) -> Progress {
+  claim is_progress_of(self, result)
+
   Progress { records: records_of(@entries), last_played: @last_played }
 }
 
@@ -80,7 +131,11 @@ fn records_of(entries: [Entry]) -> List<Record> {
   })
 }
 
-pub fn App.set_save_status(edit self, take status: SaveStatus) { @save_status = status }
+pub fn App.set_save_status(edit self, take status: SaveStatus) {
+  claim self == App { ..old self, save_status: status }
+
+  @save_status = status
+}
 
 pub fn App.play(self) -> read Play { @entries[@selected].play }
 
@@ -92,14 +147,17 @@ pub fn App.select(edit self, index: Size) {
   @selected = index
 }
 
-// Some reef's best or hunt isn't what the next start would find.
-spec fn has_something_to_lose(app: App) -> Bool {
-  saved = app.save_status.saved.records
-  saved.size != app.entries.size or any i, entry in app.entries {
-    saved[i].reef != entry.play.now.reef.name
-      or saved[i].best != entry.best
-      or saved[i].steps != entry.play.steps
-  }
+// A turn, an undo or a restart is counted, so that it gets saved, and its reef becomes the last
+// played. It doesn't pass for saved.
+spec fn notes_change(before: App, after: App) -> Bool {
+  was = before.entries[before.selected]
+  entry = after.entries.get(before.selected) else return false
+  after.save_status == before.save_status
+    and if entry.play.steps == was.play.steps {
+      after.last_played == before.last_played
+    } else {
+      after.last_played == before.selected and after.changes > before.changes
+    }
 }
 
 // No reef's best gets worse, and only the selected one changes at all.
@@ -115,14 +173,11 @@ pub fn App.dive(edit self) {
   claim if (old self).play().now.outcome() is :hunting { @entries == old @entries }
   claim @selected == old @selected and keeps_progress(old self, self)
   claim @screen is :hunt
-  claim @save_status == old @save_status
+  claim notes_change(old self, self)
 
-  edit play = @entries[@selected].play
-  if play.now.outcome() is not :hunting {
-    play.restart()
-    @note_step()
-  }
-
+  step_count = @play().steps.size
+  if @play().now.outcome() is not :hunting { @entries[@selected].play.restart() }
+  if @play().steps.size != step_count { @note_step() }
   @screen = :hunt
 }
 
@@ -160,7 +215,8 @@ pub fn App.close_help(edit self) {
 
 // Returns true if the game may end at once. If there's something to lose, it asks instead.
 pub fn App.request_quit(edit self) -> Bool {
-  claim result != has_something_to_lose(old self)
+  // It ends at once just when every reef's best and hunt are what the next start would find.
+  claim result == are_recorded(old self, old @save_status.saved.records)
   claim result or @question is some(:quit)
 
   claim keeps_hunts(old self, self)
@@ -190,7 +246,8 @@ pub fn App.request_forget(edit self) {
 pub fn App.forget(edit self) {
   require @question is some(:forget)
 
-  claim @question is none and @selected == old @selected
+  claim @question is none and @selected == old @selected and @last_played == old @last_played
+  claim @changes > old @changes and @save_status == old @save_status
   claim @entries[@selected].best is none and @play().past.size == 0 and @play().now.turns == 0
   claim @entries.size == old @entries.size
     and every i, entry in old @entries { i == @selected or @entries[i] == entry }
@@ -233,7 +290,7 @@ pub fn App.command(edit self, command: Command) {
     == (@entries[played].best != best_before
       or (old @is_new_best and @screen is :hunt and command is not :undo | :restart))
 
-  claim @save_status == old @save_status
+  claim notes_change(old self, self)
 
   // The notice that's on the screen never hides a preview.
   claim @notice is none or @play().preview is none

@@ -38,3 +38,21 @@ pub fn Progress.from_save(save: [u8]) -> Progress? {
   if save.be32(signature.size) != crc.crc32(0, body) { return none }
   bytes.try_decode<Progress>(body)
 }
+
+pub proof fn a_save_reads_back(progress: Progress) {
+  claim Progress.from_save(progress.to_save()) == progress
+}
+
+pub proof fn a_changed_byte_is_refused(save: [u8], changed: [u8], at: Size, byte: u8) {
+  require Progress.from_save(save) is not none
+  require at < save.size, byte != save[at], changed == save.with_item_at(at, byte)
+
+  claim Progress.from_save(changed) is none
+
+  if at >= header_size {
+    prove changed[header_size..] == save[header_size..].with_item_at(at - header_size, byte)
+    crc.crc32_shows_change(0, save[header_size..], at - header_size, byte)
+  } else {
+    prove changed[header_size..] == save[header_size..]
+  }
+}

@@ -69,6 +69,11 @@ pub fn Store.load(edit self) -> App? fails Trouble {
 }
 
 pub fn Store.save(edit self, progress: Progress) fails Trouble {
+  // Nothing is written without the lock, or without a look at what's there.
+  claim before io.save(_, _, _) { Store.lock returned _ and Store.read returned _ }
+  claim before io.save(_, _, _) { Store.set_aside never failed }
+  claim if succeeds { io.save returned _ }
+
   @lock()
   var own_saves = List<List<u8>>()
   if @read() is some(found) {
