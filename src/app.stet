@@ -142,7 +142,7 @@ pub fn App.play(self) -> read Play { @entries[@selected].play }
 pub fn App.select(edit self, index: Size) {
   require @screen is :menu, index < @entries.size
 
-  claim @selected == index and @entries == old @entries
+  claim self == App { ..old self, selected: index }
 
   @selected = index
 }
@@ -192,7 +192,7 @@ spec fn keeps_hunts(before: App, after: App) -> Bool {
 }
 
 pub fn App.open_menu(edit self) {
-  claim @screen is :menu and keeps_hunts(old self, self)
+  claim @screen is :menu and keeps_hunts(old self, self) and @last_played == old @last_played
 
   @drop_fatal_preview()
   @screen = :menu
@@ -201,14 +201,14 @@ pub fn App.open_menu(edit self) {
 }
 
 pub fn App.open_help(edit self) {
-  claim @is_showing_help and keeps_hunts(old self, self)
+  claim @is_showing_help and keeps_hunts(old self, self) and @last_played == old @last_played
 
   @drop_fatal_preview()
   @is_showing_help = true
 }
 
 pub fn App.close_help(edit self) {
-  claim not @is_showing_help and @entries == old @entries
+  claim self == App { ..old self, is_showing_help: false }
 
   @is_showing_help = false
 }

@@ -50,9 +50,6 @@ pub proof fn a_changed_byte_is_refused(save: [u8], changed: [u8], at: Size, byte
   claim Progress.from_save(changed) is none
 
   if at >= header_size {
-    prove changed[header_size..] == save[header_size..].with_item_at(at - header_size, byte)
     crc.crc32_shows_change(0, save[header_size..], at - header_size, byte)
-  } else {
-    prove changed[header_size..] == save[header_size..]
   }
 }
