@@ -38,14 +38,14 @@
 - She can squeeze into a dead end that she can't leave. The game says so, and undo frees her.
 - Undo is unlimited and costs no stars, and a restart can be undone too.
 - Leaving a reef keeps its hunt. One that's over starts afresh when it's opened again, and undo brings it back.
-- A reef's best is its win with the most stars, and among those the fewest turns. A tie isn't a new best. "New best" stays until the next undo or restart, or until she leaves the reef.
-- A preview says when its move eats a crab or gets her home, unless it gets her caught.
-- Each patch shows the texture of the color that it wears, even under a hunter.
+- "New best" stays until the next undo or restart, or until she leaves the reef.
+- A preview that gets her caught says nothing of a crab or of home.
+- A patch's texture shows even under a hunter.
 - Every reef is open from the start.
 - The game starts at the reef of the last turn, undo or restart. Opening a hunt that's over counts, since that restarts it. A key that changes nothing doesn't, and nor does forgetting.
 - A reef has something to forget if it has a best or anything to undo. A preview alone doesn't count.
 - With 5,000 turns to undo, keys feel instant, and the game starts within a second.
-- After a save fails, the game tries again at each change and on quitting. If the last try fails too, it says so on standard error, and its exit status stays the same.
+- If progress still isn't saved when the game ends, it says so on standard error, and its exit status stays the same. q and Ctrl-Z wait up to 5 seconds for a slow disk, and q then asks.
 - In a window smaller than 80 by 24, no move can be made, since its preview might be cut off. Only q works there, as it does on the list of reefs.
 - There's something to lose when a reef's best or hunt differs from what was last saved, even by having been forgotten. Then q asks before it quits, and says why. Otherwise it quits at once.
 - A question, about quitting or forgetting, stays up when the window is resized. Only a small y agrees. Any other key closes it and does nothing else, apart from Ctrl-C, Ctrl-Z and Ctrl-L, which still end, suspend and redraw the program. Signals end it without asking.
