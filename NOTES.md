@@ -1,7 +1,7 @@
 # Notes
 
 ## Open questions
-- **Should two lots of progress be merged?** A save that couldn't be read at the start may become readable during play, or another may be put in the folder. For now the game leaves that save alone, and says "Not saved" for the rest of the run. Merging would have to throw away one of two hunts on a reef.
+- **Should `U` alone redo the turn that got her caught?** The ticket on redoing makes no exception for it, but holding `U` would then get her caught, against rule 8. For now `U` stops there and previews that turn, with its repainting. Enter redoes it, and keeps what can be redone after it.
 
 ## Rules that must always hold
 1. **She stays whole.** The octopus always covers six different cells, joined side to side, and never lies on rock.
@@ -14,11 +14,13 @@
 8. **A held key never gets her caught.**
 9. **Typed numbers are obeyed.** After two different numbers are typed over a suggestion, just those two patches are repainted.
 10. **A hunter's line lists exactly the patches in its view,** whether they match or not.
-11. **A hunt comes back exactly as it was left.** The same keys, undo included, then play it just as if the game had never quit.
+11. **A hunt comes back exactly as it was left.** The same keys, undo and redo included, then play it just as if the game had never quit.
 12. **What's found at the next start was really reached,** however the game was stopped, even while saving. Quitting, Ctrl-C, SIGTERM and a closed terminal lose nothing, and a kill loses at most the last second.
 13. **No keys but x and then y ever make a best result worse.**
 14. **A damaged save is never played or lost,** and one that couldn't be read or set aside is never written over.
 15. **Only one copy of the game writes to a folder,** and it touches nothing outside that folder.
+16. **Redoing only ever leads to a position that was really reached** on that reef.
+17. **After a turn or restart is redone, undo takes back just that.**
 
 ## Other rules
 - In a turn, she moves and repaints, then the hunters move, and then they look.
@@ -37,15 +39,19 @@
 - Aiming another move or another spread brings back the suggestion, as does `e` when there's only one way to spread. A visit to the menu, the help or the question doesn't. Of two patches that are suggested, the lower number counts as the older.
 - She can squeeze into a dead end that she can't leave. The game says so, and undo frees her.
 - Undo is unlimited and costs no stars, and a restart can be undone too.
-- Leaving a reef keeps its hunt. One that's over starts afresh when it's opened again, and undo brings it back.
+- A redone turn had its preview when it was first made, so it gets no other unless it ends in a strike. That preview's `*`s are the player's own, and changing them makes it a new turn.
+- A turn or restart that's made by hand is new, and drops what could be redone, even if it's the same as the one that was undone. `r` at turn 0 restarts nothing, so it drops nothing.
+- Leaving a reef keeps its hunt. One that's over starts afresh when it's opened again, and undo brings it back. If its restart had been undone, opening it redoes that, so the turns after it can still be redone.
+- Two lots of progress are never merged. If a save that couldn't be read becomes readable during play, or another is put in the folder, the game leaves it alone, and says "Not saved" for the rest of the run.
 - "New best" stays until the next undo or restart, or until she leaves the reef.
 - A preview that gets her caught says nothing of a crab or of home.
 - A patch's texture shows even under a hunter.
+- In any shape, at least three quarters of her characters have the fill that their patch wears, unless a mark or a hunter covers them. She's easy to find, with or without color.
 - Every reef is open from the start.
-- The game starts at the reef of the last turn, undo or restart. Opening a hunt that's over counts, since that restarts it. A key that changes nothing doesn't, and nor does forgetting.
-- A reef has something to forget if it has a best or anything to undo. A preview alone doesn't count.
-- With 5,000 turns to undo, keys feel instant, and the game starts within a second.
+- The game starts at the reef of the last turn, undo, redo or restart. Opening a hunt that's over counts, since that restarts it. A key that changes nothing doesn't, and nor does forgetting.
+- A reef has something to forget if it has a best, or anything to undo or redo. A preview alone doesn't count.
+- With 5,000 turns to undo or redo, keys feel instant, and the game starts within a second.
 - If progress still isn't saved when the game ends, it says so on standard error, and its exit status stays the same. q and Ctrl-Z wait up to 5 seconds for a slow disk, and q then asks.
 - In a window smaller than 80 by 24, no move can be made, since its preview might be cut off. Only q works there, as it does on the list of reefs.
-- There's something to lose when a reef's best or hunt differs from what was last saved, even by having been forgotten. Then q asks before it quits, and says why. Otherwise it quits at once.
+- There's something to lose when a reef's best, its hunt or what it has to redo differs from what was last saved, even by having been forgotten. Then q asks before it quits, and says why. Otherwise it quits at once.
 - A question, about quitting or forgetting, stays up when the window is resized. Only a small y agrees. Any other key closes it and does nothing else, apart from Ctrl-C, Ctrl-Z and Ctrl-L, which still end, suspend and redraw the program. Signals end it without asking.
