@@ -105,7 +105,7 @@ pub fn App.restored(reefs: [Reef], progress: Progress) -> App? {
     }
 
     if record.reef != reefs[i].name { return none }
-    play = try Play.replayed(Frozen.of(reefs[i]), record.steps)
+    play = try Play.replayed(Frozen.of(reefs[i]), record.steps, record.undone)
     entries.push(Entry { play, best: record.best })
   }
 
@@ -128,6 +128,7 @@ fn records_of(entries: [Entry]) -> List<Record> {
     reef: entry.play.now.reef.name,
     best: entry.best,
     steps: entry.play.steps,
+    undone: entry.play.undone,
   })
 }
 
@@ -228,19 +229,21 @@ pub fn App.request_quit(edit self) -> Bool {
   false
 }
 
-// Asks whether to forget the selected reef, if it has a best or anything to undo.
+// Asks whether to forget the selected reef, if it has a best, or anything to undo or redo.
 pub fn App.request_forget(edit self) {
   require @screen is :menu
 
   spec chosen = (old @entries)[old @selected]
-  claim if chosen.best is none and chosen.play.past.size == 0 {
+  claim if chosen.best is none and chosen.play.past.size == 0 and chosen.play.future.size == 0 {
     self == old self
   } else {
     self == App { ..old self, question: :forget }
   }
 
   entry = @entries[@selected]
-  if entry.best is not none or not entry.play.past.is_empty() { @question = :forget }
+  if entry.best is not none or not entry.play.past.is_empty() or not entry.play.future.is_empty() {
+    @question = :forget
+  }
 }
 
 pub fn App.forget(edit self) {

@@ -8,7 +8,8 @@ pub fn handle_x(edit app: App) {
 }
 
 pub fn question(edit app: App) {
-  warning = "Forget {app.play().now.reef.name}? Its best, hunt and undo will be gone for good."
+  warning =
+    "Forget {app.play().now.reef.name}? Its best, hunt, undo and redo will be gone for good."
   ask(warning, "forget it", is_agreed => if is_agreed {
     app.forget()
   } else {

@@ -37,13 +37,21 @@ test "x and y forget the selected reef, and no other" {
   expect game.frame.text().contains("New best")
 }
 
-test "x asks about a best, a turn or a restart" {
+test "x asks about a best, a turn, a restart or a turn that was undone" {
   won_and_undone = keys_for(long_way) + "u".repeat(32)
-  expect game_after("\r{each(won_and_undone, "dd", "ddr")}qx").is_asking()
+  expect game_after("\r{each(won_and_undone, "dd", "ddr", "ddu")}qx").is_asking()
+}
+
+test "x asks about a best that has no hunt" {
+  var progress = game_with_two_reefs_played().app.progress()
+  progress.records[0].steps = []
+  var game = Game.of(App.restored(reefs.all(), progress) else panic("it was refused"))
+  game.send("{up}x")
+  expect game.is_asking()
 }
 
 test "x does nothing with nothing to forget, or anywhere but the list" {
-  var game = game_after(each("", "\rdq", "\rdduq", "\rddq{down}", "\rdd"))
+  var game = game_after(each("", "\rdq", "\rdduqxy", "\rddq{down}", "\rdd"))
   before = game.app
   game.send("xy")
   expect game.app == before

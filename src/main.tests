@@ -43,9 +43,9 @@ test "with a turn to lose, y quits, and Ctrl-C ends the game whether or not it h
   expect main() == status and Terminal.mode is :normal
 }
 
-test "q q quits once the only turn is undone" {
+test "q q quits once the only turn is undone and forgotten" {
   run_as_written()
-  Stdin.after(1s, "\rdduqq")
+  Stdin.after(1s, "\rdduqxyq")
   expect main() == 0
 }
 

@@ -31,6 +31,10 @@ pub type Play {
   pub readonly past: List<Frozen<Hunt>> = [],
   // What was done to each hunt in `past`, to get the next.
   pub readonly steps: List<Frozen<Step>> = [],
+  // The hunts that undoing has left, the nearest last.
+  pub readonly future: List<Frozen<Hunt>> = [],
+  // The step that led to each hunt in `future`.
+  pub readonly undone: List<Frozen<Step>> = [],
 }
   // **The preview never lies.** It's always just what its plan would do now.
   claim if @preview is some(preview) { preview.hunt == @now.after(preview.plan) }
@@ -49,8 +53,9 @@ spec fn hunt_at(past: [Frozen<Hunt>], now: Hunt, count: Int) -> Hunt {
 
 pub fn Play.new(take reef: Frozen<Reef>) -> Play { Play { now: Hunt.new(reef) } }
 
-// Plays the steps from the start. Returns none if one of them can't be made.
-pub fn Play.replayed(reef: Frozen<Reef>, steps: [Frozen<Step>]) -> Play? {
+// Plays the steps from the start, and works out where those that were undone would lead. Returns
+// none if one of them can't be made.
+pub fn Play.replayed(reef: Frozen<Reef>, steps: [Frozen<Step>], undone: [Frozen<Step>]) -> Play? {
   claim if result is some(play) {
     play.now.reef == reef and play.steps == steps and play.preview is none
   }
@@ -74,7 +79,19 @@ pub fn Play.replayed(reef: Frozen<Reef>, steps: [Frozen<Step>]) -> Play? {
     if not play.make(step) { return none }
   }
 
-  play
+  future = try future_of(play.now, undone)
+  Play { ..play, future, undone }
+}
+
+// Where the undone steps lead from `now`. Returns none if one of them can't be made.
+fn future_of(now: Hunt, undone: [Frozen<Step>]) -> List<Frozen<Hunt>>? {
+  var hunt = Frozen.of(now), future = List.filled(undone.size, hunt)
+  for at, step in reverse undone {
+    hunt = Frozen.of(try after_step(hunt, step))
+    future[at] = hunt
+  }
+
+  future
 }
 
 // What the board shows.
@@ -217,13 +234,16 @@ fn Play.set_plan(edit self, take plan: Plan, chosen_by: Chooser) {
 
 pub fn Play.cancel(edit self) { @preview = none }
 
-// Returns false, and does nothing, if the step can't be made.
+// Makes a new step, which drops all that was undone. Returns false, and does nothing, if the step
+// can't be made.
 fn Play.make(edit self, take step: Step) -> Bool {
   require @preview is none
 
   next = after_step(@now, step) else return false
   @past.push(Frozen.of(replace(edit @now, next)))
   @steps.push(Frozen.of(step))
+  @future.clear()
+  @undone.clear()
   true
 }
 
@@ -260,6 +280,9 @@ pub fn Play.undo(edit self) {
   }
 
   @cancel()
-  if @past.pop() is some(before) { @now = before.into_owned() }
-  _ = @steps.pop()
+  if @past.pop() is some(before) {
+    @future.push(Frozen.of(replace(edit @now, before.into_owned())))
+  }
+
+  if @steps.pop() is some(step) { @undone.push(step) }
 }

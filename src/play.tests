@@ -23,6 +23,22 @@ test "aiming changes nothing, committing does what was previewed, and undoing ta
   expect play.now == start
 }
 
+test "what's undone is kept until a new turn or restart" {
+  var play = play_on(sand), reached = List<Frozen<Hunt>>()
+  for _ in 0..3 {
+    play.aim(:glide(:east))
+    play.commit()
+    reached.push(Frozen.of(play.now))
+  }
+
+  for _ in 0..2 { play.undo() }
+  play.aim(:rest)
+  expect play.future == [reached[2], reached[1]] and play.undone.size == 2
+
+  if each(true, false) { play.commit() } else { play.restart() }
+  expect play.future.is_empty() and play.undone.is_empty()
+}
+
 test "a refused move doesn't leave the one before it aimed" {
   var play = play_on(sand)
   play.aim(:glide(:east))

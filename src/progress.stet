@@ -5,8 +5,13 @@ import crc
 import ./play { Step }
 import ./stars { Score }
 
-// `reef` is the reef's name.
-pub data Record { reef: Text, best: Score?, steps: List<Frozen<Step>> }
+// `reef` is the reef's name. A save from before there was redoing has nothing in `undone`.
+pub data Record {
+  reef: Text,
+  best: Score?,
+  steps: List<Frozen<Step>>,
+  undone: List<Frozen<Step>> = [],
+}
 
 // There's a record for each reef, in order.
 pub data Progress { records: List<Record>, last_played: Size }

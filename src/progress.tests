@@ -1,3 +1,4 @@
+import codec
 import random
 import ./app { App }
 import ./controls
@@ -72,20 +73,22 @@ test "the same keys play a restored hunt just as if the game had never quit" (se
 
 test "progress that the game couldn't have made is refused" {
   var progress = game_after("").app.progress()
-  match each(0..5) {
+  match each(0..7) {
     0 => progress.last_played = 8
     1 => progress.records.truncate(7)
     2 => progress.records.swap(0, 1)
     3 => progress.records[0].steps = [Frozen.of(:restart)]
+    4 => progress.records[0].undone = [Frozen.of(:restart)]
+    5 => progress.records[0].undone = [Frozen.of(:turn(Plan { move: :squeeze(:west) }))]
     else => progress.records[0].steps = [Frozen.of(:turn(Plan { move: :squeeze(:west) }))]
   }
 
   expect App.restored(reefs.all(), progress) is none
 }
 
-// It has a best, a restart, and turns with every kind of move and with strokes.
+// It has a best, a restart, turns with every kind of move and with strokes, and one that's undone.
 fn sample() -> Progress {
-  game_after("\r{keys_for(routes[0])}r{keys_for(" >")}1\r").app.progress()
+  game_after("\r{keys_for(routes[0])}r{keys_for(" >")}1\r  u").app.progress()
 }
 
 test "a save reads back as it was written" (progress: Progress) {
@@ -109,4 +112,30 @@ test "a save that's cut short, has a changed byte or goes on too long is refused
 test "other bytes aren't a save" (other: List<u8>) {
   expect Progress.from_save(other) is none
   expect Progress.from_save(concat(["lastrock", other])) is none
+}
+
+// The game wrote this before it had redoing.
+const old_save = """
+  bGFzdHJvY2sZPzRfgtmNtpIBqAM4FMNoAZ2CDWJwZwMYIEpGaXJzdCBDcmFieCLBMUOCXxjlscHKzMBvcmDBMUOCXxjlscHK
+  zMBvcmDBMUOCXxjlscHKzMBvcmDBMUOCXxjlscHKzMBvcmDBMUOCXxjlscHKzMBvcqICJl+588CHBADAhwQBwTFDgl8Y5bHB
+  yszAb3KiAiZfufPAhwQCwIcEA8ExQ4JfGOWxwcrMwG9yogImX7nzwIcEBMCHBAXBMUOCXxjlscHKzMBvcmDBMUOCXxjlscHK
+  zMBvcmDBMUOCXxjlscHKzMBvcqICJl+588C8bwDAvG8BwTFDgl8Y5bHByszAb3KiAiZfufPAvG8CwLxvA8ExQ4JfGOWxwcrM
+  wG9yogImX7nzwLxvBMC8bwXBMUOCXxjlscHKzMBvcmDBMUOCXxjlscHKzMBvcmDBMUOCXxjlscHKzMBdI6ICJl+588D6DAHA
+  +gwCwTFDgl8Y5bHByszAXSOiAiZfufPA+gwAwPoMA8ExQ4JfGOWxwcrMwF0jogImX7nzwPoMBMD6DAXBMUOCXxjlscHKzMDr
+  SWDBMUOCXxjlscHKzMDrSaICJl+588C8bwDAvG8DwTFDgl8Y5bHByszA60miAiZfufPAvG8BwLxvAsExQ4JfGOWxwcrMwEej
+  ogImX7nzwLxvBMC8bwXBMUOCXxjlscHKzMBHo2DBMUOCXxjlscHKzMBHo6ICJl+588CHBATAhwQFwTFDgl8Y5bHByszAR6Oi
+  AiZfufPAhwQCwIcEA8ExQ4JfGOWxwcrMwEejogImX7nzwIcEAMCHBAHBMUOCXxjlscHKzMBHo2DBMUOCXxjlscHKzMBHo2DB
+  MUOCXxjlscHKzMBHo6ICJl+588C8bwTAvG8FwTFDgl8Y5bHByszAR6OiAiZfufPAvG8CwLxvA8ExQ4JfGOWxwcrMwEejogIm
+  X7nzwLxvAMC8bwHBMUOCXxjlscHKzMBHo2DBMUOCXxjlscHKzMBHo2DAcO/BMUOCXxjlscE2KcBvcmDgUEFsb25nIHRoZSBT
+  dHJpcGVmwTFDgl8Y5bHByszAb3JgwTFDgl8Y5bHByszAb3JgwTFDgl8Y5bHByszAb3KiAiZfufPANXQAwIcEAcExQ4JfGOWx
+  wcrMwG9yogImX7nzwIcEAsA1dAPBMUOCXxjlscHKzMBvcqICJl+588A1dATAhwQFwTFDgl8Y5bHByszAXSOiAiZfufPAvG8B
+  wDV0AuBJVGhlIENyYWNrYOBOU2hhcmsgU2hhbGxvd3Ng4E5Nb3JheSdzIEdhcmRlbmDgUUFnYWluc3QgdGhlIEdyYWluYOBS
+  VHdvIEtpbmRzIG9mIEJsaW5kYOBNVGhlIExhc3QgUm9ja2A=
+  """
+
+test "a save from before there was redoing comes back whole" {
+  save = codec.from_base64(old_save) else panic("it isn't base64")
+  progress = Progress.from_save(save) else panic("it wasn't read")
+  played = game_after("\r{keys_for(long_way)}rddq{down}\r{keys_for(">>>>>")}{down}c3\r")
+  expect App.restored(reefs.all(), progress) is some(app) and app.entries == played.app.entries
 }

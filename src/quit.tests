@@ -22,11 +22,11 @@ fn game_after(keys: Str) -> Game {
   game
 }
 
-// First Crab has its stars, and nothing to undo.
+// First Crab has its stars, and is back at its start.
 fn win_and_undo() -> Text { "\r{keys_for(routes[0])}{"u".repeat(routes[0].size)}" }
 
 test "with nothing to lose, q quits at once" {
-  var game = game_after(each("", "\rdduq", "\rdq", "\rrq"))
+  var game = game_after(each("", "\rdduqxy", "\rdq", "\rrq"))
   game.resize(each(full_size, too_small))
   expect not game.has_quit()
 
@@ -55,8 +55,8 @@ test "after a turn, q leads to the list, asks and goes back, and only y quits" {
   expect game.has_quit()
 }
 
-test "q asks about an unsaved star, turn or restart, whichever reef has it" {
-  var game = game_after(each(win_and_undo(), "\rdd", "\rddr") + "q" + each("", down))
+test "q asks about an unsaved star, turn, restart or turn to redo, whichever reef has it" {
+  var game = game_after(each(win_and_undo(), "\rdd", "\rddr", "\rddu") + "q" + each("", down))
   game.resize(each(full_size, too_small, (20, 6)))
   game.send("q")
   expect game.is_asking()
@@ -66,8 +66,14 @@ test "q asks about an unsaved star, turn or restart, whichever reef has it" {
 }
 
 test "q asks just while a reef differs from its save" {
-  (keys, is_lost) =
-    each(("", false), ("\rdduq", false), ("\ruq", true), ("\ru  q", true), ("xy", true))
+  (keys, is_lost) = each(
+    ("", false),
+    ("\rdduq", true),
+    ("\ruddq", false),
+    ("\ruq", true),
+    ("\ru  q", true),
+    ("xy", true),
+  )
   saved = game_after("\rdd").app.progress()
   var game = Game.of(App.restored(reefs.all(), saved) else panic("it was refused"))
   game.send("{keys}q")
