@@ -22,7 +22,7 @@ pub type App {
   pub readonly notice: Text? = none,
   // The turn that was just played won the reef for the first time, or beat its best.
   pub readonly is_new_best: Bool = false,
-  // The reef of the last turn, undo or restart.
+  // The reef of the last turn, undo, redo or restart.
   pub readonly last_played: Size = 0,
   // How many times the progress has changed in this run.
   pub readonly changes: Size = 0,

@@ -11,6 +11,7 @@ pub type Command =
   | go
   | cancel
   | undo
+  | redo
   | restart
 
 pub const bindings: List<(Key, Command)> = [
@@ -35,6 +36,7 @@ pub const bindings: List<(Key, Command)> = [
   (:escape, :cancel),
   (:char('u'), :undo),
   (:backspace, :undo),
+  (:char('U'), :redo),
   (:char('r'), :restart),
 ]
 
@@ -85,7 +87,7 @@ pub fn obey(edit play: Play, command: Command) -> Text? {
   // A notice takes the preview's line on the screen, so there's never both.
   claim result is none or play.preview is none
 
-  if play.now.outcome() is not :hunting and command is not :undo | :restart { return none }
+  if play.now.outcome() is not :hunting and command is not :undo | :redo | :restart { return none }
 
   match command {
     :aim(move) if play.aimed_move() == some(move) => {
@@ -99,6 +101,7 @@ pub fn obey(edit play: Play, command: Command) -> Text? {
     :go => play.commit()
     :cancel => play.cancel()
     :undo => play.undo()
+    :redo => if not play.redo() { return "Nothing to redo." }
     :restart => play.restart()
   }
 

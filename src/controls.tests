@@ -237,7 +237,7 @@ test "no other key does anything" {
   before = game.app
   for key in keyboard() {
     if key is :up | :down | :left | :right | :enter | :escape | :backspace { continue }
-    if key is :char(letter) and "wasde 123456cur?q".char_list().has(letter) { continue }
+    if key is :char(letter) and "wasde 123456cuUr?q".char_list().has(letter) { continue }
     game.press(key)
     expect game.app == before and not game.has_quit()
   }

@@ -86,7 +86,7 @@ test "the question outlasts a resize, Ctrl-L and Ctrl-Z" {
 test "no keys but x and then y make a best worse" (seed: u64) {
   var rng = random.new(seed), game = game_with_two_reefs_played(), last = ""
   best = game.app.entries[0].best
-  keys: List<Text> = ["x", "x", "y", "y", "u", "r", "q", "?", "\r", "\r", "dd", up, down]
+  keys: List<Text> = ["x", "x", "y", "y", "u", "U", "r", "q", "?", "\r", "\r", "dd", up, down]
   for _ in 0..30 {
     key = keys[rng.below(keys.size)]
     if key == "y" and last == "x" { continue }

@@ -1,5 +1,5 @@
 // A hunt as the player has it: each move is aimed and previewed before it's made, and can be
-// undone.
+// undone and redone.
 import ./advice { suggested_plan }
 import ./body { Body, Fan, Move, Patch }
 import ./color { Color }
@@ -7,8 +7,8 @@ import ./hunt { Hunt, Plan, Refusal }
 import ./reef { Reef }
 import ./skin { Stroke, max_strokes }
 
-// Whose choice a plan's strokes are.
-pub type Chooser = game | player
+// Whose choice a plan's strokes are. With `redo`, the plan is the turn that was last undone.
+pub type Chooser = game | player | redo
 
 // A plan, and the hunt as that plan would leave it.
 pub data Preview { plan: Plan, hunt: Hunt, chosen_by: Chooser }
@@ -254,7 +254,7 @@ pub fn Play.commit(edit self) {
   claim @past == if old @preview is none { old @past } else { old @past + [Frozen.of(old @now)] }
 
   preview = @preview.take() else return
-  _ = @make(:turn(preview.plan))
+  if preview.chosen_by is :redo { @step_forward() } else { _ = @make(:turn(preview.plan)) }
 }
 
 // Goes back to the den. This can be undone too.
@@ -285,4 +285,25 @@ pub fn Play.undo(edit self) {
   }
 
   if @steps.pop() is some(step) { @undone.push(step) }
+}
+
+// Makes the step that was last undone again. A turn that got her caught is only previewed, so that
+// a held key can't make it. Returns false if there's nothing to redo.
+pub fn Play.redo(edit self) -> Bool {
+  @cancel()
+  next = @future.last() else return false
+  if next.outcome() is :caught and @undone.last() is some(:turn(plan)) {
+    @preview = Preview { plan, hunt: next, chosen_by: :redo }
+  } else {
+    @step_forward()
+  }
+
+  true
+}
+
+fn Play.step_forward(edit self) {
+  require @preview is none
+
+  if @future.pop() is some(next) { @past.push(Frozen.of(replace(edit @now, next.into_owned()))) }
+  if @undone.pop() is some(step) { @steps.push(step) }
 }

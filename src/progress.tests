@@ -21,7 +21,7 @@ fn Game.next_run(self) -> Game {
   Game.of(App.restored(reefs.all(), @app.progress()) else panic("its own progress was refused"))
 }
 
-test "the next run starts on the list, at the reef of the last turn, undo or restart" {
+test "the next run starts on the list, at the reef of the last turn, undo, redo or restart" {
   // First Crab is won, and then Along the Stripe and The Crack each get a turn.
   opening = "\r{keys_for(long_way)}\r\r  q{down}\r  q"
   (keys, selected) = each(
@@ -30,6 +30,8 @@ test "the next run starts on the list, at the reef of the last turn, undo or res
     ("{up}\r  ", 1),
     ("{up}\ru", 1),
     ("{up}\rr", 1),
+    ("\ruq{up}\r  q{down}\rU", 2),
+    ("{up}\rU", 2),
     ("{up}\rd", 2),
     ("{up}xy", 2),
     ("{down}\rur", 2),
@@ -64,7 +66,7 @@ test "the same keys play a restored hunt just as if the game had never quit" (se
   var restored = game.next_run()
   expect restored.app.entries == game.app.entries
 
-  for key in ["\r", "u", "u", "d", "d", "r", "u", "u", "u"] {
+  for key in ["\r", "U", "U", "u", "u", "U", "d", "d", "r", "u", "u", "u", "U"] {
     game.send(key)
     restored.send(key)
     expect restored.frame.runs() == game.frame.runs()

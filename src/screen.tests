@@ -387,7 +387,7 @@ test "whatever is pressed, the screen shows the hunt or its preview" (seed: u64)
     is_go = rng.below(3) == 0
     game.press(if is_go { :enter } else { key })
     if game.app.screen is :menu { return }
-    if is_go or command is not :undo | :restart {
+    if is_go or command is not :undo | :redo | :restart {
       expect game.app.play().now == before or game.app.play().now == shown
     }
 

@@ -189,7 +189,7 @@ test "whatever is pressed, a turn exposes just the cells that were marked before
     expect lines.size == rows and not lines.any(line => line.has('…'))
 
     now = app.play().now
-    if now.turns > turns and (is_go or command is not :undo) {
+    if now.turns > turns and (is_go or command is not :undo | :redo) {
       exposed =
         body.Body.patches().filter(patch => now.hunters.any(hunter => hunter.noticed[patch] > 0))
       expect before[19][1..8] == "PREVIEW".char_list()

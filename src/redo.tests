@@ -1,0 +1,141 @@
+// Redoing, by real keys.
+import ./game { Game }
+import ./reefs
+import ./routes { keys_for, long_way }
+
+const up = "\x1b[A"
+const down = "\x1b[B"
+const nothing = "Nothing to redo."
+
+// Opens First Crab, and plays the route.
+fn game_after(route: Str) -> Game {
+  var game = Game.at_menu(reefs.all())
+  game.send("\r" + keys_for(route))
+  game
+}
+
+fn Game.shows(self, text: Str) -> Bool { @frame.text().contains(text) }
+
+// The turn that she's at after each key.
+fn Game.turns_after(edit self, keys: Str) -> List<Int> {
+  keys.char_list().map(key => {
+    @press(:char(key))
+    expect @shows("Turn {@app.play().now.turns},")
+    @app.play().now.turns
+  })
+}
+
+test "U redoes each turn that was undone, and then says that there's nothing to redo" {
+  var game = game_after(">>>")
+  screen = game.frame.runs()
+  expect game.turns_after("uuUU") == [2, 1, 2, 3] and game.frame.runs() == screen
+  expect game.turns_after("U") == [3] and game.shows(nothing)
+  expect game.turns_after("u") == [2] and not game.shows(nothing)
+}
+
+test "U drops a preview, and redoes a turn with its own repainting" {
+  var game = Game.at_the_crossing()
+  game.send("c3\ru")
+  expect game.shows("Turn 5, par 36   Unseen")
+
+  game.send("{up}U")
+  hunt = game.app.play().now
+  expect not game.shows("PREVIEW") and game.shows("Turn 6, par 36   Noticed")
+  expect hunt.hunters.map(hunter => hunter.suspicion) == [5, 3] and hunt.skin[1] == :pale_sand
+}
+
+test "U drops a preview even with nothing to redo" {
+  var game = game_after(">")
+  game.send("{down}U\r")
+  expect game.app.entries == game_after(">").app.entries
+}
+
+test "a restart is redone too" {
+  var game = game_after(">>>")
+  game.send("r  ")
+  expect game.turns_after("uuuuu") == [0, 3, 2, 1, 0]
+  expect game.turns_after("UUUUU") == [1, 2, 3, 0, 1]
+}
+
+test "a new turn or restart drops what could be redone, even if it's the turn that was undone" {
+  (keys, turn) = each(("  ", 2), ("r", 0), (keys_for(">")[..], 2))
+  var game = game_after(">>>")
+  game.send("uu{keys}")
+  expect game.turns_after("U") == [turn] and game.shows(nothing)
+}
+
+test "r at turn 0 and a move that's refused drop nothing" {
+  var game = game_after(">")
+  game.send("u{each("r", "a\r")}")
+  expect game.turns_after("U") == [1]
+}
+
+test "aiming, Esc, the help, the list and another reef drop nothing" {
+  var game = game_after(">>>")
+  game.send("uu{down}")
+  game.press(:escape)
+  game.send("??q")
+  (before, list) = (game.app, game.frame.runs())
+  game.send("U")
+  expect game.app == before and game.frame.runs() == list
+
+  game.send("{down}\r  U")
+  expect game.shows("Along the Stripe") and game.shows(nothing)
+
+  game.send("q{up}\r")
+  expect game.turns_after("UU") == [2, 3]
+}
+
+test "a win that's redone isn't a new best" {
+  var game = game_after(long_way)
+  expect game.shows("★★★ New best")
+
+  game.send("u".repeat(16))
+  expect game.shows("Crabs 0/1   Turn 16,") and game.shows("V°°V")
+
+  game.send("U".repeat(16))
+  expect game.shows("Home and fed! ★★★") and game.shows("Turn 32,") and not game.shows("New best")
+
+  game.send("U")
+  expect game.shows(nothing)
+}
+
+test "x and y forget what could be redone" {
+  var game = game_after(">")
+  game.send("uqx")
+  expect game.shows("Forget First Crab?")
+
+  game.send("y\rU")
+  expect game.shows(nothing)
+}
+
+// She was caught at turn 6, started again and rested, and all of that has been undone.
+fn game_with_a_strike_to_redo() -> Game {
+  var game = Game.at_the_crossing()
+  game.send("11\r")
+  expect game.shows("Caught!")
+
+  game.send("r  " + "u".repeat(8))
+  game
+}
+
+test "a held U stops at a strike, which Enter redoes without dropping what follows" {
+  var game = game_with_a_strike_to_redo()
+  expect game.turns_after("UUUUUUUU") == [1, 2, 3, 4, 5, 5, 5, 5]
+  expect game.shows("Glide south: 1 2 3 4 5 6 stand out. Enter would get her caught!")
+
+  game.send("{down}{down}\r")
+  expect game.shows("Caught!") and game.turns_after("UUuuu") == [0, 1, 0, 6, 5]
+}
+
+test "a held Enter doesn't redo a strike on the way back from the list or the help" {
+  var game = game_with_a_strike_to_redo()
+  game.send("UUUUUU{each("q", "?")}\r\r\r")
+  expect game.shows("Turn 5,") and game.app.play().undone.size == 3
+}
+
+test "a strike that's repainted is a new turn" {
+  var game = game_with_a_strike_to_redo()
+  game.send("UUUUUU13\r")
+  expect game.shows("Noticed!") and game.turns_after("U") == [6] and game.shows(nothing)
+}
