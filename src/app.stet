@@ -169,7 +169,8 @@ spec fn keeps_progress(before: App, after: App) -> Bool {
   }
 }
 
-// Carries on with the selected reef's hunt, or starts afresh if that one is over.
+// Carries on with the selected reef's hunt, or starts afresh if that one is over. Only a restart
+// can follow a hunt that's over, so if one was undone it's redone, and the list drops nothing.
 pub fn App.dive(edit self) {
   claim if (old self).play().now.outcome() is :hunting { @entries == old @entries }
   claim @selected == old @selected and keeps_progress(old self, self)
@@ -177,7 +178,8 @@ pub fn App.dive(edit self) {
   claim notes_change(old self, self)
 
   step_count = @play().steps.size
-  if @play().now.outcome() is not :hunting { @entries[@selected].play.restart() }
+  edit play = @entries[@selected].play
+  if play.now.outcome() is not :hunting and not play.redo() { play.restart() }
   if @play().steps.size != step_count { @note_step() }
   @screen = :hunt
 }

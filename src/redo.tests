@@ -1,5 +1,7 @@
 // Redoing, by real keys.
+import random
 import ./game { Game }
+import ./hunt { Hunt }
 import ./reefs
 import ./routes { keys_for, long_way }
 
@@ -138,4 +140,57 @@ test "a strike that's repainted is a new turn" {
   var game = game_with_a_strike_to_redo()
   game.send("UUUUUU13\r")
   expect game.shows("Noticed!") and game.turns_after("U") == [6] and game.shows(nothing)
+}
+
+test "opening a hunt that's over starts it afresh, and keeps the turns after its restart" {
+  var game = Game.at_the_crossing()
+  if each(true, false) { game.send("11\r") } else { game = game_after(long_way) }
+  ended = game.app.play().now
+  game.send("r    uuu")
+  expect game.app.play().now == ended
+
+  game.send("q\r")
+  expect game.shows("Turn 0,") and game.turns_after("UUuuu") == [1, 2, 1, 0, ended.turns]
+}
+
+// The ticket's rules, as one line of hunts and a place on it.
+data Timeline { hunts: List<Hunt>, at: Int }
+
+fn Timeline.add(edit self, hunt: Hunt) {
+  @at += 1
+  @hunts.truncate(@at)
+  @hunts.push(hunt)
+}
+
+test "whatever is pressed, u and U move along one line of hunts that were reached" (seed: u64) {
+  var rng = random.new(seed), game = Game(reefs.all()[1])
+  var line = Timeline { hunts: [game.app.play().now], at: 0 }
+  for letter in ">>>>>".chars {
+    game.send(keys_for("{letter}"))
+    line.add(game.app.play().now)
+  }
+
+  keys: List<Text> = ["u", "u", "u", "U", "U", "U", "r", "  ", "{down}11\r", up, "q\r", "??"]
+  for _ in 0..30 {
+    key = keys[rng.below(keys.size)]
+    before = copy line.hunts[line.at]
+    has_next = line.at + 1 < line.hunts.size
+    game.send(key)
+    if key == "u" {
+      if line.at > 0 { line.at -= 1 }
+    } else if key == "U" {
+      expect game.shows(nothing) != has_next
+      if has_next { line.at += 1 }
+      if has_next and line.hunts[line.at].outcome() is :caught {
+        expect game.app.play().now == before
+        game.press(:enter)
+      }
+    } else if key == "q\r" and before.outcome() is not :hunting {
+      if has_next { line.at += 1 } else { line.add(copy line.hunts[0]) }
+    } else if game.app.play().now != before {
+      line.add(game.app.play().now)
+    }
+
+    expect game.app.play().now == line.hunts[line.at]
+  }
 }
