@@ -57,6 +57,24 @@ test "q q quits without asking, and the hunt comes back with its undo" with scen
   })
 }
 
+test "what could be redone comes back, and a redo is saved like any turn" with scenarios {
+  on_a_machine(() => {
+    first = start()
+    cross_the_stripe(first)
+    left = screen(first)
+    quit(first, "uuqq")
+
+    second = start("Along the Stripe ☆☆☆ turn 4")
+    press(second, "\rU", "Turn 5,")
+    wait(1s)
+    second.signal(:kill)
+
+    game = start("Along the Stripe ☆☆☆ turn 5")
+    press(game, "\rU", "Turn 6,")
+    expect screen(game) == left
+  })
+}
+
 type Stop = ctrl_c | term | hangup | closed_input | kill | kill_while_suspended
 
 test "however the game is stopped, a restart is kept and can be undone" with scenarios {

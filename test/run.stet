@@ -30,6 +30,14 @@ fn Game.start() -> Game {
   Game { child, screen: tui.Pane.new(80, 24, 0) }
 }
 
+fn Game.start_promptly() -> Game {
+  started = Clock.monotonic()
+  var game = Game.start()
+  game.press("", "Reefs")
+  if Clock.monotonic() - started > 1s { panic("it took over a second to start") }
+  game
+}
+
 // Types the keys, and plays the program's output on the screen until that shows `text`.
 fn Game.press(edit self, keys: Str, text: Str) {
   terminal = Exec.stream(@child, :input) else panic("it has no terminal")
@@ -68,10 +76,7 @@ fn main() {
   _ = tasks.sleep(2s)
   game.signal(:kill)
 
-  started = Clock.monotonic()
-  game = Game.start()
-  game.press("", "Reefs")
-  if Clock.monotonic() - started > 1s { panic("it took over a second to start") }
+  game = Game.start_promptly()
   game.press("\r", "Turn 0,")
   game.press("u", "Turn 5000,")
   game.press("u", "Turn 4999,")
@@ -79,7 +84,18 @@ fn main() {
 
   game = Game.start()
   game.press("", "turn 4999")
-  game.press("\rr", "Turn 0,")
+  game.press("\r", "Turn 4999,")
+  for batch in reverse 0..50 {
+    game.press("u".repeat(100), "Turn {max(batch * 100 - 1, 0)},")
+  }
+
+  game.signal(:term)
+
+  game = Game.start_promptly()
+  game.press("\r", "Turn 0,")
+  for batch in 1..=50 { game.press("U".repeat(100), "Turn {batch * 100},") }
+  game.press("U", "Turn 0,")
+  game.press("U", "Nothing to redo.")
   for (key, turns) in [(east, 14), (south, 3), (north, 3), (west, 12)] {
     game.press(key.repeat(2 * turns), "")
   }
