@@ -10,7 +10,7 @@ const keys = [
   ("←↑↓→", "glide: all of her moves a cell", "1-6", "add or remove a * of your own"),
   ("wasd", "squeeze: she follows her head", "c", "another color for the newest *"),
   ("e", "spread: e again for another way", "esc", "drop the preview"),
-  ("space", "rest, and only repaint", "u r", "undo, restart"),
+  ("space", "rest, and only repaint", "u U r", "undo, redo, restart"),
   ("enter", "go (or a move's key again)", "q", "back to the list, where q quits"),
 ]
 
@@ -43,7 +43,7 @@ fn key_table() {
     ui.styled_text([
       Run { text: key.pad_end(5), style: palette.strong },
       Run { text: " {action.pad_end(33)}" },
-      Run { text: other_key.pad_end(4), style: palette.strong },
+      Run { text: other_key.pad_end(6), style: palette.strong },
       Run { text: other_action },
     ])
   }

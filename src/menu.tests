@@ -129,6 +129,8 @@ test "the help fits, and the key that closes it does nothing else" {
   help = screen_after(each("?", "\rd?"))
   expect help.contains("How to hunt")
     and help.contains("x forgets a reef")
+    and help.contains("u U r undo, redo, restart")
+    and help.contains("back to the list, where q quits")
     and help.contains("each pale and dark")
     and not help.contains("…")
   expect screen_after("\rd?d") == screen_after("\rd")
