@@ -1,6 +1,7 @@
 // Draws the reef. A cell takes four columns and two rows, which is about square.
 import extra/tui { Frame, Style }
 import ./body { Body, Patch }
+import ./color { Color }
 import ./grid { Direction, Spot }
 import ./hunt { Hunt }
 import ./hunter { Hunter }
@@ -105,10 +106,10 @@ fn draw_patch(edit frame: Frame, hunt: Hunt, patch: Patch, is_repainted: Bool) {
   has_arms = patch == 0 or not hunt.body.covers(spot.step(:south))
   put(edit frame, spot, 0, 0, " {patch + 1}{texture} ", style)
   put(edit frame, spot, 0, 1, if has_arms { " )( " } else { "    " }, style)
-  draw_rim(edit frame, hunt.body, spot)
+  draw_rim(edit frame, hunt.body, spot, hunt.skin[patch])
   if patch == 0 {
-    put(edit frame, spot, 0, 0, "▟  ▙", palette.dome(hunt.skin[patch]))
-    put(edit frame, spot, 1, 0, "◉◉", palette.rim)
+    put(edit frame, spot, 0, 0, "▟  ▙", palette.rim(hunt.skin[patch]))
+    put(edit frame, spot, 1, 0, "◉◉", palette.highlight)
   }
 
   // Her dome or a hunter takes the whole top row.
@@ -125,14 +126,16 @@ fn draw_patch(edit frame: Frame, hunt: Hunt, patch: Patch, is_repainted: Bool) {
   if is_repainted { put(edit frame, spot, 2, 1, "*", style) }
 }
 
-// The rim takes those corners of a cell of hers that are on her outside.
-fn draw_rim(edit frame: Frame, body: Body, spot: Spot) {
+// The rim takes those corners of a cell of hers that are on her outside. It's solid only where her
+// outline turns outward, so it never cuts between two patches.
+fn draw_rim(edit frame: Frame, body: Body, spot: Spot, worn: Color) {
   for (row, edge) in [(0, Direction.north), (1, Direction.south)] {
     for (column, side) in [(0, Direction.west), (cell_columns - 1, Direction.east)] {
       at_edge = not body.covers(spot.step(edge))
       at_side = not body.covers(spot.step(side))
       if corner(edge, side, at_edge, at_side) is some(sign) {
-        put(edit frame, spot, column, row, sign, palette.rim)
+        style = if at_edge and at_side { palette.highlight } else { palette.rim(worn) }
+        put(edit frame, spot, column, row, sign, style)
       }
     }
   }

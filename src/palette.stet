@@ -47,16 +47,17 @@ pub fn ink(color: Color) -> Style {
   }
 }
 
-// Her outline. Nothing else on the board is reversed, so she's easy to find without color too.
-pub const rim = Style {
+// Her eyes and her outer corners. Nothing else on the board is reversed, so she's easy to find
+// without color too.
+pub const highlight = Style {
   color: :numbered(201),
   background: :numbered(16),
   bold: true,
   reverse: true,
 }
 
-// The rounded sides of her head, against the color that it wears.
-pub fn dome(color: Color) -> Style { Style { ..ground(color), color: rim.color } }
+// The rest of her outline, against the color that the patch wears.
+pub fn rim(color: Color) -> Style { Style { ..ink(color), color: highlight.color } }
 
 pub fn swatch(color: Color) -> Run { Run { text: " {texture(color)} ", style: ink(color) } }
 
@@ -104,12 +105,18 @@ pub proof fn grounds_look_different(a: Color, b: Color) {
 pub proof fn a_fill_means_one_color(color: Color, kind: Kind) {
   spec background = ground(color).background
 
-  claim every style in [ground(color), ink(color), watched(color), swatch(color).style] {
+  claim every style in [
+    ground(color),
+    ink(color),
+    rim(color),
+    watched(color),
+    swatch(color).style,
+  ] {
     style.background == background and style.color != background
   }
 
   claim every style in [rock, alarm, crab, den, hunter(kind)] { style.background != background }
-  claim rim.reverse and rim.color != background
+  claim highlight.reverse and highlight.color != background
 }
 
 pub proof fn hunters_look_different(a: Kind, b: Kind) {

@@ -2,15 +2,19 @@
 // a preview, that's the hunt as it will be once the move is made.
 import random
 import extra/tui { Frame }
+import ./board
 import ./body { Body, Move, Patch }
 import ./color { Color }
 import ./controls
+import ./fixtures { reef_of }
 import ./game { Game }
-import ./grid { Spot }
+import ./grid { Direction, Spot }
 import ./hunt { Hunt }
 import ./hunter { Hunter }
 import ./model
 import ./palette
+import ./play { Play }
+import ./reef { Reef }
 import ./reefs
 import ./routes { keys_for, routes }
 import ./senses { Kind }
@@ -104,13 +108,13 @@ fn check_hunter(top: Strip, hunter: Hunter) {
   expect top.is_filled_with(style.background)
 }
 
-// A corner of her cell has the rim's fill if it's on her outside, and otherwise the patch's.
+// A corner of her cell has the patch's fill, unless no other patch is beside it either way.
 fn Truth.corner_fills(self, patch: Patch, dy: Int) -> List<tui.Color> {
   spot = @hunt.body.spots[patch]
   [-1, 1].map(dx => {
-    is_inside = @hunt.body.spots.has(Spot { x: spot.x + dx, y: spot.y })
-      and @hunt.body.spots.has(Spot { x: spot.x, y: spot.y + dy })
-    if is_inside { fill_of(@hunt.skin[patch]) } else { palette.rim.color }
+    is_joined = @hunt.body.spots.has(Spot { x: spot.x + dx, y: spot.y })
+      or @hunt.body.spots.has(Spot { x: spot.x, y: spot.y + dy })
+    if is_joined { fill_of(@hunt.skin[patch]) } else { palette.highlight.color }
   })
 }
 
@@ -118,7 +122,8 @@ fn check_number(top: Strip, truth: Truth, patch: Patch) {
   worn = truth.hunt.skin[patch]
   if patch == 0 {
     expect top.text() == "▟◉◉▙"
-    expect top.fills == [fill_of(worn), palette.rim.color, palette.rim.color, fill_of(worn)]
+    expect top.fills
+      == [fill_of(worn), palette.highlight.color, palette.highlight.color, fill_of(worn)]
   } else {
     corners = truth.corner_fills(patch, -1)
     expect top.text(1, 3) == "{patch + 1}{palette.texture(worn)}"
@@ -344,6 +349,65 @@ test "at Moray's Garden, each hunter's cell shows the sand that it lies on" {
 
   bottom = row_of_cell(lines_of(Game(reefs.all()[4]).frame), spot, 1)
   expect bottom.text() == text and bottom.fills[2] == fill_of(color)
+}
+
+// How many of her 48 characters have the fill that their patch wears. The board begins at
+// `lines[1]`.
+fn worn_fill_count(lines: [Strip], hunt: Hunt) -> Int {
+  Body.patches().sum(patch => {
+    [0, 1].sum(row => {
+      row_of_cell(lines, hunt.body.spots[patch], row).fills
+        .count(fill => fill == fill_of(hunt.skin[patch]))
+    })
+  })
+}
+
+test "squeezed into a line along the stripe, she blends in" {
+  var game = Game(reefs.all()[1])
+  game.send(keys_for("dddddd"))
+  hunt = check_screen(game)
+  expect hunt.body.spots.all(spot => spot.y == 2) and hunt.wrong_patches().is_empty()
+  expect worn_fill_count(lines_of(game.frame), hunt) == 44
+}
+
+// Squeezes her every way on open sand, until she has lain in each shape that she can.
+fn every_shape() -> List<Play> {
+  sand = List.filled(40, ".".repeat(40)).join("\n")
+  reef = Reef { ..reef_of(sand), den: Spot { x: 19, y: 19 } }
+  var plays: List<Play> = [Play.new(Frozen.of(reef))], shapes = Set<List<(Int, Int)>>()
+  var found = List<Play>(), at = 0
+  while at < plays.size {
+    play = copy plays[at]
+    at += 1
+    body = play.now.body
+    shape = body.spots.map(spot => (spot.x - body.head().x, spot.y - body.head().y))
+    if shapes.has(shape) { continue }
+    shapes.add(shape)
+    found.push(play)
+    for direction in Direction.all {
+      var next = copy play
+      next.aim(:squeeze(direction)) catch _ { continue }
+      next.commit()
+      plays.push(next)
+    }
+  }
+
+  found
+}
+
+test "in any shape, three quarters of her has its fill, and some stands out without color" {
+  plays = every_shape()
+  expect plays.size == 284  // That's how many ways a chain of six cells can lie.
+  for play in plays {
+    var frame = Frame.new((160, 80))
+    board.draw(edit frame, play)
+    lines = [Strip { letters: [], fills: [] }] + lines_of(frame)
+    expect worn_fill_count(lines, play.now) >= 36
+
+    // Her eyes, and at least two corners.
+    reversed = frame.runs().flat_map(runs => runs.filter(run => run.style.reverse))
+    expect reversed.sum(run => run.text.char_count()) >= 4
+  }
 }
 
 // A good route never lets a patch stand out, and random keys only sometimes do.
