@@ -1,6 +1,6 @@
 // The state of the interface. It knows nothing about how it's drawn.
 import ./controls { Command, obey }
-import ./play { Play }
+import ./play { Play, is_one_step_on, is_same_history }
 import ./progress { Progress, Record, SaveStatus }
 import ./reef { Reef }
 import ./stars { Score, is_no_worse, score_for }
@@ -58,6 +58,7 @@ spec fn are_recorded(app: App, records: [Record]) -> Bool {
     records[i].reef == entry.play.now.reef.name
       and records[i].best == entry.best
       and records[i].steps == entry.play.steps
+      and records[i].undone == entry.play.undone
   }
 }
 
@@ -69,10 +70,7 @@ spec fn is_played_on(app: App, reefs: [Reef]) -> Bool {
 // The entries are those that `left` begins with, apart from their previews.
 spec fn are_restored(entries: [Entry], left: App) -> Bool {
   entries.size <= left.entries.size and every i, entry in entries {
-    entry.best == left.entries[i].best
-      and entry.play.now == left.entries[i].play.now
-      and entry.play.past == left.entries[i].play.past
-      and entry.play.steps == left.entries[i].play.steps
+    entry.best == left.entries[i].best and is_same_history(entry.play, left.entries[i].play)
   }
 }
 
@@ -84,7 +82,7 @@ pub fn App.restored(reefs: [Reef], progress: Progress) -> App? {
       and app.save_status.saved == progress
   }
 
-  // Any game's own progress is accepted, and brings back each reef's best, hunt and undo.
+  // Any game's own progress is accepted, and brings back each reef's best, hunt, undo and redo.
   claim every left: App {
     if is_progress_of(left, progress) and is_played_on(left, reefs) {
       result is some(app)
@@ -148,13 +146,13 @@ pub fn App.select(edit self, index: Size) {
   @selected = index
 }
 
-// A turn, an undo or a restart is counted, so that it gets saved, and its reef becomes the last
-// played. It doesn't pass for saved.
+// A turn, an undo, a redo or a restart is counted, so that it gets saved, and its reef becomes the
+// last played. It doesn't pass for saved.
 spec fn notes_change(before: App, after: App) -> Bool {
   was = before.entries[before.selected]
   entry = after.entries.get(before.selected) else return false
   after.save_status == before.save_status
-    and if entry.play.steps == was.play.steps {
+    and if entry.play.steps == was.play.steps and entry.play.undone == was.play.undone {
       after.last_played == before.last_played
     } else {
       after.last_played == before.selected and after.changes > before.changes
@@ -173,6 +171,10 @@ spec fn keeps_progress(before: App, after: App) -> Bool {
 // can follow a hunt that's over, so if one was undone it's redone, and the list drops nothing.
 pub fn App.dive(edit self) {
   claim if (old self).play().now.outcome() is :hunting { @entries == old @entries }
+  claim if (old self).play().now.outcome() is not :hunting and (old self).play().future.size > 0 {
+    @play().now.turns == 0 and is_one_step_on((old self).play(), @play())
+  }
+
   claim @selected == old @selected and keeps_progress(old self, self)
   claim @screen is :hunt
   claim notes_change(old self, self)
@@ -188,8 +190,7 @@ pub fn App.dive(edit self) {
 spec fn keeps_hunts(before: App, after: App) -> Bool {
   after.entries.size == before.entries.size and every i, entry in before.entries {
     after.entries[i].best == entry.best
-      and after.entries[i].play.now == entry.play.now
-      and after.entries[i].play.past == entry.play.past
+      and is_same_history(after.entries[i].play, entry.play)
       and (would_be_caught(entry.play) or after.entries[i] == entry)
   }
 }
@@ -254,6 +255,7 @@ pub fn App.forget(edit self) {
   claim @question is none and @selected == old @selected and @last_played == old @last_played
   claim @changes > old @changes and @save_status == old @save_status
   claim @entries[@selected].best is none and @play().past.size == 0 and @play().now.turns == 0
+  claim @play().future.size == 0
   claim @entries.size == old @entries.size
     and every i, entry in old @entries { i == @selected or @entries[i] == entry }
 

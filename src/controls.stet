@@ -1,7 +1,7 @@
 // What each key does during a hunt.
 import extra/tui { Key }
 import ./body { Move, Patch }
-import ./play { Play, is_number_obeyed }
+import ./play { Play, is_number_obeyed, is_one_step_on, is_same_history, is_strike_next }
 
 pub type Command =
   | aim(Move)
@@ -56,9 +56,37 @@ pub fn obey(edit play: Play, command: Command) -> Text? {
     play.now == before.shown()
       and play.preview is none
       and play.past == before.past + [Frozen.of(before.now)]
-  } else if command is not :undo | :restart {
-    play.now == before.now and play.past == before.past
+  } else if command is not :undo | :redo | :restart {
+    is_same_history(play, before)
   }
+
+  // A new turn drops all that could be redone. A strike that's redone isn't new.
+  claim if confirms(before, command) {
+    if before.preview?.chosen_by is some(:redo) {
+      is_one_step_on(before, play)
+    } else {
+      play.future.is_empty()
+    }
+  }
+
+  claim if command is :redo {
+    (result is not none) == before.future.is_empty()
+      and if is_strike_next(before) {
+        is_same_history(play, before) and play.preview?.chosen_by is some(:redo)
+      } else if before.future.is_empty() {
+        is_same_history(play, before) and play.preview is none
+      } else {
+        is_one_step_on(before, play) and play.preview is none
+      }
+  }
+
+  // The harm: redoing never leads anywhere new. Only the hunt that she was in ever joins those that
+  // can be redone.
+  claim if command is :redo {
+    play.now == before.now or before.future.has(Frozen.of(play.now))
+  }
+
+  claim every hunt in play.future { hunt == before.now or before.future.has(hunt) }
 
   // The harm: a key that's held down never gets her caught. App's claim covers a held Enter.
   claim if is_hunting and command is not :go | :undo | :restart {
@@ -67,11 +95,13 @@ pub fn obey(edit play: Play, command: Command) -> Text? {
 
   claim if command is :cancel | :undo | :restart { play.preview is none }
   claim if command is :undo and not before.past.is_empty() {
-    play.past + [Frozen.of(play.now)] == before.past
+    is_one_step_on(play, before)
   } else if command is :restart and before.now.turns > 0 {
-    play.now.turns == 0 and play.past == before.past + [Frozen.of(before.now)]
+    play.now.turns == 0
+      and play.past == before.past + [Frozen.of(before.now)]
+      and play.future.is_empty()
   } else if command is :undo | :restart {
-    play.now == before.now and play.past == before.past
+    is_same_history(play, before)
   }
 
   // Until it's confirmed, a move is either previewed or refused with a notice.

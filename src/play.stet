@@ -45,10 +45,44 @@ pub type Play {
   claim hunt_at(@past, @now, 0) == Hunt.new(@now.reef)
   claim every i, step in @steps { after_step(@past[i], step) == hunt_at(@past, @now, i + 1) }
   claim every hunt in @past { hunt.reef == @now.reef }
+  // The steps that were undone carry that story on from now.
+  claim @undone.size == @future.size
+  claim every i, step in @undone {
+    after_step(hunt_at(@future, @now, i + 1), step) == @future[i]
+  }
+  claim every hunt in @future { hunt.reef == @now.reef }
+  claim if @preview is some(preview) and preview.chosen_by is :redo {
+    @undone.last() is some(:turn(plan))
+      and plan == preview.plan
+      and preview.hunt.outcome() is :caught
+  }
 
-// The hunt after that many steps.
-spec fn hunt_at(past: [Frozen<Hunt>], now: Hunt, count: Int) -> Hunt {
-  if 0 <= count < past.size { past[count] } else { now }
+// The past and the future both end next to now.
+spec fn hunt_at(hunts: [Frozen<Hunt>], now: Hunt, at: Int) -> Hunt {
+  if 0 <= at < hunts.size { hunts[at] } else { now }
+}
+
+// The two differ at most in their previews.
+pub spec fn is_same_history(a: Play, b: Play) -> Bool {
+  a.now == b.now
+    and a.past == b.past
+    and a.steps == b.steps
+    and a.future == b.future
+    and a.undone == b.undone
+}
+
+// `later` is one step further along the same history. Undoing and redoing lead from one to the
+// other.
+pub spec fn is_one_step_on(earlier: Play, later: Play) -> Bool {
+  step = earlier.undone.last() else return false
+  later.past == earlier.past + [Frozen.of(earlier.now)]
+    and later.steps == earlier.steps + [step]
+    and later.future + [Frozen.of(later.now)] == earlier.future
+    and later.undone + [step] == earlier.undone
+}
+
+pub spec fn is_strike_next(play: Play) -> Bool {
+  play.future.last() is some(next) and next.outcome() is :caught
 }
 
 pub fn Play.new(take reef: Frozen<Reef>) -> Play { Play { now: Hunt.new(reef) } }
@@ -57,13 +91,13 @@ pub fn Play.new(take reef: Frozen<Reef>) -> Play { Play { now: Hunt.new(reef) } 
 // none if one of them can't be made.
 pub fn Play.replayed(reef: Frozen<Reef>, steps: [Frozen<Step>], undone: [Frozen<Step>]) -> Play? {
   claim if result is some(play) {
-    play.now.reef == reef and play.steps == steps and play.preview is none
+    play.now.reef == reef and play.steps == steps and play.undone == undone and play.preview is none
   }
 
-  // **A hunt comes back exactly as it was left,** with all that can be undone.
+  // **A hunt comes back exactly as it was left,** with all that can be undone or redone.
   claim every left: Play {
-    if left.now.reef == reef and left.steps == steps {
-      result is some(play) and play.now == left.now and play.past == left.past
+    if left.now.reef == reef and left.steps == steps and left.undone == undone {
+      result is some(play) and is_same_history(play, left)
     }
   }
 
@@ -85,8 +119,33 @@ pub fn Play.replayed(reef: Frozen<Reef>, steps: [Frozen<Step>], undone: [Frozen<
 
 // Where the undone steps lead from `now`. Returns none if one of them can't be made.
 fn future_of(now: Hunt, undone: [Frozen<Step>]) -> List<Frozen<Hunt>>? {
+  claim if result is some(future) {
+    future.size == undone.size and every i, step in undone {
+      after_step(hunt_at(future, now, i + 1), step) == future[i] and future[i].reef == now.reef
+    }
+  }
+
+  claim every left: Play {
+    if left.now == now and left.undone == undone {
+      result is some(future) and future == left.future
+    }
+  }
+
   var hunt = Frozen.of(now), future = List.filled(undone.size, hunt)
   for at, step in reverse undone {
+    invariant future.size == undone.size
+      and hunt == hunt_at(future, now, at)
+      and hunt.reef == now.reef
+    invariant every i in at..undone.size {
+      after_step(hunt_at(future, now, i + 1), undone[i]) == future[i] and future[i].reef == now.reef
+    }
+
+    invariant every left: Play {
+      if left.now == now and left.undone == undone {
+        every i in at..undone.size { future[i] == left.future[i] }
+      }
+    }
+
     hunt = Frozen.of(try after_step(hunt, step))
     future[at] = hunt
   }
@@ -109,7 +168,7 @@ pub fn Play.is_suggesting(self) -> Bool { @preview is some(preview) and preview.
 
 // Previews a move with the suggested strokes. If it's refused, nothing is aimed any more.
 pub fn Play.aim(edit self, move: Move) {
-  claim @now == old @now and @past == old @past
+  claim is_same_history(self, old self)
   claim if succeeds { @aimed_move() == some(move) and @is_suggesting() } else { @preview is none }
 
   @cancel()
@@ -118,7 +177,7 @@ pub fn Play.aim(edit self, move: Move) {
 
 // Aims the next spread that has room, beginning with the one that moves her least.
 pub fn Play.aim_next_spread(edit self) {
-  claim @now == old @now and @past == old @past
+  claim is_same_history(self, old self)
   claim if succeeds {
     @aimed_move() is some(:spread(_)) and @is_suggesting()
   } else {
@@ -178,7 +237,7 @@ pub proof fn two_numbers_mean_those_two(
 // had chosen it. Any suggested strokes are dropped first, and a third stroke takes the place of the
 // oldest. With no move aimed, she rests.
 pub fn Play.toggle_stroke(edit self, patch: Patch) {
-  claim @now == old @now and @past == old @past
+  claim is_same_history(self, old self)
   claim succeeds == (@now.outcome() is :hunting)
   claim if succeeds { @aimed_move() == some((old self).aimed_move() else :rest) }
   claim not @is_suggesting()
@@ -209,7 +268,7 @@ pub fn Play.toggle_stroke(edit self, patch: Patch) {
 // Gives the newest stroke the next color, as when she dresses for ground that's still ahead.
 // If there's no stroke, it begins with her head. Suggested strokes are kept, as the player's own.
 pub fn Play.cycle_color(edit self) {
-  claim @now == old @now and @past == old @past
+  claim is_same_history(self, old self)
   claim succeeds == (@now.outcome() is :hunting)
   claim if succeeds { @aimed_move() == some((old self).aimed_move() else :rest) }
   claim not @is_suggesting()
@@ -227,6 +286,8 @@ pub fn Play.cycle_color(edit self) {
 fn Play.plan_or_rest(self) -> Plan { @preview?.plan else Plan { move: :rest } }
 
 fn Play.set_plan(edit self, take plan: Plan, chosen_by: Chooser) {
+  require chosen_by is not :redo
+
   @cancel()
   hunt = @now.after(plan)
   @preview = Preview { plan, hunt, chosen_by }
@@ -252,6 +313,11 @@ pub fn Play.commit(edit self) {
   claim @now == (old self).shown()
   claim @preview is none
   claim @past == if old @preview is none { old @past } else { old @past + [Frozen.of(old @now)] }
+  claim match (old @preview)?.chosen_by {
+    none => is_same_history(self, old self)
+    some(:redo) => is_one_step_on(old self, self)
+    some(_) => @future.is_empty()
+  }
 
   preview = @preview.take() else return
   if preview.chosen_by is :redo { @step_forward() } else { _ = @make(:turn(preview.plan)) }
@@ -261,9 +327,11 @@ pub fn Play.commit(edit self) {
 pub fn Play.restart(edit self) {
   claim @preview is none
   claim if old @now.turns == 0 {
-    @now == old @now and @past == old @past
+    is_same_history(self, old self)
   } else {
-    @now == Hunt.new(old @now.reef) and @past == old @past + [Frozen.of(old @now)]
+    @now == Hunt.new(old @now.reef)
+      and @past == old @past + [Frozen.of(old @now)]
+      and @future.is_empty()
   }
 
   @cancel()
@@ -274,9 +342,9 @@ pub fn Play.restart(edit self) {
 pub fn Play.undo(edit self) {
   claim @preview is none
   claim if (old @past).is_empty() {
-    @now == old @now and @past.is_empty()
+    is_same_history(self, old self)
   } else {
-    @past + [Frozen.of(@now)] == old @past
+    is_one_step_on(self, old self)
   }
 
   @cancel()
@@ -290,6 +358,21 @@ pub fn Play.undo(edit self) {
 // Makes the step that was last undone again. A turn that got her caught is only previewed, so that
 // a held key can't make it. Returns false if there's nothing to redo.
 pub fn Play.redo(edit self) -> Bool {
+  claim result == (old @future.size > 0)
+  claim if result and not is_strike_next(old self) {
+    is_one_step_on(old self, self)
+  } else {
+    is_same_history(self, old self)
+  }
+
+  claim if is_strike_next(old self) {
+    @preview is some(preview)
+      and preview.chosen_by is :redo
+      and @future.last() == Frozen.of(preview.hunt)
+  } else {
+    @preview is none
+  }
+
   @cancel()
   next = @future.last() else return false
   if next.outcome() is :caught and @undone.last() is some(:turn(plan)) {
@@ -306,4 +389,11 @@ fn Play.step_forward(edit self) {
 
   if @future.pop() is some(next) { @past.push(Frozen.of(replace(edit @now, next.into_owned()))) }
   if @undone.pop() is some(step) { @steps.push(step) }
+}
+
+// **After a turn or restart is redone, undo takes back just that.** And what's redone is just where
+// she was before she undid it.
+pub proof fn undo_and_redo_cancel_out(a: Play, b: Play, c: Play) {
+  claim if is_one_step_on(a, b) and is_one_step_on(c, b) { is_same_history(a, c) }
+  claim if is_one_step_on(b, a) and is_one_step_on(b, c) { is_same_history(a, c) }
 }
