@@ -12,7 +12,7 @@ It needs a UTF-8 terminal of at least 80 by 24. With fewer than 256 colors, or w
 ## Playing
 A move's key previews it: the board shows where she and the hunters will be, with `!!` on each patch that will stand out, and `*` on up to two that it suggests repainting. It also says if the move eats a crab or gets her home. Press the same key again, or Enter, to go.
 
-She has a magenta rim and a domed head. Each patch has the fill and the texture of the color that it wears, and all but her head have a number.
+She has a thin magenta rim and a domed head, and only her eyes and outer corners are solid. Each patch has the fill and the texture of the color that it wears, and all but her head have a number.
 
 | Key | What it does |
 |-|-|
@@ -23,8 +23,9 @@ She has a magenta rim and a domed head. Each patch has the fill and the texture 
 | `1` to `6` | Drop the suggested `*`s, and put one on that patch alone. 1 is her head. After that the `*`s are your own: a number adds or removes one, and a third replaces the oldest. Aiming another move brings back the suggestion. |
 | `c` | Try another color on the patch that has the newest `*`, or on her head if none has one. Suggested `*`s stay, and become your own. |
 | Esc, `u`, `r` | Drop the preview, undo, restart. |
+| `U` | Redo the turn or restart that was last undone, with the same repainting. Hold it to run forward. It stops at a turn that got her caught and previews it, and Enter redoes that one. Each reef keeps its own turns to redo, until a new turn or restart there drops them. |
 | `?`, `q` | Help, and back to the list of reefs, where `q` quits. If there's progress that couldn't be saved, it asks first, and only `y` quits. |
-| `x` | On the list, forget the selected reef's best, hunt and undo for good. It asks first, and only `y` forgets. |
+| `x` | On the list, forget the selected reef's best, hunt, undo and redo for good. It asks first, and only `y` forgets. |
 
 A hunter's sign marks the cells in its view. It strikes when its suspicion reaches 6. Its line below the board ends with the patches in its view, whether they match or not: `[124]` is 1, 2 and 4. On the board, the ground that's under a hunter shows beside its letter.
 
@@ -35,7 +36,7 @@ A hunter's sign marks the cells in its view. It strikes when its suspicion reach
 | ◇ moray | each outer side of a wrong patch where the ground has no edge |
 
 ## What's kept
-The game saves by itself, in `$XDG_STATE_HOME/lastrock`, or else in `~/.local/state/lastrock`. It keeps each reef's best and its hunt, with all that can be undone, but no preview. It starts on the list, at the reef that was played last.
+The game saves by itself, in `$XDG_STATE_HOME/lastrock`, or else in `~/.local/state/lastrock`. It keeps each reef's best and its hunt, with all that can be undone or redone, but no preview. It starts on the list, at the reef that was played last.
 
 A reef's best is its win with the most stars, and among those the fewest turns. The list shows its stars and turns, and the turn of a hunt that's under way. A win names the stars that it missed, and says if it's a new best.
 
@@ -57,14 +58,15 @@ These hold on any reef, and not just the eight.
 - **Suspicion.** A hunter gains exactly what the table above says for the patches in its view, and loses 1 on a turn when that's nothing. It strikes at 6. It takes one step of its round on each turn, unless it has just noticed something.
 - **Stripes.** If she matches the ground, a glide that keeps every patch on its own color needs no repainting, and nobody notices it. One that takes every patch onto another color leaves at least four wrong, however she repaints.
 - **The preview** holds exactly what its move would do, and a patch stands out in it just when it gives some hunter suspicion.
-- **Commands.** A turn is played just when its preview is confirmed: by "go", or by aiming the same move again if that won't get her caught. Dropping a preview plays nothing. A move that would get her caught is never left waiting behind the menu, the help or a question, where a held Enter could make it. Undo brings back the hunt as it was before the last turn or restart.
+- **Commands.** A new turn is played just when its preview is confirmed: by "go", or by aiming the same move again if that won't get her caught. Dropping a preview plays nothing. A move that would get her caught is never left waiting behind the menu, the help or a question, where a held Enter could make it. Undo brings back the hunt as it was before the last turn or restart.
+- **Redoing.** A redo brings back just the hunt that the last undo left, by the same move and repainting, and undo then takes back just that. It never leads anywhere that she hasn't been. One that would get her caught is only previewed, and "go" then redoes it. A new turn or restart drops all that could be redone. Aiming, dropping a preview, and opening the list, the help, a question or a reef drop none of it.
 - **Typed numbers.** A move is aimed with the game's suggestion. A number then leaves a `*` on its patch alone, in the color of the ground that it's shown on, and two different numbers leave one on just those two. Once the `*`s are the player's own, a number adds or removes one, and a third replaces the oldest.
-- **Quitting.** A request to quit is granted at once just when every reef's best and hunt are those that were last reported as saved. Otherwise the question opens. Opening and closing it change nothing else, apart from dropping a preview that would get her caught.
+- **Quitting.** A request to quit is granted at once just when every reef's best, hunt and turns to redo are those that were last reported as saved. Otherwise the question opens. Opening and closing it change nothing else, apart from dropping a preview that would get her caught.
 - **Crabs and home.** A turn removes just the crabs that she covers. She's home when none are left, she covers the den and nobody has struck.
 - **Progress.** No command in a hunt makes a best worse or changes another reef, and nor does opening the list, the help or a question. A hunt that's under way is kept when it's left and opened again.
 - **Best results.** A win has three stars, less one for being noticed and one for going over par. It becomes the best, and is marked as new, just when it's the first, has more stars, or has as many in fewer turns.
-- **Forgetting.** A request to forget opens the question just when the reef has a best or anything to undo. Forgetting leaves that reef with neither, and changes no other.
-- **Coming back.** Any game's progress reads back from its bytes as it was written. Restoring it on the same reefs gives each reef's best, hunt and undo exactly, on the list at the reef of the last turn, undo or restart.
+- **Forgetting.** A request to forget opens the question just when the reef has a best, or anything to undo or redo. Forgetting leaves that reef with none of those, and changes no other.
+- **Coming back.** Any game's progress reads back from its bytes as it was written. Restoring it on the same reefs gives each reef's best, hunt, undo and redo exactly, on the list at the reef of the last turn, undo, redo or restart.
 - **Damage.** A save with any one byte changed is refused.
 - **The palette.** No two grounds have the same fill or the same texture, and no two kinds of hunter have the same sign.
 
@@ -77,13 +79,14 @@ These hold on any reef, and not just the eight.
 ## What's only tested
 - That each key does what the table above says, however quickly it follows another, and that the others do nothing.
 - That the screen shows the previewed turn: each cell of the board with its fill, the hunters and their views, the forecast, the row of patches, and each hunter's meter and list of patches. It's read back on every turn of each reef's route, on the way to a strike, and under random keys. The shape of her rim and the menu's chart have only a few examples.
+- That in each of her 284 shapes, at least 36 of her 48 characters have their patch's fill, and some are reversed so that she shows without color. That's counted on open sand, with no marks or hunters.
 - That a hunter's cell shows its ground, and that the longest hunters' lines fit at 80 by 24.
 - That no key makes a move in a window that's too small, or while the help or a question is open.
 - That `q` goes through the request to quit, so that no run of `q` and Enter ends a game whose progress couldn't be saved. That a question outlasts a resize, that only `y` agrees to it, and that Ctrl-C and SIGTERM don't wait for it.
 - That no keys but `x` and then `y` forget a reef.
 - That progress is on the disk after quitting, Ctrl-C, a signal or the end of the input, and a second after a change. That a kill, a power cut or a failure during a save leaves the old save or the new.
-- Each row of the table of trouble, and that a save that's cut short or isn't the game's is refused.
-- That the built program starts within a second with 5,000 turns to undo. The time that a key then takes was only measured by hand, at about 3 ms.
+- Each row of the table of trouble, and that a save that's cut short or isn't the game's is refused. That a save from before there was redoing still opens.
+- That the built program starts within a second with 5,000 turns to undo or to redo. The time that a key then takes was only measured by hand, at about 2 ms.
 - What a preview says of crabs and home, the result's line, and the list's rows and messages.
 - That every reef can be won unseen within its par, by playing a recorded route.
 - That each ground's fill looks like its hue and shade.
