@@ -22,7 +22,7 @@ She has a thin magenta rim and a domed head, and only her eyes and outer corners
 | space | Rest, and only repaint. |
 | `1` to `6` | Drop the suggested `*`s, and put one on that patch alone. 1 is her head. After that the `*`s are your own: a number adds or removes one, and a third replaces the oldest. Aiming another move brings back the suggestion. |
 | `c` | Try another color on the patch that has the newest `*`, or on her head if none has one. Suggested `*`s stay, and become your own. |
-| Esc, `u`, `r` | Drop the preview, undo, restart. |
+| Esc, `u`, `r` | Drop the preview, undo, restart. Backspace also undoes. |
 | `U` | Redo the turn or restart that was last undone, with the same repainting. Hold it to run forward. It stops at a turn that got her caught and previews it, and Enter redoes that one. Each reef keeps its own turns to redo, until a new turn or restart there drops them. |
 | `?`, `q` | Help, and back to the list of reefs, where `q` quits. If there's progress that couldn't be saved, it asks first, and only `y` quits. |
 | `x` | On the list, forget the selected reef's best, hunt, undo and redo for good. It asks first, and only `y` forgets. |
@@ -52,29 +52,32 @@ Quitting, Ctrl-C, SIGTERM and a closed terminal lose nothing. A kill loses only 
 ## What's proved
 These hold on any reef, and not just the eight.
 
-- **Her body.** She always covers six different cells, joined side to side, and never lies on rock. A glide and a squeeze take each patch where it should go, and a spread fills the block beside her head. A turn is refused only if she wouldn't fit or the hunt is over.
+- **Her body.** She always covers six different cells, joined side to side, and never lies on rock. A glide and a squeeze take each patch where it should go, and a spread fills the block beside her head. The rules allow a move just when she fits and the hunt isn't over. That aiming never refuses such a move is only tested.
 - **Her skin.** At most two patches change color in a turn, and the others keep theirs.
-- **Views.** A hunter sees just the cell below it and the wedge ahead, out to its range, apart from rock and what's behind rock. The list that's worked out for its line has exactly the patches in that view, in rising order.
+- **Views.** A hunter sees just the cell below it and the wedge ahead, out to its range, apart from rock and what's behind rock. Its list of patches has exactly those in that view, in rising order.
 - **Suspicion.** A hunter gains exactly what the table above says for the patches in its view, and loses 1 on a turn when that's nothing. It strikes at 6. It takes one step of its round on each turn, unless it has just noticed something.
 - **Stripes.** If she matches the ground, a glide that keeps every patch on its own color needs no repainting, and nobody notices it. One that takes every patch onto another color leaves at least four wrong, however she repaints.
-- **The preview** holds exactly what its move would do, and a patch stands out in it just when it gives some hunter suspicion.
-- **Commands.** A new turn is played just when its preview is confirmed: by "go", or by aiming the same move again if that won't get her caught. Dropping a preview plays nothing. A move that would get her caught is never left waiting behind the menu, the help or a question, where a held Enter could make it. Undo brings back the hunt as it was before the last turn or restart.
-- **Redoing.** A redo brings back just the hunt that the last undo left, by the same move and repainting, and undo then takes back just that. It never leads anywhere that she hasn't been. One that would get her caught is only previewed, and "go" then redoes it. A new turn or restart drops all that could be redone. Aiming, dropping a preview, and opening the list, the help, a question or a reef drop none of it.
-- **Typed numbers.** A move is aimed with the game's suggestion. A number then leaves a `*` on its patch alone, in the color of the ground that it's shown on, and two different numbers leave one on just those two. Once the `*`s are the player's own, a number adds or removes one, and a third replaces the oldest.
-- **Quitting.** A request to quit is granted at once just when every reef's best, hunt and turns to redo are those that were last reported as saved. Otherwise the question opens. Opening and closing it change nothing else, apart from dropping a preview that would get her caught.
+- **The preview** is exactly what its move would do, and a patch stands out in it just when it gives some hunter suspicion.
+- **Making a move.** A new turn is played just when you confirm its preview: with Enter, or by aiming the same move again if that won't get her caught. Dropping a preview plays nothing.
+- **A held Enter.** A move that would get her caught is never left waiting behind the list, the help or a question. This doesn't cover Ctrl-Z, which does leave it waiting.
+- **Undoing** brings back the hunt as it was before the last turn or restart.
+- **Redoing.** A redo brings back just the hunt that the last undo left, by the same move and repainting, and undo then takes back just that. It never leads anywhere that she hasn't been. One that would get her caught is only previewed, and Enter then redoes it. A new turn or restart drops all that could be redone. Aiming, dropping a preview, and opening the list, the help, a question or a reef drop none of it.
+- **Typed numbers.** While the `*`s are the game's suggestion, a number replaces them with one on its own patch, in the color of the ground there. Two different numbers repaint just those two patches. Once the `*`s are your own, a number adds or removes one, and a third replaces the oldest.
+- **Quitting.** The game quits without asking just when every reef's best, hunt and turns to redo are the same as at the last save. Asking and going back change nothing, apart from dropping a preview that would get her caught.
 - **Crabs and home.** A turn removes just the crabs that she covers. She's home when none are left, she covers the den and nobody has struck.
 - **Progress.** No command in a hunt makes a best worse or changes another reef, and nor does opening the list, the help or a question. A hunt that's under way is kept when it's left and opened again.
 - **Best results.** A win has three stars, less one for being noticed and one for going over par. It becomes the best, and is marked as new, just when it's the first, has more stars, or has as many in fewer turns.
-- **Forgetting.** A request to forget opens the question just when the reef has a best, or anything to undo or redo. Forgetting leaves that reef with none of those, and changes no other.
-- **Coming back.** Any game's progress reads back from its bytes as it was written. Restoring it on the same reefs gives each reef's best, hunt, undo and redo exactly, on the list at the reef of the last turn, undo, redo or restart.
+- **Forgetting.** The game offers to forget a reef just when it has a best, or anything to undo or redo. Forgetting leaves that reef with none of those, and changes no other.
+- **Coming back.** An undamaged save brings back each reef's best, hunt, undo and redo exactly, so long as the reefs and the rules haven't changed. The game then starts on the list, at the reef of the last turn, undo, redo or restart.
 - **Damage.** A save with any one byte changed is refused.
 - **The palette.** No two grounds have the same fill or the same texture, and no two kinds of hunter have the same sign.
 
 ## Where the proofs stop
-- They end at the commands and at the preview's data. Turning a key into a command for the right hunt is only tested, and so is all drawing.
-- They end at the save's bytes. When those are written, and what happens to them on the disk, is only tested. Of the writing, all that's proved is that it comes after taking the lock and reading what's there, and not after a failure to set that aside.
+- They cover actions, such as confirming, undoing and quitting, but not the keyboard or the screen. That a key, even Enter, leads to its action on the right hunt is only tested, and so is all drawing.
+- They cover what's in a save. When it's written, and what happens to it on the disk, is only tested. It's proved only that the game locks the folder and reads the old save before writing, and doesn't write after failing to set a damaged one aside.
+- The game takes its last save to be still on the disk. If that's deleted or damaged while the game is open, and you quit with no further change, the progress is lost without a warning.
 - They begin with a reef's data. Reading a map or a round from its text is only tested, and so is each color's hue and shade.
-- They cover the calls that return. The program isn't proved free of panics.
+- The game isn't proved never to crash or hang.
 
 ## What's only tested
 - That each key does what the table above says, however quickly it follows another, and that the others do nothing.
@@ -82,7 +85,7 @@ These hold on any reef, and not just the eight.
 - That in each of her 284 shapes, at least 36 of her 48 characters have their patch's fill, and some are reversed so that she shows without color. That's counted on open sand, with no marks or hunters.
 - That a hunter's cell shows its ground, and that the longest hunters' lines fit at 80 by 24.
 - That no key makes a move in a window that's too small, or while the help or a question is open.
-- That `q` goes through the request to quit, so that no run of `q` and Enter ends a game whose progress couldn't be saved. That a question outlasts a resize, that only `y` agrees to it, and that Ctrl-C and SIGTERM don't wait for it.
+- That `q` follows the rule for quitting, so that no run of `q` and Enter ends a game whose progress couldn't be saved. That a question outlasts a resize, that only `y` agrees to it, and that Ctrl-C and SIGTERM don't wait for it.
 - That no keys but `x` and then `y` forget a reef.
 - That progress is on the disk after quitting, Ctrl-C, a signal or the end of the input, and a second after a change. That a kill, a power cut or a failure during a save leaves the old save or the new.
 - Each row of the table of trouble, and that a save that's cut short or isn't the game's is refused. That a save from before there was redoing still opens.
