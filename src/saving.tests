@@ -1,42 +1,13 @@
 // Runs the real program, as processes on a simulated machine that share one disk.
-import extra/tui
 import server/scenarios {
   HostProcess, becomes_true, main_host, read_file_bytes, remove_file, start_command, wait,
   write_file,
 }
-import ./main
+import ./machine { on_a_machine, press, quit, save_path, screen, start }
 import ./routes { keys_for, long_way, short_way }
 
 const up = "\x1b[A"
 const down = "\x1b[B"
-
-fn on_a_machine(settings: [Str] = ["XDG_STATE_HOME=/state"], story: fn()) {
-  scenarios.run(main.main, autostart: false, settings: settings, story)
-}
-
-// The screen, with each run of spaces made into one.
-fn screen(game: HostProcess) -> Text {
-  var pane = tui.Pane.new(80, 24, 0)
-  _ = pane.push(game.terminal_output().bytes)
-  pane.frame(0).text().words().list().join(" ")
-}
-
-fn press(game: HostProcess, keys: Str, expected: Str) {
-  game.type_text(keys)
-  _ = becomes_true(1s, () => screen(game).contains(expected))
-  expect screen(game).contains(expected)
-}
-
-fn start(expected: Str = "Reefs") -> HostProcess {
-  game = start_command("", has_terminal: true)
-  press(game, "", expected)
-  game
-}
-
-fn quit(game: HostProcess, keys: Str = "qq") {
-  game.type_text(keys)
-  expect game.wait_for_exit(10s) == 0
-}
 
 fn cross_the_stripe(game: HostProcess) {
   press(game, "{down}\r{keys_for(">>>>>")}{down}c3\r", "Turn 6,")
@@ -190,8 +161,6 @@ test "a kill or a power cut during a save leaves a turn that was reached" with s
     expect [1, 2, 3].any(turn => list.contains("First Crab ☆☆☆ turn {turn} "))
   })
 }
-
-const save_path = "/state/lastrock/save"
 
 test "a save that's cut short is set aside each time, and the list says so" with scenarios {
   on_a_machine(() => {
