@@ -1,6 +1,6 @@
 // What becomes of her progress when the game ends.
-import unix
-import server/scenarios { HostProcess, set_disk_fault, wait }
+import unix { SignalKind }
+import server/scenarios { DiskFault, HostProcess, set_disk_fault, wait }
 import ./machine { on_a_machine, press, quit, screen, start }
 import ./routes { keys_for, long_way }
 
@@ -34,7 +34,7 @@ test "on a slow disk, a closed terminal or SIGTERM keeps a win" with scenarios {
   on_a_machine(() => {
     (first_sync, later_sync, limit) = each((2s, 2s, 9s), (10s, 10s, 41s), (8s, 1ms, 9s))
     game = win_on_a_slow_disk(first_sync, later_sync)
-    (signal, status) = each((unix.SignalKind.hup, 129), (unix.SignalKind.term, 143))
+    (signal, status) = each((SignalKind.hup, 129), (SignalKind.term, 143))
     game.signal(signal)
     expect game.wait_for_exit(limit) == status and game.stderr() == ""
     expect next_list().contains(won)
@@ -61,5 +61,74 @@ test "a minute after SIGTERM, the game gives up on the disk and says so" with sc
     list = next_list()
     expect not list.contains("damaged")
     expect ["☆☆☆ turn 30", "☆☆☆ turn 31", "★★★ 32"].any(row => list.contains("First Crab {row}"))
+  })
+}
+
+type Stop = quit | ctrl_c | closed_input | term | hangup | int | usr1
+
+fn stop(game: HostProcess, how: Stop) {
+  match how {
+    :quit => game.type_text("qqy")
+    :ctrl_c => game.type_text("\x03")
+    :closed_input => game.close_input()
+    :term => game.signal(:term)
+    :hangup => game.signal(:hup)
+    :int => game.signal(:int)
+    :usr1 => game.signal(:usr1)
+  }
+}
+
+// Plays two turns, the second while the first may still be being saved.
+fn two_turns_on(disk: DiskFault) -> HostProcess {
+  game = start()
+  set_disk_fault(disk)
+  press(game, "\rdd", "Turn 1,")
+  press(game, "dd", "Turn 2,")
+  game
+}
+
+test "however the game ends, her progress is on the disk or it says that it isn't" with scenarios {
+  on_a_machine(() => {
+    // The time that the disk needs to save both turns.
+    (disk, needed) = each(
+      (DiskFault.slow(2s), 8s),
+      (DiskFault.slow(14s), 56s),
+      (DiskFault.slow(40s), 160s),
+      (DiskFault.full, forever),
+      (DiskFault.stalled("/state"), forever),
+    )
+
+    game = two_turns_on(disk)
+    how = each(Stop.all)
+    stop(game, how)
+    wait(500ms)
+
+    // A game that hangs on is sent another signal.
+    is_hurried = each(true, false) or disk is :stalled(_)
+    if is_hurried { game.signal(each(SignalKind.int, SignalKind.term)) }
+    is_signaled = is_hurried or how is not :quit | :ctrl_c | :closed_input
+    limit = if is_signaled { 1m } else { 1h }
+    expect game.wait_for_exit(min(needed, limit) + 1s) is not none
+
+    is_saved = needed <= limit
+    expect game.stderr().contains(not_saved) != is_saved
+    expect next_list().contains("First Crab ☆☆☆ turn 2") == is_saved
+  })
+}
+
+test "every signal that would end the game, and can be caught, lets it save first" with scenarios {
+  on_a_machine(() => {
+    game = two_turns_on(:slow(2s))
+    game.signal(:winch)
+    game.signal(:chld)
+    expect game.wait_for_exit(10s) is none
+
+    press(game, "dd", "Turn 3,")
+    signal = each(SignalKind.all.filter(kind => {
+      kind.can_be_received and kind is not :winch | :chld | :cont | :tstp
+    }))
+
+    game.signal(signal)
+    expect game.wait_for_exit(5s) == 128 + signal.number and next_list().contains("turn 3")
   })
 }
