@@ -15,12 +15,13 @@
 9. **Typed numbers are obeyed.** After two different numbers are typed over a suggestion, just those two patches are repainted.
 10. **A hunter's line lists exactly the patches in its view,** whether they match or not.
 11. **A hunt comes back exactly as it was left.** The same keys, undo and redo included, then play it just as if the game had never quit.
-12. **What's found at the next start was really reached,** however the game was stopped, even while saving. Quitting, Ctrl-C, SIGTERM and a closed terminal lose nothing, and a kill loses at most the last second.
+12. **What's found at the next start was really reached,** however the game was stopped, even while saving. A kill loses at most the last second.
 13. **No keys but x and then y ever make a best result worse.**
 14. **A damaged save is never played or lost,** and one that couldn't be read or set aside is never written over.
 15. **Only one copy of the game writes to a folder,** and it touches nothing outside that folder.
 16. **Redoing only ever leads to a position that was really reached** on that reef.
 17. **After a turn or restart is redone, undo takes back just that.**
+18. **Short of a kill, the game never ends without either having the progress on the disk or saying that it isn't saved.**
 
 ## Other rules
 - In a turn, she moves and repaints, then the hunters move, and then they look.
@@ -52,6 +53,7 @@
 - A reef has something to forget if it has a best, or anything to undo or redo. A preview alone doesn't count.
 - With 5,000 turns to undo or redo, keys feel instant, and the game starts within a second.
 - If progress still isn't saved when the game ends, it says so on standard error, and its exit status stays the same. q and Ctrl-Z wait up to 5 seconds for a slow disk, and q then asks.
+- A signal that can be caught, and that would end a program, ends the game by that signal once it has saved or given up. Its minute counts from the first signal, and another doesn't shorten it.
 - In a window smaller than 80 by 24, no move can be made, since its preview might be cut off. Only q works there, as it does on the list of reefs.
 - There's something to lose when a reef's best, its hunt or what it has to redo differs from what was last saved, even by having been forgotten. Then q asks before it quits, and says why. Otherwise it quits at once.
 - A question, about quitting or forgetting, stays up when the window is resized. Only a small y agrees. Any other key closes it and does nothing else, apart from Ctrl-C, Ctrl-Z and Ctrl-L, which still end, suspend and redraw the program. Signals end it without asking.

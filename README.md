@@ -40,7 +40,7 @@ The game saves by itself, in `$XDG_STATE_HOME/lastrock`, or else in `~/.local/st
 
 A reef's best is its win with the most stars, and among those the fewest turns. The list shows its stars and turns, and the turn of a hunt that's under way. A win names the stars that it missed, and says if it's a new best.
 
-Quitting, Ctrl-C, SIGTERM and a closed terminal lose nothing. A kill loses only what was still being written, which is under a second of play unless the disk takes over half a second for a save.
+Quitting and Ctrl-C wait for the last save, however long it takes. After a closed terminal, SIGTERM or any other signal that it can catch, the game waits for up to a minute, and ends as soon as it has saved. If it ends with progress that isn't saved, it says so on standard error. A kill loses only what was still being written, which is under a second of play unless the disk takes over half a second for a save.
 
 | Trouble | What happens |
 |-|-|
@@ -77,6 +77,7 @@ These hold on any reef, and not just the eight.
 - They cover what's in a save. When it's written, and what happens to it on the disk, is only tested. It's proved only that the game locks the folder and reads the old save before writing, and doesn't write after failing to set a damaged one aside.
 - The game takes its last save to be still on the disk. If that's deleted or damaged while the game is open, and you quit with no further change, the progress is lost without a warning.
 - They begin with a reef's data. Reading a map or a round from its text is only tested, and so is each color's hue and shade.
+- A disk that hangs just as a save is being renamed into place freezes the game. A signal still ends it after 65 seconds, but standard error then says only that its time ran out.
 - The game isn't proved never to crash or hang.
 
 ## What's only tested
@@ -87,7 +88,7 @@ These hold on any reef, and not just the eight.
 - That no key makes a move in a window that's too small, or while the help or a question is open.
 - That `q` follows the rule for quitting, so that no run of `q` and Enter ends a game whose progress couldn't be saved. That a question outlasts a resize, that only `y` agrees to it, and that Ctrl-C and SIGTERM don't wait for it.
 - That no keys but `x` and then `y` forget a reef.
-- That progress is on the disk after quitting, Ctrl-C, a signal or the end of the input, and a second after a change. That a kill, a power cut or a failure during a save leaves the old save or the new.
+- That after quitting, Ctrl-C, a signal or the end of the input, progress is on the disk or the game says that it isn't, even if the disk is slow, full or hung. That it's there a second after a change. That a kill, a power cut or a failure during a save leaves the old save or the new.
 - Each row of the table of trouble, and that a save that's cut short or isn't the game's is refused. That a save from before there was redoing still opens.
 - That the built program starts within a second with 5,000 turns to undo or to redo. The time that a key then takes was only measured by hand, at about 2 ms.
 - What a preview says of crabs and home, the result's line, and the list's rows and messages.

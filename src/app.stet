@@ -1,7 +1,7 @@
 // The state of the interface. It knows nothing about how it's drawn.
 import ./controls { Command, obey }
 import ./play { Play, is_one_step_on, is_same_history }
-import ./progress { Progress, Record, SaveStatus }
+import ./progress { Progress, Record, SaveStatus, Standing }
 import ./reef { Reef }
 import ./stars { Score, is_no_worse, score_for }
 
@@ -134,6 +134,12 @@ pub fn App.set_save_status(edit self, take status: SaveStatus) {
   claim self == App { ..old self, save_status: status }
 
   @save_status = status
+}
+
+pub fn App.standing(self) -> Standing {
+  if @save_status.is_writing { return :slow }
+  if records_of(@entries) == @save_status.saved.records { return :saved }
+  if @save_status.failure is some(reason) { :failed(reason) } else { :slow }
 }
 
 pub fn App.play(self) -> read Play { @entries[@selected].play }

@@ -1,5 +1,6 @@
 // Saves the game after each change. The writing is done by a task of its own, so that no key waits
 // for the disk, and changes that come during one write are saved together by the next.
+import sockets
 import tasks
 import extra/term_ui as ui
 import ./app { App }
@@ -22,8 +23,11 @@ type TrayState {
 const offered = tasks.Notify.new()
 pub const reported = tasks.Notify.new()
 
-// How long quitting or suspending waits for the disk.
+// How long q or Ctrl-Z waits for the disk.
 const patience = 5s
+
+// How long the game waits for the disk after a signal or a closed terminal.
+pub const last_wait = 1m
 
 fn TrayState.offer(edit self, take progress: Frozen<Progress>, changes: Size) {
   (@waiting, @changes) = (progress, changes)
@@ -42,7 +46,10 @@ fn TrayState.report(edit self, take status: SaveStatus) {
   reported.wake_all()
 }
 
-fn TrayState.status(self) -> SaveStatus? { @last_status }
+fn TrayState.status(self) -> SaveStatus? {
+  last = try @last_status
+  SaveStatus { ..last, is_writing: not @is_settled() }
+}
 
 fn TrayState.is_settled(self) -> Bool { @waiting is none and not @is_writing }
 
@@ -75,11 +82,10 @@ pub fn Writer.write_offers(edit self) {
   }
 }
 
-// This goes ahead even after a signal. If a write has failed, the disk may hold what it tried, so
-// the next is never skipped.
-pub fn Writer.write(edit self, progress: Frozen<Progress>) {
+// If a write has failed, the disk may hold what it tried, so the next is never skipped.
+fn Writer.write(edit self, progress: Frozen<Progress>) {
   if @status.failure is none and progress == @status.saved { return }
-  as_cleanup(() => @store.save(progress)) catch trouble {
+  @store.save(progress) catch trouble {
     @status.failure = trouble.reason()
     if damage_news(@store.damage) is some(news) { @status.news = news }
     return
@@ -90,7 +96,7 @@ pub fn Writer.write(edit self, progress: Frozen<Progress>) {
 
 // Call this at the top of the view.
 pub fn keep_up(edit app: App) {
-  if app.changes != Tray.offered_changes() { Tray.offer(Frozen.of(app.progress()), app.changes) }
+  if app.changes != Tray.offered_changes() { offer(app) }
   take_status(edit app)
 
   // Nothing is written while the game is suspended, and it may never be resumed.
@@ -102,10 +108,31 @@ pub fn keep_up(edit app: App) {
 
 // Waits until the game is saved or that has failed. It tries again after an earlier failure.
 pub fn save_now(edit app: App) {
-  Tray.offer(Frozen.of(app.progress()), app.changes)
-  _ = reported.wait_until(patience, () => Tray.is_settled())
+  offer(app)
+  _ = settles_within(patience)
   take_status(edit app)
 }
+
+// Saves for the last time. It waits as long as that takes, but no longer than `last_wait` once a
+// signal has come or the terminal has closed.
+pub fn finish(edit app: App) {
+  offer(app)
+
+  // A signal cancels this first wait. A terminal can also close without sending one.
+  is_settled = Terminal.is_terminal(:input) and settles_within(forever)
+  if not is_settled {
+    // A second SIGINT would otherwise end the program at once, and without a word.
+    _ = sockets.ignore_signals([:int], () => {
+      tasks.uncanceled(forever, () => settles_within(last_wait))
+    })
+  }
+
+  take_status(edit app)
+}
+
+fn offer(app: App) { Tray.offer(Frozen.of(app.progress()), app.changes) }
+
+fn settles_within(time: Duration) -> Bool { reported.wait_until(time, () => Tray.is_settled()) }
 
 fn take_status(edit app: App) {
   if Tray.status() is some(status) { app.set_save_status(status) }

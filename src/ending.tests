@@ -25,6 +25,14 @@ fn win_on_a_slow_disk(first_sync: Duration, later_sync: Duration) -> HostProcess
   game
 }
 
+// A call that blocks the game makes the clock jump, so a wait alone can overrun its limit.
+fn exit_within(game: HostProcess, limit: Duration) -> Int? {
+  started = Clock.monotonic()
+  status = game.wait_for_exit(limit)
+  expect Clock.monotonic() - started <= limit
+  status
+}
+
 fn next_list() -> Text {
   set_disk_fault(:ok)
   screen(start())
@@ -36,7 +44,7 @@ test "on a slow disk, a closed terminal or SIGTERM keeps a win" with scenarios {
     game = win_on_a_slow_disk(first_sync, later_sync)
     (signal, status) = each((SignalKind.hup, 129), (SignalKind.term, 143))
     game.signal(signal)
-    expect game.wait_for_exit(limit) == status and game.stderr() == ""
+    expect exit_within(game, limit) == status and game.stderr() == ""
     expect next_list().contains(won)
   })
 }
@@ -46,7 +54,7 @@ test "on an ordinary disk, SIGTERM ends the game within a second" with scenarios
     game = start_nearly_home()
     press(game, "\r{keys_for("<<")}", "Home and fed!")
     game.signal(:term)
-    expect game.wait_for_exit(1s) == 143 and next_list().contains(won)
+    expect exit_within(game, 1s) == 143 and next_list().contains(won)
   })
 }
 
@@ -55,7 +63,7 @@ test "a minute after SIGTERM, the game gives up on the disk and says so" with sc
     game = win_on_a_slow_disk(50s, 50s)
     game.signal(:term)
     expect game.wait_for_exit(59s) is none
-    expect game.wait_for_exit(2s) == 143
+    expect exit_within(game, 2s) == 143
     expect game.stderr() == "lastrock: {not_saved}: the disk is too slow\n"
 
     list = next_list()
@@ -108,7 +116,7 @@ test "however the game ends, her progress is on the disk or it says that it isn'
     if is_hurried { game.signal(each(SignalKind.int, SignalKind.term)) }
     is_signaled = is_hurried or how is not :quit | :ctrl_c | :closed_input
     limit = if is_signaled { 1m } else { 1h }
-    expect game.wait_for_exit(min(needed, limit) + 1s) is not none
+    expect exit_within(game, min(needed, limit) + 1s) is not none
 
     is_saved = needed <= limit
     expect game.stderr().contains(not_saved) != is_saved
@@ -129,6 +137,6 @@ test "every signal that would end the game, and can be caught, lets it save firs
     }))
 
     game.signal(signal)
-    expect game.wait_for_exit(5s) == 128 + signal.number and next_list().contains("turn 3")
+    expect exit_within(game, 5s) == 128 + signal.number and next_list().contains("turn 3")
   })
 }

@@ -6,8 +6,10 @@ import colors { ColorSupport }
 import io
 import screen_io { ScreenIo }
 import settings
+import sockets
 import tasks
 import terminal
+import unix { SignalKind }
 import extra/term_ui as ui
 import ./reefs
 import ./app { App }
@@ -18,8 +20,17 @@ import ./view
 // Wearing the Last Rock: sneak an octopus across a patterned reef.
 data Options is cli.Cli {}
 
-// How long the program has to finish after a signal such as SIGTERM.
-const time_to_stop = 5s
+// A signal ends the program after this long, whatever it's doing, so it has to outlast the wait for
+// the last save.
+const time_to_stop = autosave.last_wait + 5s
+
+// The signals that would end the program and can be caught, apart from those that `full_screen`
+// catches.
+const other_stops: List<SignalKind> = SignalKind.all.filter(kind => {
+  kind.can_be_received and kind is not :term | :int | :hup | :quit | :winch | :chld | :cont | :tstp
+})
+
+const not_saved = "lastrock: your latest progress wasn't saved"
 
 // With only 16 colors, different grounds would come out alike, so textures alone are clearer.
 fn usable_colors(reported: ColorSupport) -> ColorSupport {
@@ -30,24 +41,19 @@ fn save_folder() -> Path? {
   settings.path("XDG_STATE_HOME/lastrock") else settings.path("HOME/.local/state/lastrock")
 }
 
-// Carries on from the save, and runs the view until it ends. However it ends, the game is saved.
-fn run_game(edit app: App, edit writer: Writer, options: ui.Options) -> ui.Ending {
-  writer.restore(edit app)
-  ending = tasks.cancel_when_with(
-    edit writer,
-    () => ui.run(edit app, options, (edit draft, edit provider) => with ui.View = edit provider {
-      autosave.keep_up(edit draft)
-      view.show(edit draft)
-    }),
-    lent => lent.write_offers(),
-  )
+// Runs the view until it ends. However it ends, the game is saved.
+fn run_view(edit app: App, options: ui.Options) -> ui.Ending {
+  ending = ui.run(edit app, options, (edit draft, edit provider) => with ui.View = edit provider {
+    autosave.keep_up(edit draft)
+    view.show(edit draft)
+  })
 
-  writer.write(Frozen.of(app.progress()))
+  autosave.finish(edit app)
   ending
 }
 
 // Takes over the terminal, runs the game, and then puts the terminal back.
-fn run_on_screen(edit app: App, edit writer: Writer) -> ui.Ending {
+fn run_on_screen(edit app: App) -> ui.Ending {
   options = ui.Options {
     uses_mouse: false,
     uses_alt: false,  // Otherwise Esc and a key that's right behind it are read as one.
@@ -55,13 +61,40 @@ fn run_on_screen(edit app: App, edit writer: Writer) -> ui.Ending {
     redraw_on: autosave.reported,
   }
 
-  (ending, received) = terminal.full_screen(time_to_stop, screen => with ScreenIo = screen.io() {
-    run_game(edit app, edit writer, options)
+  ((ending, other), received) = sockets.receive_signals(other_stops, signals => {
+    terminal.full_screen(time_to_stop, screen => with ScreenIo = screen.io() {
+      tasks.race(() => run_view(edit app, options), () => signals.next())
+    })
   })
 
-  // If a signal stopped the program, it exits by that signal once main has returned.
-  if received is some(signal) { Signals.exit_with_signal(signal) }
+  // If a signal stopped the program, it exits by that signal in place of its status.
+  if (received else other) is some(signal) { Signals.exit_with_signal(signal) }
   ending
+}
+
+table exit_status(ending: ui.Ending) -> u8 {
+  :quit        => 0
+  :interrupted => 130  // as a shell reports Ctrl-C
+}
+
+// Runs the game, and then says so if its progress isn't saved. Returns the exit status.
+fn run_game(edit app: App) -> u8 {
+  status = exit_status(run_on_screen(edit app)) catch e {
+    io.report(1, "lastrock: can't use the terminal: {e}")
+  }
+
+  match app.standing() {
+    :saved => {}
+    :failed(reason) => io.print_error("{not_saved}: {reason}")
+    :slow => {
+      io.print_error("{not_saved}: the disk is too slow")
+
+      // Returning would wait for the save that's under way. It's safe to cut one off.
+      tasks.quit(status)
+    }
+  }
+
+  status
 }
 
 pub fn main() -> u8 {
@@ -77,17 +110,10 @@ pub fn main() -> u8 {
 
   var app = App.new(reefs.all())
   var writer = Writer { store, status: app.save_status }
-  ending = run_on_screen(edit app, edit writer) catch e {
-    return io.report(1, "lastrock: can't use the terminal: {e}")
-  }
 
-  if writer.status.failure is some(reason)
-      and app.progress().records != writer.status.saved.records {
-    io.print_error("lastrock: your latest progress wasn't saved: {reason}")
-  }
+  // Without a terminal, nobody would be told that a damaged save had been set aside.
+  if Terminal.is_terminal(:input) and Terminal.is_terminal(:output) { writer.restore(edit app) }
 
-  match ending {
-    :quit => 0
-    :interrupted => 130  // as a shell reports Ctrl-C
-  }
+  // The writer runs outside the screen, where no signal cancels it.
+  tasks.cancel_when_with(edit writer, () => run_game(edit app), lent => lent.write_offers())
 }

@@ -1,4 +1,5 @@
 // The folder that holds the save. This is the only module that touches files.
+import cores
 import io
 import system { FsError }
 import ./app { App }
@@ -42,18 +43,16 @@ pub fn Store.new(take folder: Path?, take reefs: List<Reef>) -> Store { Store { 
 // Keeps other copies of the game out until the store is dropped. It makes the folder if need be.
 pub fn Store.lock(edit self) fails Trouble {
   folder = @folder else fail Trouble.no_folder
-  {
-    if @hold is some(hold) and io.stat(folder) is some(now) and now.is_same_file(hold.folder) {
-      return
-    }
+  if @hold is some(hold) and on_disk(() => io.stat(folder)) is some(now) {
+    if now.is_same_file(hold.folder) { return }
+  }
 
+  @hold = on_disk(() => {
     io.make_folders(folder)
     opened = io.Folder.open_to_edit(folder)
     lock = opened.lock(lock_wait) catch io.Error { reason: :busy, .. } { fail Trouble.in_use }
-    @hold = Hold { _lock: lock, folder: opened.stat() else fail Trouble.disk(:missing) }
-  } catch io.Error(error) {
-    fail Trouble.disk(error.reason)
-  }
+    Hold { _lock: lock, folder: opened.stat() else fail Trouble.disk(:missing) }
+  })
 }
 
 // Returns none if there's no save, or if it's damaged.
@@ -88,7 +87,8 @@ pub fn Store.save(edit self, progress: Progress) fails Trouble {
 
   save = progress.to_save()
   @own_saves = own_saves + [save]
-  io.save(@path("save"), save) catch io.Error(error) { fail Trouble.disk(error.reason) }
+  path = @path("save")
+  on_disk(() => io.save(path, save))
 }
 
 fn Store.path(self, name: Str) -> Path fails Trouble {
@@ -97,10 +97,8 @@ fn Store.path(self, name: Str) -> Path fails Trouble {
 }
 
 fn Store.read(self) -> List<u8>? fails Trouble {
-  io.read(@path("save")) catch io.Error(error) {
-    if error.reason is :missing { return none }
-    fail Trouble.disk(error.reason)
-  }
+  path = @path("save")
+  on_disk(() => io.read(path)) catch Trouble.disk(:missing) { none }
 }
 
 fn Store.game_in(self, save: [u8]) -> App? { App.restored(@reefs, try Progress.from_save(save)) }
@@ -113,12 +111,21 @@ fn Store.set_aside(edit self) fails Trouble {
   loop {
     number += 1
     name = "damaged-{number}"
-    io.rename_new(@path("save"), @path(name)) catch io.Error(error) {
-      if error.reason is :exists { continue }
-      fail Trouble.disk(error.reason)
-    }
+    (from, to) = (@path("save"), @path(name))
+    on_disk(() => io.rename_new(from, to)) catch Trouble.disk(:exists) { continue }
 
     @damage = :kept_as(name)
     return
+  }
+}
+
+// Every call on files goes through this, so that a disk that hangs holds up only the calling task.
+fn on_disk<R: Owned>(call: concurrent fn() -> R fails io.Error | Trouble) -> R fails Trouble {
+  cores.without_blocking(call) catch error {
+    match error {
+      io.Error(failure) => fail Trouble.disk(failure.reason)
+      Trouble(trouble) => fail trouble
+      cores.Interrupted(_) => fail Trouble.disk(:canceled)
+    }
   }
 }
