@@ -1,7 +1,9 @@
 // What becomes of her progress when the game ends.
 import unix { SignalKind }
-import server/scenarios { DiskFault, HostProcess, set_disk_fault, wait }
-import ./machine { on_a_machine, press, quit, screen, start }
+import server/scenarios {
+  DiskFault, HostProcess, read_file_bytes, remove_file, set_disk_fault, wait, write_file,
+}
+import ./machine { on_a_machine, press, quit, save_path, screen, start }
 import ./routes { keys_for, long_way }
 
 const won = "First Crab ★★★ 32 │"
@@ -138,5 +140,38 @@ test "every signal that would end the game, and can be caught, lets it save firs
 
     game.signal(signal)
     expect exit_within(game, 5s) == 128 + signal.number and next_list().contains("turn 3")
+  })
+}
+
+fn saved_bytes() -> List<u8> { read_file_bytes(save_path) else panic("nothing is saved") }
+
+// Wins First Crab, and waits for that to be saved.
+fn start_and_win() -> HostProcess {
+  game = start()
+  press(game, "\r{keys_for(long_way)}", "Home and fed!")
+  wait(1s)
+  game
+}
+
+test "q q puts back a save that was deleted, without asking" with scenarios {
+  on_a_machine(() => {
+    game = start_and_win()
+    remove_file(save_path)
+    quit(game)
+    expect game.stderr() == "" and next_list().contains(won)
+  })
+}
+
+test "q q asks if another good save is in the way, and y leaves that alone" with scenarios {
+  on_a_machine(() => {
+    quit(start(), "\x1b[B\r  qq")
+    other = saved_bytes()
+    remove_file(save_path)
+
+    game = start_and_win()
+    write_file(save_path, other)
+    press(game, "qq", "couldn't be saved, and will be lost: another save is in the way")
+    quit(game, "y")
+    expect saved_bytes() == other and game.stderr().contains(not_saved)
   })
 }
