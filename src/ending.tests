@@ -1,7 +1,8 @@
 // What becomes of her progress when the game ends.
+import io
 import unix { SignalKind }
 import server/scenarios {
-  DiskFault, HostProcess, read_file_bytes, remove_file, set_disk_fault, wait, write_file,
+  DiskFault, HostProcess, main_host, read_file_bytes, remove_file, set_disk_fault, wait, write_file,
 }
 import ./machine { on_a_machine, press, quit, save_path, screen, start }
 import ./routes { keys_for, long_way }
@@ -173,5 +174,113 @@ test "q q asks if another good save is in the way, and y leaves that alone" with
     press(game, "qq", "couldn't be saved, and will be lost: another save is in the way")
     quit(game, "y")
     expect saved_bytes() == other and game.stderr().contains(not_saved)
+  })
+}
+
+// What can happen to the save while the game is open, and whether it can then be put back.
+table Mishap      | can_be_mended: Bool {
+  deleted         | true
+  folder_deleted  | true
+  cut_short       | true
+  deleted_on_full | false
+  folder_blocked  | false
+  unreadable      | false
+  older_save      | false
+}
+
+const folder = "/state/lastrock"
+
+fn suffer(mishap: Mishap, older: [u8]) {
+  if mishap is :folder_deleted | :folder_blocked {
+    main_host().run_function(() => io.remove_tree(folder) catch e { panic("{e}") })
+  }
+
+  match mishap {
+    :deleted => remove_file(save_path)
+    :folder_deleted => {}
+    :cut_short => write_file(save_path, saved_bytes()[..20])
+    :deleted_on_full => {
+      remove_file(save_path)
+      set_disk_fault(:full, optional: true)
+    }
+    :folder_blocked => write_file(folder, "a file")
+    :unreadable => main_host().edit_disk(disk => disk.denied = [save_path])
+    :older_save => write_file(save_path, older)
+  }
+}
+
+test "whatever became of the save, the game ends by putting it back or saying so" with scenarios {
+  on_a_machine(() => {
+    var game = start()
+    press(game, "\r{keys_for(long_way[..31])}", "Turn 31,")
+    wait(1s)
+    older = saved_bytes()
+    press(game, keys_for("<"), "Home and fed!")
+    wait(1s)
+
+    // The win may also be from an earlier run.
+    if each(false, true) {
+      quit(game)
+      game = start(won)
+      press(game, "\x1b[B\r", "Turn 0,")
+    }
+
+    (mishap, how, latest) = (each(Mishap.all), each(Stop.all), saved_bytes())
+    suffer(mishap, older)
+    if how is :quit {
+      game.type_text("qq")
+      expect (game.wait_for_exit(1s) == 0) == mishap.can_be_mended
+      if not mishap.can_be_mended { press(game, "", "couldn't be saved, and will be lost: ") }
+      game.type_text("y")
+    } else {
+      stop(game, how)
+    }
+
+    expect exit_within(game, 1s) is not none
+    expect game.stderr().contains(not_saved) != mishap.can_be_mended
+    if mishap.can_be_mended { expect saved_bytes() == latest and next_list().contains(won) }
+    if mishap is :older_save { expect saved_bytes() == older }
+    if mishap is :cut_short {
+      expect read_file_bytes("{folder}/damaged-1") == copy latest[..20]
+    }
+  })
+}
+
+test "with no progress, ending asks nothing and writes nothing, whatever is there" with scenarios {
+  on_a_machine(() => {
+    quit(start(), "\rddqq")
+    other = saved_bytes()
+    remove_file(save_path)
+
+    game = start()
+    write_file(save_path, other)
+    suffer(each(Mishap.all), other)
+    changes = main_host().edit_disk(disk => disk.changes_tried)
+    game.type_text(each("q", "\x03"))
+    expect exit_within(game, 1s) is not none and game.stderr() == ""
+    expect main_host().edit_disk(disk => disk.changes_tried) == changes
+  })
+}
+
+test "a save that's still there isn't written again" with scenarios {
+  on_a_machine(() => {
+    game = start_and_win()
+    changes = main_host().edit_disk(disk => disk.changes_tried)
+    stop(game, each(Stop.all))
+    expect exit_within(game, 1s) is not none and game.stderr() == ""
+    expect main_host().edit_disk(disk => disk.changes_tried) == changes
+  })
+}
+
+test "q asks while a slow disk is still putting the save back" with scenarios {
+  on_a_machine(() => {
+    game = start_and_win()
+    remove_file(save_path)
+    set_disk_fault(:slow(10s))
+    game.type_text("qq")
+    wait(6s)
+    press(game, "", "the disk is too slow")
+    game.type_text("y")
+    expect exit_within(game, 20s) == 0 and next_list().contains(won)
   })
 }
