@@ -43,7 +43,7 @@
 - A redone turn had its preview when it was first made, so it gets no other unless it ends in a strike. That preview's `*`s are the player's own, and changing them makes it a new turn.
 - A turn or restart that's made by hand is new, and drops what could be redone, even if it's the same as the one that was undone. `r` at turn 0 restarts nothing, so it drops nothing.
 - Leaving a reef keeps its hunt. One that's over starts afresh when it's opened again, and undo brings it back. If its restart had been undone, opening it redoes that, so the turns after it can still be redone.
-- Two lots of progress are never merged. If a save that couldn't be read becomes readable during play, or another is put in the folder, the game leaves it alone, and says "Not saved" for the rest of the run.
+- Two lots of progress are never merged. If a save that couldn't be read becomes readable during play, or another is put in the folder, even an older one of its own, the game leaves it alone, and says "Not saved" for the rest of the run.
 - "New best" stays until the next undo or restart, or until she leaves the reef.
 - A preview that gets her caught says nothing of a crab or of home.
 - A patch's texture shows even under a hunter.
@@ -52,8 +52,9 @@
 - The game starts at the reef of the last turn, undo, redo or restart. Opening a hunt that's over counts, since that restarts it. A key that changes nothing doesn't, and nor does forgetting.
 - A reef has something to forget if it has a best, or anything to undo or redo. A preview alone doesn't count.
 - With 5,000 turns to undo or redo, keys feel instant, and the game starts within a second.
+- A save that has gone is put back at the next change, at q on the list, at Ctrl-Z and when the game ends. A game with no best and nothing to undo or redo puts nothing back.
 - If progress still isn't saved when the game ends, it says so on standard error, and its exit status stays the same. q and Ctrl-Z wait up to 5 seconds for a slow disk, and q then asks.
 - A signal that can be caught, and that would end a program, ends the game by that signal once it has saved or given up. Its minute counts from the first signal, and another doesn't shorten it.
 - In a window smaller than 80 by 24, no move can be made, since its preview might be cut off. Only q works there, as it does on the list of reefs.
-- There's something to lose when a reef's best, its hunt or what it has to redo differs from what was last saved, even by having been forgotten. Then q asks before it quits, and says why. Otherwise it quits at once.
+- There's something to lose when a reef's best, its hunt or what it has to redo differs from the save on the disk, even by having been forgotten, or while a save is under way. A save that can't be read counts as gone. Then q asks before it quits, and says why. Otherwise it quits at once.
 - A question, about quitting or forgetting, stays up when the window is resized. Only a small y agrees. Any other key closes it and does nothing else, apart from Ctrl-C, Ctrl-Z and Ctrl-L, which still end, suspend and redraw the program. Signals end it without asking.

@@ -45,6 +45,8 @@ Quitting and Ctrl-C wait for the last save, however long it takes. After a close
 | Trouble | What happens |
 |-|-|
 | The save is damaged | It's kept in the folder as `damaged-1`, `damaged-2` and so on. The game starts afresh, and the list says so. |
+| The save is deleted or damaged during play | The game writes it again when it ends, if not before, and keeps a damaged one as above. If it can't, the progress counts as unsaved, so `q` asks. |
+| Another good save is put in its place | It's left alone, and the progress counts as unsaved. |
 | Saving fails | The hunt says "Not saved", and the list says why. The game tries again at each change and on quitting. |
 | The save can't be read | The game starts afresh, the list says so, and that save isn't written over. Mend the cause, and start again to use it. |
 | A copy is already running | The second says so on standard error, and exits with 1. |
@@ -63,7 +65,7 @@ These hold on any reef, and not just the eight.
 - **Undoing** brings back the hunt as it was before the last turn or restart.
 - **Redoing.** A redo brings back just the hunt that the last undo left, by the same move and repainting, and undo then takes back just that. It never leads anywhere that she hasn't been. One that would get her caught is only previewed, and Enter then redoes it. A new turn or restart drops all that could be redone. Aiming, dropping a preview, and opening the list, the help, a question or a reef drop none of it.
 - **Typed numbers.** While the `*`s are the game's suggestion, a number replaces them with one on its own patch, in the color of the ground there. Two different numbers repaint just those two patches. Once the `*`s are your own, a number adds or removes one, and a third replaces the oldest.
-- **Quitting.** The game quits without asking just when every reef's best, hunt and turns to redo are the same as at the last save. Asking and going back change nothing, apart from dropping a preview that would get her caught.
+- **Quitting.** The game quits without asking just when every reef's best, hunt and turns to redo are the same as in the save that it takes to be on the disk, and no other save is under way. That it looks at the disk first is only tested. Asking and going back change nothing, apart from dropping a preview that would get her caught.
 - **Crabs and home.** A turn removes just the crabs that she covers. She's home when none are left, she covers the den and nobody has struck.
 - **Progress.** No command in a hunt makes a best worse or changes another reef, and nor does opening the list, the help or a question. A hunt that's under way is kept when it's left and opened again.
 - **Best results.** A win has three stars, less one for being noticed and one for going over par. It becomes the best, and is marked as new, just when it's the first, has more stars, or has as many in fewer turns.
@@ -75,7 +77,6 @@ These hold on any reef, and not just the eight.
 ## Where the proofs stop
 - They cover actions, such as confirming, undoing and quitting, but not the keyboard or the screen. That a key, even Enter, leads to its action on the right hunt is only tested, and so is all drawing.
 - They cover what's in a save. When it's written, and what happens to it on the disk, is only tested. It's proved only that the game locks the folder and reads the old save before writing, and doesn't write after failing to set a damaged one aside.
-- The game takes its last save to be still on the disk. If that's deleted or damaged while the game is open, and you quit with no further change, the progress is lost without a warning.
 - They begin with a reef's data. Reading a map or a round from its text is only tested, and so is each color's hue and shade.
 - A disk that hangs just as a save is being renamed into place freezes the game. A signal still ends it after 65 seconds, but standard error then says only that its time ran out.
 - The game isn't proved never to crash or hang.

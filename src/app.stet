@@ -79,7 +79,7 @@ pub fn App.restored(reefs: [Reef], progress: Progress) -> App? {
   claim if result is some(app) {
     app.screen is :menu
       and app.selected == progress.last_played
-      and app.save_status.saved == progress
+      and app.save_status.saved == Frozen.of(progress)
   }
 
   // Any game's own progress is accepted, and brings back each reef's best, hunt, undo and redo.
@@ -136,9 +136,18 @@ pub fn App.set_save_status(edit self, take status: SaveStatus) {
   @save_status = status
 }
 
+// Every reef's best and hunt are what the next start would find, and no save is about to change
+// that.
+spec fn is_saved(app: App) -> Bool {
+  saved = app.save_status.saved else return false
+  are_recorded(app, saved.records) and not app.save_status.is_writing
+}
+
 pub fn App.standing(self) -> Standing {
+  claim (result is :saved) == is_saved(self)
+
   if @save_status.is_writing { return :slow }
-  if records_of(@entries) == @save_status.saved.records { return :saved }
+  if @save_status.saved is some(saved) and saved.records == records_of(@entries) { return :saved }
   if @save_status.failure is some(reason) { :failed(reason) } else { :slow }
 }
 
@@ -225,14 +234,13 @@ pub fn App.close_help(edit self) {
 
 // Returns true if the game may end at once. If there's something to lose, it asks instead.
 pub fn App.request_quit(edit self) -> Bool {
-  // It ends at once just when every reef's best and hunt are what the next start would find.
-  claim result == are_recorded(old self, old @save_status.saved.records)
+  claim result == is_saved(old self)
   claim result or @question is some(:quit)
 
   claim keeps_hunts(old self, self)
   claim self == App { ..old self, entries: @entries, question: @question }
 
-  if records_of(@entries) == @save_status.saved.records { return true }
+  if @standing() is :saved { return true }
   @drop_fatal_preview()
   @question = :quit
   false

@@ -84,14 +84,21 @@ pub fn Writer.write_offers(edit self) {
 
 // If a write has failed, the disk may hold what it tried, so the next is never skipped.
 fn Writer.write(edit self, progress: Frozen<Progress>) {
-  if @status.failure is none and progress == @status.saved { return }
+  if @status.saved == progress { @check_last_save() }
+  if @status.saved == progress and @status.failure is none { return }
   @store.save(progress) catch trouble {
     @status.failure = trouble.reason()
     if damage_news(@store.damage) is some(news) { @status.news = news }
-    return
+    return @check_last_save()
   }
 
   @status = SaveStatus { saved: progress, news: damage_news(@store.damage) }
+}
+
+// Stops counting on the last save if it's no longer on the disk. A blank one has nothing to lose.
+fn Writer.check_last_save(edit self) {
+  saved = @status.saved else return
+  if not saved.is_blank() and not @store.holds(saved) { @status.saved = none }
 }
 
 // Call this at the top of the view.
@@ -106,7 +113,8 @@ pub fn keep_up(edit app: App) {
   })
 }
 
-// Waits until the game is saved or that has failed. It tries again after an earlier failure.
+// Waits until the game is saved or that has failed. It tries again after an earlier failure, or if
+// the save has gone.
 pub fn save_now(edit app: App) {
   offer(app)
   _ = settles_within(patience)

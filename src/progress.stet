@@ -18,9 +18,16 @@ pub data Progress { records: List<Record>, last_played: Size }
 
 Progress is Bytes { is_saved = true }
 
+// No reef has a best, or anything to undo or redo.
+pub fn Progress.is_blank(self) -> Bool {
+  @records.all(
+    record => record.best is none and record.steps.is_empty() and record.undone.is_empty()
+  )
+}
+
 pub data SaveStatus {
-  // What the next start would find.
-  saved: Frozen<Progress>,
+  // What the next start would find, or none if the last save has gone or can't be read.
+  saved: Frozen<Progress>?,
   // A save is waiting or under way.
   is_writing: Bool = false,
   // Why the last try to save didn't work.

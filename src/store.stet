@@ -29,8 +29,8 @@ pub type Store {
   folder: Path?,
   reefs: List<Reef>,
   hold: Hold? = none,
-  // The only saves that may be written over: the one that this run last found as its own, and the
-  // one that it last tried to write. A write that fails may have left either.
+  // The only saves that may be written over: the one that this run last loaded or wrote. After a
+  // write that fails, it's both the old one and the new, since that may have left either.
   own_saves: List<List<u8>> = [],
   pub readonly damage: Damage? = none,
 }
@@ -67,6 +67,12 @@ pub fn Store.load(edit self) -> App? fails Trouble {
   app
 }
 
+// Whether the next start would find this progress. It wouldn't, if the save can't be read.
+pub fn Store.holds(self, progress: Progress) -> Bool {
+  found = @read() catch _ { none }
+  found is some(save) and Progress.from_save(save) == progress
+}
+
 pub fn Store.save(edit self, progress: Progress) fails Trouble {
   // Nothing is written without the lock, or without a look at what's there.
   claim before io.save(_, _, _) { Store.lock returned _ and Store.read returned _ }
@@ -89,6 +95,7 @@ pub fn Store.save(edit self, progress: Progress) fails Trouble {
   @own_saves = own_saves + [save]
   path = @path("save")
   on_disk(() => io.save(path, save))
+  @own_saves = [save]
 }
 
 fn Store.path(self, name: Str) -> Path fails Trouble {

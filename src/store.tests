@@ -129,3 +129,12 @@ test "with no folder, nothing can be saved" {
   var store = Store.new(none, reefs.all())
   expect store.save(after_rests(1)) fails Trouble.no_folder
 }
+
+test "an older save that's put back is left alone, even if this run wrote it" {
+  var store = new_store()
+  store.save(after_rests(1))
+  store.save(after_rests(2))
+  Fs.files[save_path] = after_rests(1).to_save()
+  expect store.holds(after_rests(1)) and not store.holds(after_rests(2))
+  expect store.save(after_rests(3)) fails Trouble.other_save
+}
