@@ -29,16 +29,22 @@ pub type App {
   pub readonly save_status: SaveStatus,
 }
   claim @selected < @entries.size and @last_played < @entries.size
-  // A held Enter never gets her caught. Enter also leads back to a hunt, so a move that would end
-  // in a strike is never left waiting behind the menu, the help or a question.
+  // A held Enter never gets her caught, or costs her turns to redo. Enter also leads back to a hunt,
+  // so a move that would do either is never left waiting behind the menu, the help or a question.
   claim every i, entry in @entries {
-    if would_be_caught(entry.play) {
+    if would_enter_harm(entry.play) {
       i == @selected and @screen is :hunt and not @is_showing_help and @question is none
     }
   }
 
 spec fn would_be_caught(play: Play) -> Bool {
   play.preview is some(preview) and preview.hunt.outcome() is :caught
+}
+
+// Any new turn drops all that could be redone.
+spec fn would_enter_harm(play: Play) -> Bool {
+  preview = play.preview else return false
+  would_be_caught(play) or (preview.chosen_by is not :redo and play.future.size > 0)
 }
 
 pub fn App.new(reefs: [Reef]) -> App {

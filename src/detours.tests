@@ -1,5 +1,8 @@
 // An Enter that's held on the way back to a hunt, from Ctrl-Z, the list, the help or a question.
+import random
+import server/scenarios { wait }
 import ./game { Game }
+import ./machine { on_a_machine, press, screen, start }
 import ./reefs
 import ./routes { keys_for, long_way }
 
@@ -9,6 +12,12 @@ const right = "\x1b[C"
 const ctrl_z = "\x1a"
 
 fn Game.shows(self, text: Str) -> Bool { @frame.text().contains(text) }
+
+// A session takes no more keys after Ctrl-Z, so this carries on in a new one.
+fn Game.send_and_resume(edit self, keys: Str) {
+  @send(keys)
+  self = Game.of(@app)
+}
 
 fn along_the_stripe(keys: Str) -> Game {
   var game = Game.at_menu(reefs.all())
@@ -23,17 +32,19 @@ test "after Ctrl-Z, a held Enter doesn't get her caught, and a safe preview is s
   var game = along_the_stripe(keys_for(">>>>>>v^") + down)
   expect game.shows("Enter would get her caught!")
 
-  game.send(ctrl_z + "\r".repeat(5))
+  game.send_and_resume(ctrl_z)
+  game.send("\r".repeat(5))
   expect game.shows("Turn 8,") and game.app.play().now.outcome() is :hunting
   expect not game.shows("PREVIEW")
 
-  game.send(right + ctrl_z)
+  game.send_and_resume(right + ctrl_z)
   expect game.shows("PREVIEW  Glide east")
 }
 
 test "a held Enter doesn't make a move that was left aimed over turns to redo" {
   var game = along_the_stripe("  ".repeat(20) + "u".repeat(20) + down)
-  game.send(each(ways_back()) + "\r".repeat(8))
+  game.send_and_resume(each(ways_back()))
+  game.send("\r".repeat(8))
   expect game.shows("Along the Stripe") and game.shows("Turn 0,") and not game.shows("PREVIEW")
 
   game.send("U".repeat(20))
@@ -42,6 +53,61 @@ test "a held Enter doesn't make a move that was left aimed over turns to redo" {
 
 test "with nothing to redo, a preview outlasts the list, the help and Ctrl-Z" {
   var game = along_the_stripe(down)
-  game.send(each(ways_back()))
+  game.send_and_resume(each(ways_back()))
   expect game.shows("Along the Stripe") and game.shows("PREVIEW  Glide south")
+}
+
+type Detour = suspend | list | help | question_on_quitting | question_on_forgetting
+
+// Leaves the hunt, and comes back by as few presses of Enter as that takes.
+fn Game.go_round(edit self, detour: Detour) {
+  match detour {
+    :suspend => @send_and_resume(ctrl_z)
+    :list => @send("q\r")
+    :help => @send("?\r")
+    :question_on_quitting => {
+      @resize((70, 20))
+      @send("q\r")
+      @resize((80, 24))
+    }
+    :question_on_forgetting => @send("qx\r\r")
+  }
+}
+
+test "a detour keeps a preview just when Enter would do no harm" (seed: u64, detour: Detour) {
+  var rng = random.new(seed), game = Game.at_the_crossing()
+  keys: List<Text> = ["u", "u", "U", "r", "  ", "\r", "{down}11", "{down}11\ru", right, "e", "c"]
+  for _ in 0..12 {
+    game.send(keys[rng.below(keys.size)])
+    before = game.app.play()
+    if before.now.outcome() is not :hunting { continue }
+
+    // What Enter would do is found by trying it.
+    var tried = Game.of(game.app)
+    tried.press(:enter)
+    is_harmless =
+      tried.app.play().now.outcome() is not :caught and tried.app.play().future == before.future
+
+    var away = Game.of(game.app)
+    away.go_round(detour)
+    expect away.app.play().preview == if is_harmless { before.preview } else { none }
+
+    away.send("\r".repeat(3))
+    expect away.app.play().now.outcome() is :hunting and away.app.play().future == before.future
+  }
+}
+
+test "however the program was stopped, an Enter that resumes it does no harm" with scenarios {
+  on_a_machine(() => {
+    game = start()
+    press(game, "{down}\r{keys_for(">>>>>")}{each("{down}11", "uu{right}")}", "PREVIEW")
+    if each(true, false) { game.type_text(ctrl_z) } else { game.signal(:stop) }
+    wait(1s)
+    game.signal(:cont)
+    game.type_text("\r\r\r")
+    wait(1s)
+    game.type_text("UU")
+    wait(1s)
+    expect screen(game).contains("Turn 5,")
+  })
 }
