@@ -1,7 +1,7 @@
 # Notes
 
 ## Open questions
-- **Should `U` alone redo the turn that got her caught?** The ticket on redoing makes no exception for it, but holding `U` would then get her caught, against rule 8. For now `U` stops there and previews that turn, with its repainting. Enter redoes it, and keeps what can be redone after it.
+None.
 
 ## Rules that must always hold
 1. **She stays whole.** The octopus always covers six different cells, joined side to side, and never lies on rock.
@@ -11,7 +11,7 @@
 5. **Along a stripe is cheap, and across it is glaring.**
 6. **Every reef can be won,** within its par and without being noticed.
 7. **Progress isn't lost by accident.** While there's progress that couldn't be saved, no run of q and Enter ends the game.
-8. **A held key never gets her caught.**
+8. **A held key never gets her caught,** and an Enter that's held on the way back to a hunt never costs turns to redo.
 9. **Typed numbers are obeyed.** After two different numbers are typed over a suggestion, just those two patches are repainted.
 10. **A hunter's line lists exactly the patches in its view,** whether they match or not.
 11. **A hunt comes back exactly as it was left.** The same keys, undo and redo included, then play it just as if the game had never quit.
@@ -34,7 +34,8 @@
 - Hunters swim above her, so they never block her, and sharing a cell with one does no harm.
 - Any patch can eat a crab or reach the den. Crabs don't move, and the den doesn't hide her.
 - A strike counts even on the turn in which she gets home.
-- A move that would get her caught can be made only with Enter, so that a held key can't do it. Opening the menu, the help or the question about quitting drops its preview, since Enter also leads back from those. Any other preview is kept.
+- A move that would get her caught can be made only with Enter, so that a held key can't do it.
+- Ctrl-Z, the list, the help and a question each drop a preview that would get her caught, or whose move would drop turns to redo, since Enter also leads back from those. So does being stopped by a signal. Any other preview is kept.
 - Keys count the same however quickly they come. So Alt with a letter is Esc and then that letter, since a terminal sends them alike.
 - While the `*`s are the game's suggestion, a number drops them all and puts one on that patch alone, in the color of the ground that it lands on, even if it was suggested. `c` keeps them, and recolors the newest. After either key they're the player's own.
 - Aiming another move or another spread brings back the suggestion, as does `e` when there's only one way to spread. A visit to the menu, the help or the question doesn't. Of two patches that are suggested, the lower number counts as the older.

@@ -27,6 +27,8 @@ She has a thin magenta rim and a domed head, and only her eyes and outer corners
 | `?`, `q` | Help, and back to the list of reefs, where `q` quits. If there's progress that couldn't be saved, it asks first, and only `y` quits. |
 | `x` | On the list, forget the selected reef's best, hunt, undo and redo for good. It asks first, and only `y` forgets. |
 
+The list, the help, a question and Ctrl-Z each drop a preview that would get her caught or drop turns to redo, so that a held Enter can't make it on the way back.
+
 A hunter's sign marks the cells in its view. It strikes when its suspicion reaches 6. Its line below the board ends with the patches in its view, whether they match or not: `[124]` is 1, 2 and 4. On the board, the ground that's under a hunter shows beside its letter.
 
 | Hunter | Gains 1 suspicion for |
@@ -61,11 +63,11 @@ These hold on any reef, and not just the eight.
 - **Stripes.** If she matches the ground, a glide that keeps every patch on its own color needs no repainting, and nobody notices it. One that takes every patch onto another color leaves at least four wrong, however she repaints.
 - **The preview** is exactly what its move would do, and a patch stands out in it just when it gives some hunter suspicion.
 - **Making a move.** A new turn is played just when you confirm its preview: with Enter, or by aiming the same move again if that won't get her caught. Dropping a preview plays nothing.
-- **A held Enter.** A move that would get her caught is never left waiting behind the list, the help or a question. This doesn't cover Ctrl-Z, which does leave it waiting.
+- **A held Enter.** A move that would get her caught, or drop turns to redo, is never left waiting behind the list, the help or a question, or by suspending. Each of those keeps any other preview. That Ctrl-Z and a signal that stops the game count as suspending is only tested.
 - **Undoing** brings back the hunt as it was before the last turn or restart.
 - **Redoing.** A redo brings back just the hunt that the last undo left, by the same move and repainting, and undo then takes back just that. It never leads anywhere that she hasn't been. One that would get her caught is only previewed, and Enter then redoes it. A new turn or restart drops all that could be redone. Aiming, dropping a preview, and opening the list, the help, a question or a reef drop none of it.
 - **Typed numbers.** While the `*`s are the game's suggestion, a number replaces them with one on its own patch, in the color of the ground there. Two different numbers repaint just those two patches. Once the `*`s are your own, a number adds or removes one, and a third replaces the oldest.
-- **Quitting.** The game quits without asking just when every reef's best, hunt and turns to redo are the same as in the save that it takes to be on the disk, and no other save is under way. That it looks at the disk first is only tested. Asking and going back change nothing, apart from dropping a preview that would get her caught.
+- **Quitting.** The game quits without asking just when every reef's best, hunt and turns to redo are the same as in the save that it takes to be on the disk, and no other save is under way. That it looks at the disk first is only tested. Asking and going back change nothing, apart from dropping a preview as above.
 - **Crabs and home.** A turn removes just the crabs that she covers. She's home when none are left, she covers the den and nobody has struck.
 - **Progress.** No command in a hunt makes a best worse or changes another reef, and nor does opening the list, the help or a question. A hunt that's under way is kept when it's left and opened again.
 - **Best results.** A win has three stars, less one for being noticed and one for going over par. It becomes the best, and is marked as new, just when it's the first, has more stars, or has as many in fewer turns.

@@ -29,22 +29,19 @@ pub type App {
   pub readonly save_status: SaveStatus,
 }
   claim @selected < @entries.size and @last_played < @entries.size
-  // A held Enter never gets her caught, or costs her turns to redo. Enter also leads back to a hunt,
-  // so a move that would do either is never left waiting behind the menu, the help or a question.
+  // A held Enter never gets her caught, or costs her turns to redo. Enter also leads back to a
+  // hunt, so a move that would do either is never left waiting behind the menu, the help or a
+  // question.
   claim every i, entry in @entries {
     if would_enter_harm(entry.play) {
       i == @selected and @screen is :hunt and not @is_showing_help and @question is none
     }
   }
 
-spec fn would_be_caught(play: Play) -> Bool {
-  play.preview is some(preview) and preview.hunt.outcome() is :caught
-}
-
 // Any new turn drops all that could be redone.
 spec fn would_enter_harm(play: Play) -> Bool {
   preview = play.preview else return false
-  would_be_caught(play) or (preview.chosen_by is not :redo and play.future.size > 0)
+  preview.hunt.outcome() is :caught or (preview.chosen_by is not :redo and play.future.size > 0)
 }
 
 pub fn App.new(reefs: [Reef]) -> App {
@@ -207,19 +204,20 @@ pub fn App.dive(edit self) {
   @screen = :hunt
 }
 
-// Nothing is lost, apart from the preview of a move that would get her caught.
+// Nothing is lost, apart from the preview of a move that would get her caught or drop turns to
+// redo.
 spec fn keeps_hunts(before: App, after: App) -> Bool {
   after.entries.size == before.entries.size and every i, entry in before.entries {
     after.entries[i].best == entry.best
       and is_same_history(after.entries[i].play, entry.play)
-      and (would_be_caught(entry.play) or after.entries[i] == entry)
+      and (would_enter_harm(entry.play) or after.entries[i] == entry)
   }
 }
 
 pub fn App.open_menu(edit self) {
   claim @screen is :menu and keeps_hunts(old self, self) and @last_played == old @last_played
 
-  @drop_fatal_preview()
+  @drop_harmful_preview()
   @screen = :menu
   @notice = none
   @is_new_best = false
@@ -228,7 +226,7 @@ pub fn App.open_menu(edit self) {
 pub fn App.open_help(edit self) {
   claim @is_showing_help and keeps_hunts(old self, self) and @last_played == old @last_played
 
-  @drop_fatal_preview()
+  @drop_harmful_preview()
   @is_showing_help = true
 }
 
@@ -236,6 +234,14 @@ pub fn App.close_help(edit self) {
   claim self == App { ..old self, is_showing_help: false }
 
   @is_showing_help = false
+}
+
+// The program is being stopped, or has been. The Enter that resumes it may repeat into the hunt.
+pub fn App.suspend(edit self) {
+  claim every entry in @entries { not would_enter_harm(entry.play) }
+  claim keeps_hunts(old self, self) and self == App { ..old self, entries: @entries }
+
+  @drop_harmful_preview()
 }
 
 // Returns true if the game may end at once. If there's something to lose, it asks instead.
@@ -247,7 +253,7 @@ pub fn App.request_quit(edit self) -> Bool {
   claim self == App { ..old self, entries: @entries, question: @question }
 
   if @standing() is :saved { return true }
-  @drop_fatal_preview()
+  @drop_harmful_preview()
   @question = :quit
   false
 }
@@ -295,9 +301,9 @@ fn App.note_step(edit self) {
   @changes += 1
 }
 
-fn App.drop_fatal_preview(edit self) {
+fn App.drop_harmful_preview(edit self) {
   edit play = @entries[@selected].play
-  if play.shown().outcome() is :caught { play.cancel() }
+  if play.shown().outcome() is :caught or not play.future.is_empty() { play.cancel() }
 }
 
 pub fn App.command(edit self, command: Command) {

@@ -43,9 +43,13 @@ fn save_folder() -> Path? {
 
 // Runs the view until it ends. However it ends, the game is saved.
 fn run_view(edit app: App, options: ui.Options) -> ui.Ending {
-  ending = ui.run(edit app, options, (edit draft, edit provider) => with ui.View = edit provider {
-    autosave.keep_up(edit draft)
-    view.show(edit draft)
+  ending = sockets.receive_signals([:cont], resumed => {
+    ui.run(edit app, options, (edit draft, edit provider) => with ui.View = edit provider {
+      // If a signal stopped the program, the view saw no Ctrl-Z.
+      if resumed.next(wait: 0s) is not none { draft.suspend() }
+      autosave.keep_up(edit draft)
+      view.show(edit draft)
+    })
   })
 
   autosave.finish(edit app)

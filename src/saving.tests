@@ -1,4 +1,5 @@
 // Runs the real program, as processes on a simulated machine that share one disk.
+import sim
 import server/scenarios {
   HostProcess, becomes_true, main_host, read_file_bytes, remove_file, start_command, wait,
   write_file,
@@ -49,6 +50,7 @@ test "what could be redone comes back, and a redo is saved like any turn" with s
 type Stop = ctrl_c | term | hangup | closed_input | kill | kill_while_suspended
 
 test "however the game is stopped, a restart is kept and can be undone" with scenarios {
+  sim.set_max_delay(0ms)  // The keys below have to be handled within one sync.
   on_a_machine(() => {
     first = start()
     cross_the_stripe(first)

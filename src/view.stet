@@ -14,6 +14,11 @@ pub const rows = 24
 
 // This runs again after every key, so it changes the state only inside a handler.
 pub fn show(edit app: App) {
+  ui.intercept_keys(event => {
+    if event is :key(:char('z'), :ctrl) { app.suspend() }
+    false
+  })
+
   ui.with_size((width, height) => {
     match app.question {
       some(:quit) => return quit.question(edit app)
