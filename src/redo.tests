@@ -102,6 +102,25 @@ test "a win that's redone isn't a new best" {
   expect game.shows(nothing)
 }
 
+test "U leaves a win's result on the screen, even when it's held through the win" {
+  var game = game_after(long_way)
+  game.send("U")
+  expect game.shows("Home and fed! ★★★ New best!")
+
+  game.send("uuu" + "U".repeat(10))
+  expect game.shows("Home and fed! ★★★") and not game.shows("New best")
+}
+
+test "U leaves a strike on the screen" {
+  var game = Game.at_the_crossing()
+  game.send("c3\r \r")
+  expect game.shows("Caught!") and game.shows("Turn 7,")
+
+  screen = game.frame.runs()
+  game.send("U")
+  expect game.frame.runs() == screen
+}
+
 test "x and y forget what could be redone" {
   var game = game_after(">")
   game.send("uqx")
