@@ -325,8 +325,9 @@ pub fn App.command(edit self, command: Command) {
 
   claim notes_change(old self, self)
 
-  // The notice that's on the screen never hides a preview.
+  // The notice that's on the screen never hides a preview, or how a hunt ended.
   claim @notice is none or @play().preview is none
+  claim @notice is none or @play().now.outcome() is :hunting
 
   if command is :go and @play().now.outcome() is :home { return @move_on() }
 
