@@ -42,6 +42,7 @@ None.
 - She can squeeze into a dead end that she can't leave. The game says so, and undo frees her.
 - Undo is unlimited and costs no stars, and a restart can be undone too.
 - A redone turn had its preview when it was first made, so it gets no other unless it ends in a strike. That preview's `*`s are the player's own, and changing them makes it a new turn.
+- With nothing to redo, `U` says so during a hunt, and changes nothing on the screen once the hunt is over.
 - A turn or restart that's made by hand is new, and drops what could be redone, even if it's the same as the one that was undone. `r` at turn 0 restarts nothing, so it drops nothing.
 - Leaving a reef keeps its hunt. One that's over starts afresh when it's opened again, and undo brings it back. If its restart had been undone, opening it redoes that, so the turns after it can still be redone.
 - Two lots of progress are never merged. If a save that couldn't be read becomes readable during play, or another is put in the folder, even an older one of its own, the game leaves it alone, and says "Not saved" for the rest of the run.

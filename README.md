@@ -66,6 +66,7 @@ These hold on any reef, and not just the eight.
 - **A held Enter.** A move that would get her caught, or drop turns to redo, is never left waiting behind the list, the help or a question, or by suspending. Each of those keeps any other preview. That Ctrl-Z and a signal that stops the game count as suspending is only tested.
 - **Undoing** brings back the hunt as it was before the last turn or restart.
 - **Redoing.** A redo brings back just the hunt that the last undo left, by the same move and repainting, and undo then takes back just that. It never leads anywhere that she hasn't been. One that would get her caught is only previewed, and Enter then redoes it. A new turn or restart drops all that could be redone. Aiming, dropping a preview, and opening the list, the help, a question or a reef drop none of it.
+- **A hunt's result.** No command leaves a notice, such as "Nothing to redo.", on a hunt that's over.
 - **Typed numbers.** While the `*`s are the game's suggestion, a number replaces them with one on its own patch, in the color of the ground there. Two different numbers repaint just those two patches. Once the `*`s are your own, a number adds or removes one, and a third replaces the oldest.
 - **Quitting.** The game quits without asking just when every reef's best, hunt and turns to redo are the same as in the save that it takes to be on the disk, and no other save is under way. That it looks at the disk first is only tested. Asking and going back change nothing, apart from dropping a preview as above.
 - **Crabs and home.** A turn removes just the crabs that she covers. She's home when none are left, she covers the den and nobody has struck.

@@ -70,7 +70,7 @@ pub fn obey(edit play: Play, command: Command) -> Text? {
   }
 
   claim if command is :redo {
-    (result is not none) == before.future.is_empty()
+    (result is not none) == (is_hunting and before.future.is_empty())
       and if is_strike_next(before) {
         is_same_history(play, before) and play.preview?.chosen_by is some(:redo)
       } else if before.future.is_empty() {
@@ -114,8 +114,8 @@ pub fn obey(edit play: Play, command: Command) -> Text? {
       and is_number_obeyed(before, play, patch)
   }
 
-  // A notice takes the preview's line on the screen, so there's never both.
-  claim result is none or play.preview is none
+  // A notice takes the line that shows the preview or how the hunt ended, so there's never both.
+  claim result is none or (play.preview is none and play.now.outcome() is :hunting)
 
   if play.now.outcome() is not :hunting and command is not :undo | :redo | :restart { return none }
 
@@ -131,7 +131,7 @@ pub fn obey(edit play: Play, command: Command) -> Text? {
     :go => play.commit()
     :cancel => play.cancel()
     :undo => play.undo()
-    :redo => if not play.redo() { return "Nothing to redo." }
+    :redo => if not play.redo() and play.now.outcome() is :hunting { return "Nothing to redo." }
     :restart => play.restart()
   }
 

@@ -98,8 +98,9 @@ test "a win that's redone isn't a new best" {
   game.send("U".repeat(16))
   expect game.shows("Home and fed! ★★★") and game.shows("Turn 32,") and not game.shows("New best")
 
+  screen = game.frame.runs()
   game.send("U")
-  expect game.shows(nothing)
+  expect game.frame.runs() == screen
 }
 
 test "U leaves a win's result on the screen, even when it's held through the win" {
@@ -198,7 +199,7 @@ test "whatever is pressed, u and U move along one line of hunts that were reache
     if key == "u" {
       if line.at > 0 { line.at -= 1 }
     } else if key == "U" {
-      expect game.shows(nothing) != has_next
+      expect game.shows(nothing) == (not has_next and before.outcome() is :hunting)
       if has_next { line.at += 1 }
       if has_next and line.hunts[line.at].outcome() is :caught {
         expect game.app.play().now == before
