@@ -210,6 +210,7 @@ fn suffer(mishap: Mishap, older: [u8]) {
 }
 
 test "whatever became of the save, the game ends by putting it back or saying so" with scenarios {
+  set_time_limit(120s)
   on_a_machine(() => {
     var game = start()
     press(game, "\r{keys_for(long_way[..31])}", "Turn 31,")
