@@ -285,3 +285,22 @@ test "q asks while a slow disk is still putting the save back" with scenarios {
     expect exit_within(game, 20s) == 0 and next_list().contains(won)
   })
 }
+
+const not_yet = "Quit? Your latest progress isn't saved yet: the disk is too slow."
+const now_saved = "Quit? Your progress is now saved."
+
+test "on a slow disk, the question on quitting changes once the win is saved" with scenarios {
+  on_a_machine(() => {
+    game = win_on_a_slow_disk(2s, 2s)
+    game.type_text("qq")
+    wait(6s)
+    expect screen(game).contains(not_yet)
+
+    wait(14s)
+    expect screen(game).contains(now_saved)
+
+    press(game, "\r", won)
+    game.type_text("q")
+    expect exit_within(game, 1s) == 0
+  })
+}
