@@ -5,6 +5,7 @@ import server/scenarios {
   DiskFault, HostProcess, main_host, read_file_bytes, remove_file, set_disk_fault, wait, write_file,
 }
 import ./machine { on_a_machine, press, quit, save_path, screen, start }
+import ./progress { Progress }
 import ./routes { keys_for, long_way }
 
 const won = "First Crab ★★★ 32 │"
@@ -303,4 +304,38 @@ test "on a slow disk, the question on quitting changes once the win is saved" wi
     game.type_text("q")
     expect exit_within(game, 1s) == 0
   })
+}
+
+test "whatever the disk does, the question stays up and tells the truth" with scenarios {
+  on_a_machine(() => {
+    // The disk as it is for the turns, for q, and from when the question is up.
+    game = two_turns_on(each(DiskFault.slow(4s), DiskFault.full, DiskFault.stalled("/state")))
+    set_disk_fault(each(DiskFault.slow(4s), DiskFault.stalled("/state")), optional: true)
+    game.type_text("qq")
+    wait(5500ms)
+    expect screen(game).contains(not_yet)
+
+    last = each(DiskFault.ok, DiskFault.slow(4s), DiskFault.full)
+    set_disk_fault(last, optional: true)
+    var words = ""
+    for _ in 0..20 {
+      wait(1s)
+      words = screen(game)
+      expect words.ends_with("Press y to quit, or any other key to go back.")
+      if words.contains(now_saved) { expect saved_turn() == 2 }
+      if words.contains("will be lost") { expect last is :full }
+    }
+
+    is_saved = saved_turn() == 2
+    expect is_saved or last is :full
+    expect words.contains(if is_saved { now_saved } else { "will be lost: the disk is full." })
+
+    if each(true, false) { press(game, "q", "Reefs") } else { quit(game, "y") }
+  })
+}
+
+// First Crab's turn in the save that's on the disk.
+fn saved_turn() -> Int? {
+  progress = try Progress.from_save(try read_file_bytes(save_path))
+  progress.records[0].steps.size
 }
