@@ -22,6 +22,7 @@ None.
 16. **Redoing only ever leads to a position that was really reached** on that reef.
 17. **After a turn or restart is redone, undo takes back just that.**
 18. **Short of a kill, the game never ends without either having the progress on the disk or saying that it isn't saved.**
+19. **The question on quitting never goes on saying that saved progress will be lost.**
 
 ## Other rules
 - In a turn, she moves and repaints, then the hunters move, and then they look.
@@ -59,4 +60,5 @@ None.
 - A signal that can be caught, and that would end a program, ends the game by that signal once it has saved or given up. Its minute counts from the first signal, and another doesn't shorten it.
 - In a window smaller than 80 by 24, no move can be made, since its preview might be cut off. Only q works there, as it does on the list of reefs.
 - There's something to lose when a reef's best, its hunt or what it has to redo differs from the save on the disk, even by having been forgotten, or while a save is under way. A save that can't be read counts as gone. Then q asks before it quits, and says why. Otherwise it quits at once.
+- The question on quitting says that progress isn't saved yet while any save is under way, even one that follows a failure. It changes by itself when that ends, to "now saved" or to the reason for failing, and stays up. Only y and Ctrl-Z try again while it's up.
 - A question, about quitting or forgetting, stays up when the window is resized. Only a small y agrees. Any other key closes it and does nothing else, apart from Ctrl-C, Ctrl-Z and Ctrl-L, which still end, suspend and redraw the program. Signals end it without asking.

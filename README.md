@@ -24,7 +24,7 @@ She has a thin magenta rim and a domed head, and only her eyes and outer corners
 | `c` | Try another color on the patch that has the newest `*`, or on her head if none has one. Suggested `*`s stay, and become your own. |
 | Esc, `u`, `r` | Drop the preview, undo, restart. Backspace also undoes. |
 | `U` | Redo the turn or restart that was last undone, with the same repainting. Hold it to run forward. It stops at a turn that got her caught and previews it, and Enter redoes that one. Each reef keeps its own turns to redo, until a new turn or restart there drops them. |
-| `?`, `q` | Help, and back to the list of reefs, where `q` quits. If there's progress that couldn't be saved, it asks first, and only `y` quits. |
+| `?`, `q` | Help, and back to the list of reefs, where `q` quits. If there's progress that isn't saved, it asks first, and only `y` quits. If the disk is just slow, the question says so, and changes once the progress is saved. |
 | `x` | On the list, forget the selected reef's best, hunt, undo and redo for good. It asks first, and only `y` forgets. |
 
 The list, the help, a question and Ctrl-Z each drop a preview that would get her caught or drop turns to redo, so that a held Enter can't make it on the way back.
@@ -90,7 +90,7 @@ These hold on any reef, and not just the eight.
 - That in each of her 284 shapes, at least 36 of her 48 characters have their patch's fill, and some are reversed so that she shows without color. That's counted on open sand, with no marks or hunters.
 - That a hunter's cell shows its ground, and that the longest hunters' lines fit at 80 by 24.
 - That no key makes a move in a window that's too small, or while the help or a question is open.
-- That `q` follows the rule for quitting, so that no run of `q` and Enter ends a game whose progress couldn't be saved. That a question outlasts a resize, that only `y` agrees to it, and that Ctrl-C and SIGTERM don't wait for it.
+- That `q` follows the rule for quitting, so that no run of `q` and Enter ends a game whose progress couldn't be saved. That the question says whether the save is slow, written or has failed, and changes by itself. That a question outlasts a resize, that only `y` agrees to it, and that Ctrl-C and SIGTERM don't wait for it.
 - That no keys but `x` and then `y` forget a reef.
 - That after quitting, Ctrl-C, a signal or the end of the input, progress is on the disk or the game says that it isn't, even if the disk is slow, full or hung. That it's there a second after a change. That a kill, a power cut or a failure during a save leaves the old save or the new.
 - Each row of the table of trouble, and that a save that's cut short or isn't the game's is refused. That a save from before there was redoing still opens.

@@ -1,4 +1,4 @@
-// The way out of the game, which asks first if there's progress that couldn't be saved.
+// The way out of the game, which asks first if there's progress that isn't saved.
 import extra/term_ui as ui
 import ./app { App }
 import ./autosave
@@ -11,7 +11,11 @@ pub fn handle_q(edit app: App) {
 }
 
 pub fn question(edit app: App) {
-  reason = app.save_status.failure else "the disk is too slow"
-  warning = "Quit? Your latest progress couldn't be saved, and will be lost: {reason}."
+  warning = match app.standing() {
+    :slow => "Quit? Your latest progress isn't saved yet: the disk is too slow."
+    :saved => "Quit? Your progress is now saved."
+    :failed(reason) => "Quit? Your latest progress couldn't be saved, and will be lost: {reason}."
+  }
+
   ask(warning, "quit", is_agreed => if is_agreed { ui.quit() } else { app.close_question() })
 }

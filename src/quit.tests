@@ -11,7 +11,7 @@ const too_small = (70, 20)
 
 fn Game.is_asking(self) -> Bool {
   words = @frame.text().words().list().join(" ")
-  words.contains("couldn't be saved, and will be lost")
+  words.contains("Quit? Your latest progress isn't saved yet")
     and words.contains("y to quit")
     and not @has_quit()
 }
