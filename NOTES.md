@@ -15,7 +15,7 @@ None.
 9. **Typed numbers are obeyed.** After two different numbers are typed over a suggestion, just those two patches are repainted.
 10. **A hunter's line lists exactly the patches in its view,** whether they match or not.
 11. **A hunt comes back exactly as it was left.** The same keys, undo and redo included, then play it just as if the game had never quit.
-12. **What's found at the next start was really reached,** however the game was stopped, even while saving. A kill loses at most the last second.
+12. **What's found at the next start was really reached,** however the game was stopped, even while saving. Quitting and Ctrl-C lose nothing that can be saved, a closed terminal or a signal that can be caught loses nothing that can be saved within a minute, and a kill loses at most the last second.
 13. **No keys but x and then y ever make a best result worse.**
 14. **A damaged save is never played or lost,** and one that couldn't be read or set aside is never written over.
 15. **Only one copy of the game writes to a folder,** and it touches nothing outside that folder.

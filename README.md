@@ -92,7 +92,7 @@ These hold on any reef, and not just the eight.
 - That no key makes a move in a window that's too small, or while the help or a question is open.
 - That `q` follows the rule for quitting, so that no run of `q` and Enter ends a game whose progress couldn't be saved. That the question says whether the save is slow, written or has failed, and changes by itself. That a question outlasts a resize, that only `y` agrees to it, and that Ctrl-C and SIGTERM don't wait for it.
 - That no keys but `x` and then `y` forget a reef.
-- That after quitting, Ctrl-C, a signal or the end of the input, progress is on the disk or the game says that it isn't, even if the disk is slow, full or hung. That it's there a second after a change. That a kill, a power cut or a failure during a save leaves the old save or the new.
+- That after quitting, Ctrl-C, a signal or the end of the input, progress is on the disk or the game says that it isn't, even if the disk is slow, full or hung. That it's there a second after a change. That a kill, a power cut or a failure during a save leaves the old save or the new. The minute's limit for a terminal that closes without a signal was only tried by hand.
 - Each row of the table of trouble, and that a save that's cut short or isn't the game's is refused. That a save from before there was redoing still opens.
 - That the built program starts within a second with 5,000 turns to undo or to redo. The time that a key then takes was only measured by hand, at about 2 ms.
 - What a preview says of crabs and home, the result's line, and the list's rows and messages.

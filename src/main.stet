@@ -41,7 +41,7 @@ fn save_folder() -> Path? {
   settings.path("XDG_STATE_HOME/lastrock") else settings.path("HOME/.local/state/lastrock")
 }
 
-// Runs the view until it ends. However it ends, the game is saved.
+// Runs the view until it ends, and then waits for the last save.
 fn run_view(edit app: App, options: ui.Options) -> ui.Ending {
   ending = sockets.receive_signals([:cont], resumed => {
     ui.run(edit app, options, (edit draft, edit provider) => with ui.View = edit provider {
