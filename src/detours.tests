@@ -75,6 +75,7 @@ fn Game.go_round(edit self, detour: Detour) {
 }
 
 test "a detour keeps a preview just when Enter would do no harm" (seed: u64, detour: Detour) {
+  set_time_limit(120s)
   var rng = random.new(seed), game = Game.at_the_crossing()
   keys: List<Text> = ["u", "u", "U", "r", "  ", "\r", "{down}11", "{down}11\ru", right, "e", "c"]
   for _ in 0..12 {

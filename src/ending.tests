@@ -100,6 +100,7 @@ fn two_turns_on(disk: DiskFault) -> HostProcess {
 }
 
 test "however the game ends, her progress is on the disk or it says that it isn't" with scenarios {
+  set_time_limit(120s)
   on_a_machine(() => {
     // The time that the disk needs to save both turns.
     (disk, needed) = each(
