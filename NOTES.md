@@ -10,19 +10,18 @@ None.
 4. **The preview never lies.** The patches that it marks are exactly those that stand out once the move is made, and no move is made without one.
 5. **Along a stripe is cheap, and across it is glaring.**
 6. **Every reef can be won,** within its par and without being noticed.
-7. **Progress isn't lost by accident.** While there's progress that couldn't be saved, no run of q and Enter ends the game.
-8. **A held key never gets her caught,** and an Enter that's held on the way back to a hunt never costs turns to redo.
-9. **Typed numbers are obeyed.** After two different numbers are typed over a suggestion, just those two patches are repainted.
-10. **A hunter's line lists exactly the patches in its view,** whether they match or not.
-11. **A hunt comes back exactly as it was left.** The same keys, undo and redo included, then play it just as if the game had never quit.
-12. **What's found at the next start was really reached,** however the game was stopped, even while saving. Quitting and Ctrl-C lose nothing that can be saved, a closed terminal or a signal that can be caught loses nothing that can be saved within a minute, and a kill loses at most the last second.
-13. **No keys but x and then y ever make a best result worse.**
+7. **Typed numbers are obeyed.** After two different numbers are typed over a suggestion, just those two patches are repainted.
+8. **A hunter's line lists exactly the patches in its view,** whether they match or not.
+9. **A held key never gets her caught, and an Enter that's held on the way back to a hunt never costs turns to redo.** So only Enter makes a move that would get her caught. The list, the help, a question, Ctrl-Z and a signal that stops the game each drop a preview that would do either harm, and keep any other.
+10. **Redoing only retraces what was undone.** It leads only to a position that was really reached on that reef, and undo then takes back just that turn or restart.
+11. **A hunt comes back exactly as it was left.** The same keys, undo and redo included, then play it just as if the game had never quit. What the next start finds was really reached, however the game was stopped, even while saving.
+12. **Progress is never lost by accident or in silence.**
+    - Quitting and Ctrl-C lose nothing that can be saved. A closed terminal or a signal that can be caught loses nothing that can be saved within a minute. A kill loses at most the last second.
+    - While there's progress that couldn't be saved, no run of `q` and Enter ends the game. The question on quitting never goes on saying that saved progress will be lost.
+    - Short of a kill, the game ends either with the progress on the disk or by saying that it isn't saved. The owner accepts one limit: if the disk hangs in the rename of a save, a signal ends the game without its own message.
+13. **No keys but `x` and then `y` ever make a best result worse.**
 14. **A damaged save is never played or lost,** and one that couldn't be read or set aside is never written over.
 15. **Only one copy of the game writes to a folder,** and it touches nothing outside that folder.
-16. **Redoing only ever leads to a position that was really reached** on that reef.
-17. **After a turn or restart is redone, undo takes back just that.**
-18. **Short of a kill, the game never ends without either having the progress on the disk or saying that it isn't saved.**
-19. **The question on quitting never goes on saying that saved progress will be lost.**
 
 ## Other rules
 - In a turn, she moves and repaints, then the hunters move, and then they look.
@@ -35,8 +34,6 @@ None.
 - Hunters swim above her, so they never block her, and sharing a cell with one does no harm.
 - Any patch can eat a crab or reach the den. Crabs don't move, and the den doesn't hide her.
 - A strike counts even on the turn in which she gets home.
-- A move that would get her caught can be made only with Enter, so that a held key can't do it.
-- Ctrl-Z, the list, the help and a question each drop a preview that would get her caught, or whose move would drop turns to redo, since Enter also leads back from those. So does being stopped by a signal. Any other preview is kept.
 - Keys count the same however quickly they come. So Alt with a letter is Esc and then that letter, since a terminal sends them alike.
 - While the `*`s are the game's suggestion, a number drops them all and puts one on that patch alone, in the color of the ground that it lands on, even if it was suggested. `c` keeps them, and recolors the newest. After either key they're the player's own.
 - Aiming another move or another spread brings back the suggestion, as does `e` when there's only one way to spread. A visit to the menu, the help or the question doesn't. Of two patches that are suggested, the lower number counts as the older.
