@@ -1,6 +1,7 @@
 import ./fixtures { reef_of, sand, sentry, stripes }
-import ./game { Game, keyboard }
+import ./game { Game }
 import ./grid { Spot }
+import ./keyboard { every_key }
 import ./reef { Reef }
 
 fn play_on(map: Str) -> Play { Play.new(Frozen.of(reef_of(map, [sentry(:shark)]))) }
@@ -235,7 +236,7 @@ test "no other key does anything" {
   var game = game_in_the_open()
   game.send("ddd")
   before = game.app
-  for key in keyboard() {
+  for key in every_key() {
     if key is :up | :down | :left | :right | :enter | :escape | :backspace { continue }
     if key is :char(letter) and "wasde 123456cuUr?q".char_list().has(letter) { continue }
     game.press(key)

@@ -2,14 +2,10 @@
 import random
 import server/scenarios { wait }
 import ./game { Game }
+import ./keyboard { ctrl_z, down, right, up }
 import ./machine { on_a_machine, press, screen, start }
 import ./reefs
 import ./routes { keys_for, long_way }
-
-const up = "\x1b[A"
-const down = "\x1b[B"
-const right = "\x1b[C"
-const ctrl_z = "\x1a"
 
 fn Game.shows(self, text: Str) -> Bool { @frame.text().contains(text) }
 

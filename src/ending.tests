@@ -4,6 +4,7 @@ import unix { SignalKind }
 import server/scenarios {
   DiskFault, HostProcess, main_host, read_file_bytes, remove_file, set_disk_fault, wait, write_file,
 }
+import ./keyboard { ctrl_c, down }
 import ./machine { on_a_machine, press, quit, save_path, screen, start }
 import ./progress { Progress }
 import ./routes { keys_for, long_way }
@@ -81,7 +82,7 @@ type Stop = quit | ctrl_c | closed_input | term | hangup | int | usr1
 fn stop(game: HostProcess, how: Stop) {
   match how {
     :quit => game.type_text("qqy")
-    :ctrl_c => game.type_text("\x03")
+    :ctrl_c => game.type_text(ctrl_c)
     :closed_input => game.close_input()
     :term => game.signal(:term)
     :hangup => game.signal(:hup)
@@ -167,7 +168,7 @@ test "q q puts back a save that was deleted, without asking" with scenarios {
 
 test "q q asks if another good save is in the way, and y leaves that alone" with scenarios {
   on_a_machine(() => {
-    quit(start(), "\x1b[B\r  qq")
+    quit(start(), "{down}\r  qq")
     other = saved_bytes()
     remove_file(save_path)
 
@@ -225,7 +226,7 @@ test "whatever became of the save, the game ends by putting it back or saying so
     if each(false, true) {
       quit(game)
       game = start(won)
-      press(game, "\x1b[B\r", "Turn 0,")
+      press(game, "{down}\r", "Turn 0,")
     }
 
     (mishap, how, latest) = (each(Mishap.all), each(Stop.all), saved_bytes())
@@ -259,7 +260,7 @@ test "with no progress, ending asks nothing and writes nothing, whatever is ther
     write_file(save_path, other)
     suffer(each(Mishap.all), other)
     changes = main_host().edit_disk(disk => disk.changes_tried)
-    game.type_text(each("q", "\x03"))
+    game.type_text(each("q", ctrl_c))
     expect exit_within(game, 1s) is not none and game.stderr() == ""
     expect main_host().edit_disk(disk => disk.changes_tried) == changes
   })

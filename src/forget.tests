@@ -1,11 +1,9 @@
 import random
 import extra/tui { Key, Mods }
-import ./game { Game, keyboard }
+import ./game { Game }
+import ./keyboard { down, every_key, up }
 import ./reefs
 import ./routes { keys_for, long_way, short_way }
-
-const up = "\x1b[A"
-const down = "\x1b[B"
 
 fn Game.is_asking(self) -> Bool {
   @frame.text().words().list().join(" ").contains("Forget First Crab?")
@@ -66,7 +64,7 @@ test "any other key closes the question, and does nothing else" {
   var game = game_with_two_reefs_played()
   before = game.app
   screen = game.frame.text()
-  presses = keyboard().filter(key => key != :char('y')).map(key => (key, Mods.plain))
+  presses = every_key().filter(key => key != :char('y')).map(key => (key, Mods.plain))
   for (key, mods) in presses + [(Key.char('y'), Mods.ctrl)] {
     game.send("x")
     expect game.is_asking()

@@ -57,11 +57,3 @@ pub fn Game.has_quit(self) -> Bool { @session.has_quit() }
 fn Game.redraw(edit self) {
   @frame = @session.render((edit provider) => with ui.View = edit provider { view.show(edit @app) })
 }
-
-// Every printable key and every named one, whether or not the game has a use for it.
-pub fn keyboard() -> List<Key> {
-  var keys: List<Key> = [:up, :down, :left, :right, :enter, :escape, :backspace, :tab]
-  keys.extend([:home, :end, :page_up, :page_down, :insert, :delete, :function(1)])
-  for byte in 32..127 { keys.push(:char(Char(u8(byte)))) }
-  keys
-}

@@ -5,6 +5,7 @@ import system { FakeDisk, FakeEnv, FakeLog, FakeStdin, FakeStdout }
 import unix { FakeTerminal }
 import extra/tui { Key }
 import ./controls
+import ./keyboard { bytes_of, ctrl_c, down }
 
 with Env = FakeEnv.new(),
   Fs, Disk, FileInfo, FileControl = FakeDisk.new(),
@@ -24,21 +25,21 @@ test "q quits, and the terminal is put back" {
 
 test "Ctrl-C isn't a success" {
   run_as_written()
-  Stdin.after(1s, "\x03")
+  Stdin.after(1s, ctrl_c)
   expect main() == 130
 }
 
 test "Ctrl-C works on the help screen too" {
   run_as_written()
   Stdin.after(1s, "?")
-  Stdin.after(2s, "\x03")
+  Stdin.after(2s, ctrl_c)
   expect main() == 130
 }
 
 // Neither XDG_STATE_HOME nor HOME is set unless a test sets one, so a turn can't be saved.
 test "with a turn to lose, y quits, and Ctrl-C ends the game whether or not it has asked" {
   run_as_written()
-  (keys, status) = each(("qqy", 0), ("\x03", 130), ("q\x03", 130), ("qq\x03", 130))
+  (keys, status) = each(("qqy", 0), (ctrl_c, 130), ("q{ctrl_c}", 130), ("qq{ctrl_c}", 130))
   Stdin.after(1s, "\rdd{keys}")
   expect main() == status and Terminal.mode is :normal
 }
@@ -74,7 +75,7 @@ test "the reef has colors only on a terminal that can tell them apart" {
 
 // Runs the program on the keys that are waiting, and returns what it showed after the last of them.
 fn last_screen() -> Text {
-  Stdin.after(1h, "\x03")
+  Stdin.after(1h, ctrl_c)
   expect main() == 130
   (drawn, _) = Stdout.out.cut_bytes("\x1b[?1049l")  // This puts the shell's screen back.
   var screen = tui.Pane.new(80, 24, 0)
@@ -88,21 +89,6 @@ test "Esc drops a preview even if the next key is right behind it" {
   Stdin.after(2s, "\x1b")
   Stdin.after(2020ms, "a")
   expect last_screen().contains("She can't squeeze into herself.")
-}
-
-// What a terminal sends for a key that the game uses.
-fn bytes_of(key: Key) -> Text {
-  match key {
-    :up => "\x1b[A"
-    :down => "\x1b[B"
-    :right => "\x1b[C"
-    :left => "\x1b[D"
-    :enter => "\r"
-    :escape => "\x1b"
-    :backspace => "\x7f"
-    :char(letter) => "{letter}"
-    else => panic("the game has a new key")
-  }
 }
 
 test "however quickly keys arrive, each does what it would do alone" (seed: u64) {
@@ -128,7 +114,7 @@ test "with NO_COLOR, the ground under each hunter shows by its texture" {
   run_as_written()
   Env.vars["TERM"] = "xterm-256color"
   Env.vars["NO_COLOR"] = "1"
-  Stdin.after(1s, bytes_of(:down).repeat(4) + "\r")
+  Stdin.after(1s, down.repeat(4) + "\r")
   screen = last_screen()
   expect screen.contains("Moray's Garden") and not Stdout.out.contains("48;5;")
   expect [" A:", " B:", " C."].all(cell => screen.contains(cell))

@@ -1,6 +1,7 @@
 import system { FsError }
 import ./fixtures { reef_of, sentry, stripes }
-import ./game { Game, keyboard }
+import ./game { Game }
+import ./keyboard { down, every_key, up }
 import ./play { Play }
 import ./progress { SaveStatus }
 import ./reefs
@@ -8,8 +9,6 @@ import ./routes { keys_for, long_way, routes, short_way }
 import ./stars { Score }
 import ./store { Trouble }
 import ./view
-
-const down = "\x1b[B"
 
 fn screen_after(keys: Str) -> Text {
   var session = ui.Session.new((80, 24)), app = App.new(reefs.all())
@@ -31,7 +30,7 @@ test "q leaves a hunt where it is, and doesn't quit" {
 }
 
 test "each reef keeps its own hunt, with its preview and its turns to undo" {
-  away = "\rdddq{down}\r    q\x1b[A\r"
+  away = "\rdddq{down}\r    q{up}\r"
   expect screen_after(away) == screen_after("\rddd")
   expect screen_after("{away}u") == screen_after("\r")
 }
@@ -140,7 +139,7 @@ test "no key makes a move while the help hides its preview" {
   var game = Game(reefs.all()[0])
   game.send("ddd")
   before = game.app
-  for key in keyboard() {
+  for key in every_key() {
     game.send("?")
     expect game.frame.text().contains("How to hunt")
     game.press(key)

@@ -4,11 +4,9 @@ import ./app { App }
 import ./controls
 import ./game { Game }
 import ./hunt { Plan }
+import ./keyboard { down, up }
 import ./reefs
 import ./routes { keys_for, long_way, routes }
-
-const up = "\x1b[A"
-const down = "\x1b[B"
 
 fn game_after(keys: Str) -> Game {
   var game = Game.at_menu(reefs.all())

@@ -1,11 +1,10 @@
 import extra/tui { Key, Mods }
 import ./fixtures { reef_of, sand, sentry, stripes }
-import ./game { Game, keyboard }
+import ./game { Game }
+import ./keyboard { down, every_key, up }
 import ./reefs
 import ./routes { keys_for, routes }
 
-const up = "\x1b[A"
-const down = "\x1b[B"
 const full_size = (80, 24)
 const too_small = (70, 20)
 
@@ -88,7 +87,7 @@ test "any other key closes the question, and does nothing else" {
   game.resize(size)
   before = game.app
   screen = game.frame.text()
-  presses = keyboard().filter(key => key != :char('y')).map(key => (key, Mods.plain))
+  presses = every_key().filter(key => key != :char('y')).map(key => (key, Mods.plain))
     + [(Key.char('y'), Mods.ctrl), (Key.tab, Mods.shift), (Key.down, Mods.ctrl)]
   for (key, mods) in presses {
     game.send("q")

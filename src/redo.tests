@@ -2,11 +2,10 @@
 import random
 import ./game { Game }
 import ./hunt { Hunt }
+import ./keyboard { down, up }
 import ./reefs
 import ./routes { keys_for, long_way }
 
-const up = "\x1b[A"
-const down = "\x1b[B"
 const nothing = "Nothing to redo."
 
 // Opens First Crab, and plays the route.

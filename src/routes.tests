@@ -1,3 +1,6 @@
+// Ways round the reefs.
+import ./keyboard { down, left, right, up }
+
 // For each reef, in order, a route that gets her home unseen with the suggested strokes.
 //
 // A letter is a turn: ^ > v < glide, w d s a squeeze, and a digit n is the spread that n presses of
@@ -26,10 +29,10 @@ pub fn keys_for(route: Str) -> Text {
 fn keys_to_aim(letter: Char) -> Text {
   if letter.to_digit(10) is some(presses) { return "e".repeat(presses) }
   match letter {
-    '^' => "\x1b[A"
-    'v' => "\x1b[B"
-    '>' => "\x1b[C"
-    '<' => "\x1b[D"
+    '^' => up
+    'v' => down
+    '>' => right
+    '<' => left
     else => "{letter}"
   }
 }

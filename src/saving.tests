@@ -4,11 +4,9 @@ import server/scenarios {
   HostProcess, becomes_true, main_host, read_file_bytes, remove_file, start_command, wait,
   write_file,
 }
+import ./keyboard { ctrl_c, ctrl_z, down, up }
 import ./machine { on_a_machine, press, quit, save_path, screen, start }
 import ./routes { keys_for, long_way, short_way }
-
-const up = "\x1b[A"
-const down = "\x1b[B"
 
 fn cross_the_stripe(game: HostProcess) {
   press(game, "{down}\r{keys_for(">>>>>")}{down}c3\r", "Turn 6,")
@@ -63,7 +61,7 @@ test "however the game is stopped, a restart is kept and can be undone" with sce
     wait(10ms)
     expect screen(first).contains("Turn 0,")
     match each(Stop.all) {
-      :ctrl_c => first.type_text("\x03")
+      :ctrl_c => first.type_text(ctrl_c)
       :term => first.signal(:term)
       :hangup => first.signal(:hup)
       :closed_input => first.close_input()
@@ -72,7 +70,7 @@ test "however the game is stopped, a restart is kept and can be undone" with sce
         first.signal(:kill)
       }
       :kill_while_suspended => {
-        first.type_text("\x1a")
+        first.type_text(ctrl_z)
         expect becomes_true(5s, () => first.terminal_output().contains("\x1b[?1049l"))
         first.signal(:kill)
       }
@@ -212,7 +210,7 @@ test "leaving tries again, and says so if that fails too" with scenarios {
     game = start()
     scenarios.set_disk_fault(:full)
     press(game, "\rdd", "Not saved")
-    (before, keys, status) = each(("", "qqy", 0), ("qq", "y", 0), ("", "\x03", 130))
+    (before, keys, status) = each(("", "qqy", 0), ("qq", "y", 0), ("", ctrl_c, 130))
     game.type_text(before)
     wait(1s)
 

@@ -2,16 +2,14 @@
 import random
 import ./fixtures { reef_of, sand, sentry, stripes }
 import ./body
-import ./game { Game, keyboard }
+import ./game { Game }
 import ./grid
+import ./keyboard { down, every_key, right, up }
 import ./patrol { Patrol }
 import ./reef { Reef }
 import ./reefs
 import ./routes { keys_for, long_way, routes }
 import ./senses { Kind }
-
-const down = "\x1b[B"
-const right = "\x1b[C"
 
 fn screen_after(reef: Reef, keys: Str, size: (Int, Int) = (80, 24)) -> Text {
   var session = ui.Session.new(size), app = App.new([reef])
@@ -69,7 +67,7 @@ test "a preview that gets her caught says nothing of a crab or of home" {
   expect forecast == "PREVIEW  Glide south: 1 2 3 4 5 6 stand out. Enter would get her caught!"
 
   var game = Game(reef)
-  game.send(keys_for("v") + "\x1b[A")
+  game.send(keys_for("v") + up)
   expect game.frame.text().contains("Gets home!")
 
   game.send("11")
@@ -132,7 +130,7 @@ test "in a window that's too small, no key changes the game, then or later" {
   screen = game.frame.text()
 
   game.resize(each((79, 24), (80, 23), (200, 23), (79, 60), (1, 1)))
-  for key in keyboard().filter(each_key => each_key != :char('q')) {
+  for key in every_key().filter(each_key => each_key != :char('q')) {
     for _ in 0..2 {
       game.press(key)
       expect game.app == before and not game.has_quit()
