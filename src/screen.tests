@@ -304,6 +304,10 @@ fn check_meters(lines: [Strip], hunt: Hunt) {
 // Returns the hunt that the screen shows.
 fn check_screen(game: Game) -> Hunt {
   lines = lines_of(game.frame)
+
+  // A line that's cut off ends in an ellipsis.
+  expect game.frame.text().lines().size == 24 and not game.frame.text().contains("…")
+
   truth = truth_of(game)
   for y in 0..9 {
     for x in 0..20 {
@@ -438,6 +442,7 @@ test "the screen shows a hunter losing interest once she's mended" {
 }
 
 test "whatever is pressed, the screen shows the hunt or its preview" (seed: u64) {
+  set_time_limit(120s)
   var rng = random.new(seed)
   index = rng.below(routes.size)
   var game = Game(reefs.all()[index])
@@ -445,14 +450,15 @@ test "whatever is pressed, the screen shows the hunt or its preview" (seed: u64)
   // Part of a good route takes her out among the hunters.
   game.send(keys_for(routes[index][..6 + rng.below(15)]))
   var shown = check_screen(game)
-  for _ in 0..20 {
+  for _ in 0..40 {
     (key, command) = controls.bindings[rng.below(controls.bindings.size)]
     before = game.app.play().now
+    was_previewed = game.frame.text().lines()[19].starts_with(" PREVIEW ")
     is_go = rng.below(3) == 0
     game.press(if is_go { :enter } else { key })
     if game.app.screen is :menu { return }
     if is_go or command is not :undo | :redo | :restart {
-      expect game.app.play().now == before or game.app.play().now == shown
+      expect game.app.play().now == before or (was_previewed and game.app.play().now == shown)
     }
 
     shown = check_screen(game)

@@ -1,5 +1,4 @@
 // A Session runs the view with no terminal.
-import random
 import ./fixtures { reef_of, sand, sentry, stripes }
 import ./body
 import ./game { Game }
@@ -8,7 +7,7 @@ import ./keyboard { down, every_key, right, up }
 import ./patrol { Patrol }
 import ./reef { Reef }
 import ./reefs
-import ./routes { keys_for, long_way, routes }
+import ./routes { keys_for, long_way }
 import ./senses { Kind }
 
 fn screen_after(reef: Reef, keys: Str, size: (Int, Int) = (80, 24)) -> Text {
@@ -149,49 +148,4 @@ test "q quits from a window that's too small" {
   game.resize((40, 10))
   game.press(:char('q'))
   expect game.has_quit()
-}
-
-fn lines_of(edit session: ui.Session, edit app: App) -> List<List<Char>> {
-  frame = session.render((edit provider) => with ui.View = edit provider { show(edit app) })
-  frame.text().lines().map(line => line.pad_end(columns).char_list())
-}
-
-// The cells of the board that are marked as standing out.
-fn marked_cells(lines: [List<Char>]) -> Set<grid.Spot> {
-  var marked = Set<grid.Spot>()
-  for y in 0..9 {
-    for x in 0..20 {
-      if lines[2 + 2 * y][1 + 4 * x] == '!' { marked.add(grid.Spot { x, y }) }
-    }
-  }
-
-  marked
-}
-
-test "whatever is pressed, a turn exposes just the cells that were marked before it" (seed: u64) {
-  var rng = random.new(seed), session = ui.Session.new((columns, rows))
-  index = rng.below(routes.size)
-  var app = App.new([reefs.all()[index]])
-  app.dive()
-
-  // Part of a good route takes her out among the hunters.
-  session.send_keys(keys_for(routes[index][..6 + rng.below(15)]))
-  var lines = lines_of(edit session, edit app)
-  for _ in 0..40 {
-    turns = app.play().now.turns
-    (key, command) = controls.bindings[rng.below(controls.bindings.size)]
-    is_go = rng.below(3) == 0
-    session.send_event(:key(if is_go { :enter } else { key }, :plain))
-    before = replace(edit lines, lines_of(edit session, edit app))
-    if app.screen is :menu { return }
-    expect lines.size == rows and not lines.any(line => line.has('…'))
-
-    now = app.play().now
-    if now.turns > turns and (is_go or command is not :undo | :redo) {
-      exposed =
-        body.Body.patches().filter(patch => now.hunters.any(hunter => hunter.noticed[patch] > 0))
-      expect before[19][1..8] == "PREVIEW".char_list()
-      expect marked_cells(before) == Set.of(exposed.map(patch => now.body.spots[patch]))
-    }
-  }
 }
