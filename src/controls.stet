@@ -80,15 +80,15 @@ pub fn obey(edit play: Play, command: Command) -> Text? {
       }
   }
 
-  // The harm: redoing never leads anywhere new. Only the hunt that she was in ever joins those that
-  // can be redone.
+  // Redoing never leads anywhere new. Only the hunt that she was in ever joins those that can be
+  // redone.
   claim if command is :redo {
     play.now == before.now or before.future.has(Frozen.of(play.now))
   }
 
   claim every hunt in play.future { hunt == before.now or before.future.has(hunt) }
 
-  // The harm: a key that's held down never gets her caught. App's claim covers a held Enter.
+  // A key that's held down never gets her caught. App's claim covers a held Enter.
   claim if is_hunting and command is not :go | :undo | :restart {
     play.now.outcome() is not :caught
   }

@@ -147,7 +147,7 @@ pub fn Hunt.after(self, plan: Plan) -> Hunt {
     }
   }
 
-  // The harm: nobody grows suspicious with nothing to show for it.
+  // Nobody grows suspicious with nothing to show for it.
   claim if succeeds {
     every i in 0..@hunters.size {
       if result.hunters[i].suspicion > @hunters[i].suspicion {

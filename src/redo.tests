@@ -172,7 +172,7 @@ test "opening a hunt that's over starts it afresh, and keeps the turns after its
   expect game.shows("Turn 0,") and game.turns_after("UUuuu") == [1, 2, 1, 0, ended.turns]
 }
 
-// The ticket's rules, as one line of hunts and a place on it.
+// A model of undoing and redoing, as one line of hunts and a place on it.
 data Timeline { hunts: List<Hunt>, at: Int }
 
 fn Timeline.add(edit self, hunt: Hunt) {

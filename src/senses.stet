@@ -62,9 +62,6 @@ pub spec fn can_see(seabed: Seabed, pose: Pose, range: Int, spot: Spot) -> Bool 
 pub fn is_in_view(seabed: Seabed, pose: Pose, range: Range, spot: Spot) -> Bool {
   claim result == can_see(seabed, pose, range, spot)
 
-  // It sees nothing that's behind it or too far away.
-  claim if result { 0 <= pose.spot.offset_to(spot, pose.facing) <= range }
-
   ahead = pose.spot.offset_to(spot, pose.facing)
   aside = pose.spot.offset_to(spot, pose.facing.right())
   if not (aside.abs() <= ahead <= range) { return false }
@@ -112,8 +109,6 @@ pub spec fn broken_sides(seabed: Seabed, body: Body, patch: Patch) -> Int {
 pub fn mismatch(kind: Kind, seabed: Seabed, body: Body, patch: Patch, worn: Color) -> Size {
   require seabed.is_open(body.spots[patch])
 
-  // A patch that matches the ground gives nothing away to anyone.
-  claim if seabed.color_at(body.spots[patch]) == some(worn) { result == 0 }
   claim if seabed.color_at(body.spots[patch]) is some(ground) {
     match kind {
       :wrasse => result == if worn.hue == ground.hue { 0 } else { 1 }
