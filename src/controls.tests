@@ -1,10 +1,8 @@
-import ./fixtures { reef_of, sand, sentry, stripes }
+import ./fixtures { play_on, reef_of, sand, stripes }
 import ./game { Game }
 import ./grid { Spot }
 import ./keyboard { every_key }
 import ./reef { Reef }
-
-fn play_on(map: Str) -> Play { Play.new(Frozen.of(reef_of(map, [sentry(:shark)]))) }
 
 fn obey_all(edit play: Play, commands: [Command]) {
   for command in commands { _ = obey(edit play, command) }
@@ -181,7 +179,7 @@ test "at the crossing, 1 3 means 1 and 3, until another move is aimed" {
   expect repainted_patches(game) == [1, 2]
 
   game.send("13")
-  expect repainted_patches(game) == [1, 3] and game.frame.text().contains(": 2 4 5 6 stand out.")
+  expect repainted_patches(game) == [1, 3] and game.shows(": 2 4 5 6 stand out.")
   expect game.app.play().shown().hunters.map(hunter => hunter.noticed.sum()) == [4, 2]
 
   game.send("6")
@@ -209,7 +207,7 @@ test "at the crossing, 1 1 leaves no *" {
   var game = Game.at_the_crossing()
   game.send("11")
   expect repainted_patches(game).is_empty()
-  expect game.frame.text().contains("Enter would get her caught!")
+  expect game.shows("Enter would get her caught!")
 }
 
 test "Esc drops a preview, and Enter then has nothing to make" {

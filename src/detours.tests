@@ -4,10 +4,7 @@ import server/scenarios { wait }
 import ./game { Game }
 import ./keyboard { ctrl_z, down, right, up }
 import ./machine { on_a_machine, press, screen, start }
-import ./reefs
 import ./routes { keys_for, long_way }
-
-fn Game.shows(self, text: Str) -> Bool { @frame.text().contains(text) }
 
 // A session takes no more keys after Ctrl-Z, so this carries on in a new one.
 fn Game.send_and_resume(edit self, keys: Str) {
@@ -15,11 +12,7 @@ fn Game.send_and_resume(edit self, keys: Str) {
   self = Game.of(@app)
 }
 
-fn along_the_stripe(keys: Str) -> Game {
-  var game = Game.at_menu(reefs.all())
-  game.send("{down}\r{keys}")
-  game
-}
+fn along_the_stripe(keys: Str) -> Game { Game.after("{down}\r{keys}") }
 
 // Leaves Along the Stripe, and presses Enter until it's open again.
 fn ways_back() -> List<Text> { ["q{up}\r{keys_for(long_way)}\r\r", "?\r", ctrl_z] }

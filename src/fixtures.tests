@@ -3,6 +3,7 @@ import ./body { Fan }
 import ./grid { Spot }
 import ./hunt { Hunt }
 import ./patrol { Patrol }
+import ./play { Play }
 import ./senses { Kind, Range }
 import ./reef { Reef }
 import ./seabed { Seabed }
@@ -44,3 +45,6 @@ pub fn hunt_on(map: Str, take patrols: List<Patrol> = []) -> Hunt {
 pub fn sentry(kind: Kind, range: Range = 7) -> Patrol {
   Patrol.new(kind, range, Spot { x: 7, y: 1 }, "w")
 }
+
+// A shark watches her.
+pub fn play_on(map: Str) -> Play { Play.new(Frozen.of(reef_of(map, [sentry(:shark)]))) }

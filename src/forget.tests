@@ -2,54 +2,45 @@ import random
 import extra/tui { Key, Mods }
 import ./game { Game }
 import ./keyboard { down, every_key, up }
-import ./reefs
 import ./routes { keys_for, long_way, short_way }
 
-fn Game.is_asking(self) -> Bool {
-  @frame.text().words().list().join(" ").contains("Forget First Crab?")
-}
-
-fn game_after(keys: Str) -> Game {
-  var game = Game.at_menu(reefs.all())
-  game.send(keys)
-  game
-}
+fn Game.asks_to_forget(self) -> Bool { @words().contains("Forget First Crab?") }
 
 // First Crab is won and selected, and Along the Stripe is at turn 1.
-fn game_with_two_reefs_played() -> Game { game_after("\r{keys_for(long_way)}\r\r  q{up}") }
+fn game_with_two_reefs_played() -> Game { Game.after("\r{keys_for(long_way)}\r\r  q{up}") }
 
 test "x and y forget the selected reef, and no other" {
   var game = game_with_two_reefs_played()
   others = copy game.app.entries[1..]
   game.send("x")
-  expect game.is_asking()
+  expect game.asks_to_forget()
 
   game.send("y")
-  expect game.app.entries[0] == game_after("").app.entries[0] and game.app.entries[1..] == others
-  expect game.frame.text().contains("First Crab         ☆☆☆")
+  expect game.app.entries[0] == Game.after("").app.entries[0] and game.app.entries[1..] == others
+  expect game.shows("First Crab         ☆☆☆")
 
   game.send("\ru")
-  expect game.frame.text().contains("Turn 0,")
+  expect game.shows("Turn 0,")
 
   game.send(keys_for(short_way))
-  expect game.frame.text().contains("New best")
+  expect game.shows("New best")
 }
 
 test "x asks about a best, a turn, a restart or a turn that was undone" {
   won_and_undone = keys_for(long_way) + "u".repeat(32)
-  expect game_after("\r{each(won_and_undone, "dd", "ddr", "ddu")}qx").is_asking()
+  expect Game.after("\r{each(won_and_undone, "dd", "ddr", "ddu")}qx").asks_to_forget()
 }
 
 test "x asks about a best that has no hunt" {
   var progress = game_with_two_reefs_played().app.progress()
   progress.records[0].steps = []
-  var game = Game.of(App.restored(reefs.all(), progress) else panic("it was refused"))
+  var game = Game.restored(progress)
   game.send("{up}x")
-  expect game.is_asking()
+  expect game.asks_to_forget()
 }
 
 test "x does nothing with nothing to forget, or anywhere but the list" {
-  var game = game_after(each("", "\rdq", "\rdduqxy", "\rddq{down}", "\rdd"))
+  var game = Game.after(each("", "\rdq", "\rdduqxy", "\rddq{down}", "\rdd"))
   before = game.app
   game.send("xy")
   expect game.app == before
@@ -63,22 +54,22 @@ test "x does nothing with nothing to forget, or anywhere but the list" {
 test "any other key closes the question, and does nothing else" {
   var game = game_with_two_reefs_played()
   before = game.app
-  screen = game.frame.text()
+  screen = game.text()
   presses = every_key().filter(key => key != :char('y')).map(key => (key, Mods.plain))
   for (key, mods) in presses + [(Key.char('y'), Mods.ctrl)] {
     game.send("x")
-    expect game.is_asking()
+    expect game.asks_to_forget()
 
     game.press(key, mods)
-    expect game.app == before and game.frame.text() == screen and not game.has_quit()
+    expect game.app == before and game.text() == screen and not game.has_quit()
   }
 }
 
 test "the question outlasts a resize, Ctrl-L and Ctrl-Z" {
-  var game = game_after("\rddqx")
+  var game = Game.after("\rddqx")
   game.resize(each((30, 8), (120, 40)))
   game.press(:char(each('l', 'z')), :ctrl)
-  expect game.is_asking()
+  expect game.asks_to_forget()
 }
 
 test "no keys but x and then y make a best worse" (seed: u64) {

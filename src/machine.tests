@@ -1,6 +1,7 @@
 // Starts the real program on a simulated machine, types into it and reads its screen.
 import extra/tui
 import server/scenarios { HostProcess, becomes_true, start_command }
+import ./game { single_spaced }
 import ./main
 
 pub const save_path = "/state/lastrock/save"
@@ -13,7 +14,7 @@ pub fn on_a_machine(settings: [Str] = ["XDG_STATE_HOME=/state"], story: fn()) {
 pub fn screen(game: HostProcess) -> Text {
   var pane = tui.Pane.new(80, 24, 0)
   _ = pane.push(game.terminal_output().bytes)
-  pane.frame(0).text().words().list().join(" ")
+  single_spaced(pane.frame(0).text())
 }
 
 pub fn press(game: HostProcess, keys: Str, expected: Str) {

@@ -5,6 +5,7 @@ import system { FakeDisk, FakeEnv, FakeLog, FakeStdin, FakeStdout }
 import unix { FakeTerminal }
 import extra/tui { Key }
 import ./controls
+import ./game { Game }
 import ./keyboard { bytes_of, ctrl_c, down }
 
 with Env = FakeEnv.new(),
@@ -99,15 +100,14 @@ test "however quickly keys arrive, each does what it would do alone" (seed: u64)
     keys.push(controls.bindings[rng.below(controls.bindings.size)].0)
   }
 
-  var session = ui.Session.new((80, 24)), app = App.new(reefs.all()), time = 1s
+  var alone = Game.at_menu(reefs.all()), time = 1s
   for key in keys {
-    session.send_event(:key(key, :plain))
+    alone.press(key)
     Stdin.after(time, bytes_of(key))
     time += [0ms, 20ms, 1s][rng.below(3)]
   }
 
-  frame = session.render((edit provider) => with ui.View = edit provider { view.show(edit app) })
-  expect last_screen() == frame.text()
+  expect last_screen() == alone.text()
 }
 
 test "with NO_COLOR, the ground under each hunter shows by its texture" {

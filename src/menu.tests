@@ -8,58 +8,49 @@ import ./reefs
 import ./routes { keys_for, long_way, routes, short_way }
 import ./stars { Score }
 import ./store { Trouble }
-import ./view
-
-fn screen_after(keys: Str) -> Text {
-  var session = ui.Session.new((80, 24)), app = App.new(reefs.all())
-  session.send_keys(keys)
-  session.render((edit provider) => with ui.View = edit provider { view.show(edit app) }).text()
-}
 
 test "each reef's story fits, and Enter opens that reef" {
   index = each(0..reefs.all().size)
   reef = copy reefs.all()[index]
-  menu = screen_after(down.repeat(index))
+  menu = Game.after(down.repeat(index)).text()
   expect reef.story.lines().all(line => menu.contains(line)) and menu.contains("within par")
-  expect screen_after(down.repeat(index) + "\r").contains(reef.hint)
+  expect Game.after(down.repeat(index) + "\r").shows(reef.hint)
 }
 
 test "q leaves a hunt where it is, and doesn't quit" {
-  expect screen_after("\rddq").contains("Reefs")
-  expect screen_after("\rddq\r").contains("Turn 1,")
+  expect Game.after("\rddq").shows("Reefs")
+  expect Game.after("\rddq\r").shows("Turn 1,")
 }
 
 test "each reef keeps its own hunt, with its preview and its turns to undo" {
   away = "\rdddq{down}\r    q{up}\r"
-  expect screen_after(away) == screen_after("\rddd")
-  expect screen_after("{away}u") == screen_after("\r")
+  expect Game.after(away).text() == Game.after("\rddd").text()
+  expect Game.after("{away}u").text() == Game.after("\r").text()
 }
 
 test "a notice doesn't follow her to the next reef" {
-  expect screen_after("\ra").contains("can't squeeze")
-  expect screen_after("\raq{down}\r") == screen_after("{down}\r")
+  expect Game.after("\ra").shows("can't squeeze")
+  expect Game.after("\raq{down}\r").text() == Game.after("{down}\r").text()
 }
 
 test "a win that's only previewed earns nothing" {
   almost = "\r{keys_for(routes[0]).trim_suffix("\r")}"
-  expect screen_after("{almost}q").contains("First Crab         ☆☆☆ ")
+  expect Game.after("{almost}q").shows("First Crab         ☆☆☆ ")
 }
 
 test "the farewell waits for the last reef" {
   wins = routes[..7].map(route => "\r{keys_for(route)}\r").join("")
-  expect screen_after(wins).contains(tagline)
+  expect Game.after(wins).shows(tagline)
 }
 
 test "a win earns stars, and a worse one later doesn't take them away" {
   won = "\r{keys_for(routes[0])}"
-  expect screen_after(won).contains("★★★")
+  expect Game.after(won).shows("★★★")
 
   dawdled = "{won}q\r{keys_for(">><<".repeat(2) + routes[0])}"
-  expect screen_after(dawdled).contains("★★☆")
-  expect screen_after("{dawdled}q").contains("First Crab         ★★★ 29 ")
+  expect Game.after(dawdled).shows("★★☆")
+  expect Game.after("{dawdled}q").shows("First Crab         ★★★ 29 ")
 }
-
-fn Game.result(self) -> Text { @frame.text().lines()[19].trim() }
 
 test "a win is a new best if it has more stars, or as many in fewer turns" {
   var game = Game(reefs.all()[0])
@@ -72,25 +63,25 @@ test "a win is a new best if it has more stars, or as many in fewer turns" {
     (short_way, `★★☆ Missed the "never noticed" star.`, (3, 32)),
   ] {
     game.send("r" + keys_for(route))
-    expect game.result() == "Home and fed! {result}"
+    expect game.status_line() == "Home and fed! {result}"
     expect game.app.entries[0].best is some(score) and (score.stars, score.turns) == best
-    expect not game.frame.text().contains("Now get home")
+    expect not game.shows("Now get home")
   }
 }
 
 test "the longest result fits, and the keys say what to do next" {
   var game = Game(reefs.all()[0])
   game.send(keys_for(" ".repeat(10) + short_way))
-  expect game.result()
+  expect game.status_line()
     == `Home and fed! ★☆☆ New best! Missed the "never noticed" and "within par" stars.`
-  expect game.frame.text().lines()[23].starts_with("enter go on  r try again")
+  expect game.text().lines()[23].starts_with("enter go on  r try again")
 }
 
 test "a win is only new until it's undone, restarted or left" {
   (keys, is_new) =
     each(("d", true), ("??", true), ("u{keys_for("<")}", false), ("ru", false), ("q\ru", false))
 
-  screen = screen_after("\r{keys_for(long_way)}{keys}")
+  screen = Game.after("\r{keys_for(long_way)}{keys}").text()
   expect screen.contains("Home and fed!") and screen.contains("New best") == is_new
 }
 
@@ -104,7 +95,7 @@ test "the list shows the turn of a hunt that has begun and isn't over" {
     ("{down}\r{keys_for(">>>>>")}{down}11\r", "Along the Stripe   ☆☆☆            "),
   )
 
-  expect screen_after("{keys}q").contains("│ {row} │")
+  expect Game.after("{keys}q").shows("│ {row} │")
 }
 
 test "a row has room for the longest name and long hunts" {
@@ -120,19 +111,19 @@ test "a row has room for the longest name and long hunts" {
 }
 
 test "Enter leads from each win to the next reef, and at last to a farewell" {
-  menu = screen_after(routes.map(route => "\r{keys_for(route)}\r").join(""))
+  menu = Game.after(routes.map(route => "\r{keys_for(route)}\r").join("")).text()
   expect menu.contains(farewell) and menu.count("★★★") == 8
 }
 
 test "the help fits, and the key that closes it does nothing else" {
-  help = screen_after(each("?", "\rd?"))
+  help = Game.after(each("?", "\rd?")).text()
   expect help.contains("How to hunt")
     and help.contains("x forgets a reef")
     and help.contains("u U r undo, redo, restart")
     and help.contains("back to the list, where q quits")
     and help.contains("each pale and dark")
     and not help.contains("…")
-  expect screen_after("\rd?d") == screen_after("\rd")
+  expect Game.after("\rd?d").text() == Game.after("\rd").text()
 }
 
 test "no key makes a move while the help hides its preview" {
@@ -141,7 +132,7 @@ test "no key makes a move while the help hides its preview" {
   before = game.app
   for key in every_key() {
     game.send("?")
-    expect game.frame.text().contains("How to hunt")
+    expect game.shows("How to hunt")
     game.press(key)
     expect game.app == before and not game.has_quit()
   }
@@ -150,11 +141,11 @@ test "no key makes a move while the help hides its preview" {
 test "holding Enter to come back from the menu or the help doesn't get her caught" {
   var game = Game(reef_of(stripes, [sentry(:shark)]))
   game.send("{down}11")
-  expect game.frame.text().contains("Enter would get her caught!")
+  expect game.shows("Enter would get her caught!")
 
   game.send(each("q", "?"))
   game.send("\r".repeat(5))
-  expect game.app.play().now.turns == 0 and game.frame.text().contains("A hint.")
+  expect game.app.play().now.turns == 0 and game.shows("A hint.")
 }
 
 test "a hunt that ended in a strike starts afresh when it's opened again" {
@@ -167,7 +158,7 @@ test "a hunt that ended in a strike starts afresh when it's opened again" {
 }
 
 test "the chart is the selected reef's, with her head, its crabs and its hunters" {
-  menu = screen_after(down)
+  menu = Game.after(down).text()
   expect menu.contains("│. . ◉◉. . + + + + + + + + + + . . . . . │")
   expect menu.contains("│▓▓. . . . ' ' ' ' ' ' ' °°' ' . . . . ▓▓│")
   expect menu.contains("│▓▓▓▓▓▓▓▓+ + + + ● + + + + + + + ▓▓▓▓▓▓▓▓│")
@@ -182,12 +173,12 @@ test "news of the save and each reason for not saving fit on the list, the hunt 
   var game = Game.of(app)
   game.send(down.repeat(6))
   for text in [news, "Not saved: {trouble.reason()}.", "within par", "q quit"] {
-    expect game.frame.text().contains(text)
+    expect game.shows(text)
   }
 
   game.send("\r  ")
-  expect game.frame.text().contains("Not saved") and not game.frame.text().contains("…")
+  expect game.shows("Not saved") and not game.shows("…")
 
   game.send("qq")
-  expect game.frame.text().words().list().join(" ").contains("will be lost: {trouble.reason()}.")
+  expect game.words().contains("will be lost: {trouble.reason()}.")
 }

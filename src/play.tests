@@ -1,6 +1,4 @@
-import ./fixtures { reef_of, sand, sentry, stripes }
-
-fn play_on(map: Str) -> Play { Play.new(Frozen.of(reef_of(map, [sentry(:shark)]))) }
+import ./fixtures { play_on, sand, stripes }
 
 fn Play.strokes(self) -> List<(Int, Color)> {
   preview = @preview else return []

@@ -8,16 +8,8 @@ import ./keyboard { down, up }
 import ./reefs
 import ./routes { keys_for, long_way, routes }
 
-fn game_after(keys: Str) -> Game {
-  var game = Game.at_menu(reefs.all())
-  game.send(keys)
-  game
-}
-
 // The game as it would be at the next start.
-fn Game.next_run(self) -> Game {
-  Game.of(App.restored(reefs.all(), @app.progress()) else panic("its own progress was refused"))
-}
+fn Game.next_run(self) -> Game { Game.restored(@app.progress()) }
 
 test "the next run starts on the list, at the reef of the last turn, undo, redo or restart" {
   // First Crab is won, and then Along the Stripe and The Crack each get a turn.
@@ -36,19 +28,19 @@ test "the next run starts on the list, at the reef of the last turn, undo, redo 
     ("{up}{up}\r", 0),
   )
 
-  app = game_after(opening + keys).next_run().app
+  app = Game.after(opening + keys).next_run().app
   expect app.selected == selected and app.screen is :menu
 }
 
 test "a preview isn't kept" {
-  expect game_after("\rddd").next_run().app.entries == game_after("\rdd").app.entries
+  expect Game.after("\rddd").next_run().app.entries == Game.after("\rdd").app.entries
 }
 
 test "the same keys play a restored hunt just as if the game had never quit" (seed: u64) {
   var rng = random.new(seed)
   index = rng.below(routes.size)
   route = routes[index][..min(rng.below(50), routes[index].size)]
-  var game = game_after(down.repeat(index) + "\r  u" + keys_for(route))
+  var game = Game.after(down.repeat(index) + "\r  u" + keys_for(route))
   for _ in 0..20 {
     key = controls.bindings[rng.below(controls.bindings.size)].0
     game.press(key)
@@ -72,7 +64,7 @@ test "the same keys play a restored hunt just as if the game had never quit" (se
 }
 
 test "progress that the game couldn't have made is refused" {
-  var progress = game_after("").app.progress()
+  var progress = Game.after("").app.progress()
   match each(0..7) {
     0 => progress.last_played = 8
     1 => progress.records.truncate(7)
@@ -88,7 +80,7 @@ test "progress that the game couldn't have made is refused" {
 
 // It has a best, a restart, turns with every kind of move and with strokes, and one that's undone.
 fn sample() -> Progress {
-  game_after("\r{keys_for(routes[0])}r{keys_for(" >")}1\r  u").app.progress()
+  Game.after("\r{keys_for(routes[0])}r{keys_for(" >")}1\r  u").app.progress()
 }
 
 test "a save reads back as it was written" (progress: Progress) {
@@ -136,6 +128,6 @@ const old_save = """
 test "a save from before there was redoing comes back whole" {
   save = codec.from_base64(old_save) else panic("it isn't base64")
   progress = Progress.from_save(save) else panic("it wasn't read")
-  played = game_after("\r{keys_for(long_way)}rddq{down}\r{keys_for(">>>>>")}{down}c3\r")
+  played = Game.after("\r{keys_for(long_way)}rddq{down}\r{keys_for(">>>>>")}{down}c3\r")
   expect App.restored(reefs.all(), progress) is some(app) and app.entries == played.app.entries
 }

@@ -2,30 +2,22 @@ import extra/tui { Key, Mods }
 import ./fixtures { reef_of, sand, sentry, stripes }
 import ./game { Game }
 import ./keyboard { down, every_key, up }
-import ./reefs
 import ./routes { keys_for, routes }
 
 const full_size = (80, 24)
 const too_small = (70, 20)
 
-fn Game.is_asking(self) -> Bool {
-  words = @frame.text().words().list().join(" ")
-  words.contains("Quit? Your latest progress isn't saved yet")
-    and words.contains("y to quit")
+fn Game.asks_to_quit(self) -> Bool {
+  @words().contains("Quit? Your latest progress isn't saved yet")
+    and @words().contains("y to quit")
     and not @has_quit()
-}
-
-fn game_after(keys: Str) -> Game {
-  var game = Game.at_menu(reefs.all())
-  game.send(keys)
-  game
 }
 
 // First Crab has its stars, and is back at its start.
 fn win_and_undo() -> Text { "\r{keys_for(routes[0])}{"u".repeat(routes[0].size)}" }
 
 test "with nothing to lose, q quits at once" {
-  var game = game_after(each("", "\rdduqxy", "\rdq", "\rrq"))
+  var game = Game.after(each("", "\rdduqxy", "\rdq", "\rrq"))
   game.resize(each(full_size, too_small))
   expect not game.has_quit()
 
@@ -34,31 +26,31 @@ test "with nothing to lose, q quits at once" {
 }
 
 test "after a turn, q leads to the list, asks and goes back, and only y quits" {
-  var game = game_after("\rddq")
-  list = game.frame.text()
+  var game = Game.after("\rddq")
+  list = game.text()
   expect list.contains("Reefs")
 
   game.send("q")
-  expect game.is_asking()
+  expect game.asks_to_quit()
 
   game.send("q")
-  expect game.frame.text() == list
+  expect game.text() == list
 
   game.send("\r")
-  expect game.frame.text().contains("Turn 1,")
+  expect game.shows("Turn 1,")
 
   game.send("qq")
-  expect game.is_asking()
+  expect game.asks_to_quit()
 
   game.send("y")
   expect game.has_quit()
 }
 
 test "q asks about an unsaved star, turn, restart or turn to redo, whichever reef has it" {
-  var game = game_after(each(win_and_undo(), "\rdd", "\rddr", "\rddu") + "q" + each("", down))
+  var game = Game.after(each(win_and_undo(), "\rdd", "\rddr", "\rddu") + "q" + each("", down))
   game.resize(each(full_size, too_small, (20, 6)))
   game.send("q")
-  expect game.is_asking()
+  expect game.asks_to_quit()
 
   game.send("y")
   expect game.has_quit()
@@ -73,64 +65,64 @@ test "q asks just while a reef differs from its save" {
     ("\ru  q", true),
     ("xy", true),
   )
-  saved = game_after("\rdd").app.progress()
-  var game = Game.of(App.restored(reefs.all(), saved) else panic("it was refused"))
+  saved = Game.after("\rdd").app.progress()
+  var game = Game.restored(saved)
   game.send("{keys}q")
-  expect game.is_asking() == is_lost and game.has_quit() != is_lost
+  expect game.asks_to_quit() == is_lost and game.has_quit() != is_lost
 }
 
 test "any other key closes the question, and does nothing else" {
   // It's asked over the list, over a hunt with a preview, over a notice and over the help.
   (keys, size) =
     each(("dddq", full_size), ("ddd", too_small), ("dda", too_small), ("ddd?", too_small))
-  var game = game_after("\r{keys}")
+  var game = Game.after("\r{keys}")
   game.resize(size)
   before = game.app
-  screen = game.frame.text()
+  screen = game.text()
   presses = every_key().filter(key => key != :char('y')).map(key => (key, Mods.plain))
     + [(Key.char('y'), Mods.ctrl), (Key.tab, Mods.shift), (Key.down, Mods.ctrl)]
   for (key, mods) in presses {
     game.send("q")
-    expect game.is_asking()
+    expect game.asks_to_quit()
 
     game.press(key, mods)
-    expect game.app == before and game.frame.text() == screen and not game.has_quit()
+    expect game.app == before and game.text() == screen and not game.has_quit()
   }
 }
 
 test "Ctrl-L and Ctrl-Z leave the question up" {
-  var game = game_after("\rddqq")
+  var game = Game.after("\rddqq")
   game.press(:char(each('l', 'z')), :ctrl)
-  expect game.is_asking()
+  expect game.asks_to_quit()
 }
 
 test "the list still works after the question" {
-  expect game_after("\rddq{down}qq{down}{down}{up}").app.selected == 2
+  expect Game.after("\rddq{down}qq{down}{down}{up}").app.selected == 2
 }
 
 test "the question stays up when the window is resized" {
-  var game = game_after("\rddqq")
+  var game = Game.after("\rddqq")
   for size in [too_small, (120, 40), (79, 24), full_size] {
     game.resize(size)
-    expect game.is_asking()
+    expect game.asks_to_quit()
   }
 }
 
 test "holding Enter to close the question doesn't get her caught" {
   var game = Game.at_the_crossing()
   game.send("11")
-  expect game.frame.text().contains("Enter would get her caught!")
+  expect game.shows("Enter would get her caught!")
 
   game.resize(too_small)
   game.send("q")
-  expect game.is_asking()
+  expect game.asks_to_quit()
 
   game.resize(full_size)
-  expect game.is_asking()
+  expect game.asks_to_quit()
 
   game.send("\r".repeat(5))
   expect game.app.play().now.turns == 5 and game.app.play().now.outcome() is :hunting
-  expect game.app.play().preview is none and game.frame.text().contains("Turn 5,")
+  expect game.app.play().preview is none and game.shows("Turn 5,")
 }
 
 type Step = q | enter | shrink | restore
@@ -153,7 +145,7 @@ test "with something to lose, no run of q and Enter ends the game" (steps: List<
 }
 
 test "after a win, no run of q and Enter ends the game" {
-  var game = game_after(each("\r{keys_for(routes[0])}", win_and_undo()))
+  var game = Game.after(each("\r{keys_for(routes[0])}", win_and_undo()))
   for _ in 0..4 {
     game.send(each("q", "\r"))
     expect not game.has_quit()

@@ -8,14 +8,7 @@ import ./routes { keys_for, long_way }
 
 const nothing = "Nothing to redo."
 
-// Opens First Crab, and plays the route.
-fn game_after(route: Str) -> Game {
-  var game = Game.at_menu(reefs.all())
-  game.send("\r" + keys_for(route))
-  game
-}
-
-fn Game.shows(self, text: Str) -> Bool { @frame.text().contains(text) }
+fn first_crab_after(route: Str) -> Game { Game.after("\r" + keys_for(route)) }
 
 // The turn that she's at after each key.
 fn Game.turns_after(edit self, keys: Str) -> List<Int> {
@@ -27,7 +20,7 @@ fn Game.turns_after(edit self, keys: Str) -> List<Int> {
 }
 
 test "U redoes each turn that was undone, and then says that there's nothing to redo" {
-  var game = game_after(">>>")
+  var game = first_crab_after(">>>")
   screen = game.frame.runs()
   expect game.turns_after("uuUU") == [2, 1, 2, 3] and game.frame.runs() == screen
   expect game.turns_after("U") == [3] and game.shows(nothing)
@@ -46,13 +39,13 @@ test "U drops a preview, and redoes a turn with its own repainting" {
 }
 
 test "U drops a preview even with nothing to redo" {
-  var game = game_after(">")
+  var game = first_crab_after(">")
   game.send("{down}U\r")
-  expect game.app.entries == game_after(">").app.entries
+  expect game.app.entries == first_crab_after(">").app.entries
 }
 
 test "a restart is redone too" {
-  var game = game_after(">>>")
+  var game = first_crab_after(">>>")
   game.send("r  ")
   expect game.turns_after("uuuuu") == [0, 3, 2, 1, 0]
   expect game.turns_after("UUUUU") == [1, 2, 3, 0, 1]
@@ -60,19 +53,19 @@ test "a restart is redone too" {
 
 test "a new turn or restart drops what could be redone, even if it's the turn that was undone" {
   (keys, turn) = each(("  ", 2), ("r", 0), (keys_for(">")[..], 2))
-  var game = game_after(">>>")
+  var game = first_crab_after(">>>")
   game.send("uu{keys}")
   expect game.turns_after("U") == [turn] and game.shows(nothing)
 }
 
 test "r at turn 0 and a move that's refused drop nothing" {
-  var game = game_after(">")
+  var game = first_crab_after(">")
   game.send("u{each("r", "a\r")}")
   expect game.turns_after("U") == [1]
 }
 
 test "aiming, Esc, the help, the list and another reef drop nothing" {
-  var game = game_after(">>>")
+  var game = first_crab_after(">>>")
   game.send("uu{down}")
   game.press(:escape)
   game.send("??q")
@@ -88,7 +81,7 @@ test "aiming, Esc, the help, the list and another reef drop nothing" {
 }
 
 test "a win that's redone isn't a new best" {
-  var game = game_after(long_way)
+  var game = first_crab_after(long_way)
   expect game.shows("★★★ New best")
 
   game.send("u".repeat(16))
@@ -103,7 +96,7 @@ test "a win that's redone isn't a new best" {
 }
 
 test "U leaves a win's result on the screen, even when it's held through the win" {
-  var game = game_after(long_way)
+  var game = first_crab_after(long_way)
   game.send("U")
   expect game.shows("Home and fed! ★★★ New best!")
 
@@ -122,7 +115,7 @@ test "U leaves a strike on the screen" {
 }
 
 test "x and y forget what could be redone" {
-  var game = game_after(">")
+  var game = first_crab_after(">")
   game.send("uqx")
   expect game.shows("Forget First Crab?")
 
@@ -163,7 +156,7 @@ test "a strike that's repainted is a new turn" {
 
 test "opening a hunt that's over starts it afresh, and keeps the turns after its restart" {
   var game = Game.at_the_crossing()
-  if each(true, false) { game.send("11\r") } else { game = game_after(long_way) }
+  if each(true, false) { game.send("11\r") } else { game = first_crab_after(long_way) }
   ended = game.app.play().now
   game.send("r    uuu")
   expect game.app.play().now == ended

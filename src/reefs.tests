@@ -1,17 +1,12 @@
-import extra/term_ui as ui
-import ./app { App }
 import ./dashboard
+import ./game { Game }
 import ./hunt { Hunt }
 import ./routes { keys_for, routes }
 import ./view
 
 // Plays with real keys, so that a route is one that a player can follow.
 fn hunt_after(index: Size, route: Str) -> Hunt {
-  var session = ui.Session.new((80, 24)), app = App.new([all()[index]])
-  app.dive()
-  session.send_keys(keys_for(route))
-  _ = session.render((edit provider) => with ui.View = edit provider { view.show(edit app) })
-  app.play().now
+  Game(all()[index], keys_for(route)).app.play().now
 }
 
 test "every reef can be won unseen, within its par" {

@@ -7,7 +7,7 @@ import ./body { Body, Move, Patch }
 import ./color { Color }
 import ./controls
 import ./fixtures { reef_of }
-import ./game { Game }
+import ./game { Game, single_spaced }
 import ./grid { Direction, Spot }
 import ./hunt { Hunt }
 import ./hunter { Hunter }
@@ -197,8 +197,7 @@ fn check_bottom_row(bottom: Strip, truth: Truth, spot: Spot) {
   }
 }
 
-// The line with each run of spaces made into one.
-fn Strip.words(self) -> Text { @text(0, 80).words().list().join(" ") }
+fn Strip.words(self) -> Text { single_spaced(@text(0, 80)) }
 
 // The header is the one line that stays with the turns that have been made.
 fn check_header(line: Strip, now: Hunt) {
@@ -306,7 +305,7 @@ fn check_screen(game: Game) -> Hunt {
   lines = lines_of(game.frame)
 
   // A line that's cut off ends in an ellipsis.
-  expect game.frame.text().lines().size == 24 and not game.frame.text().contains("…")
+  expect game.text().lines().size == 24 and not game.shows("…")
 
   truth = truth_of(game)
   for y in 0..9 {
@@ -453,7 +452,7 @@ test "whatever is pressed, the screen shows the hunt or its preview" (seed: u64)
   for _ in 0..40 {
     (key, command) = controls.bindings[rng.below(controls.bindings.size)]
     before = game.app.play().now
-    was_previewed = game.frame.text().lines()[19].starts_with(" PREVIEW ")
+    was_previewed = game.status_line().starts_with("PREVIEW ")
     is_go = rng.below(3) == 0
     game.press(if is_go { :enter } else { key })
     if game.app.screen is :menu { return }
