@@ -20,18 +20,6 @@ test "a move's key previews it, and the same key again makes it" {
   expect play.now.turns == 1 and play.now.body.head().x == 3
 }
 
-test "only Enter makes a move that gets her caught" {
-  var play = play_on(stripes)
-  obey_all(edit play, [south, south, east, east, east])
-  expect play.now.outcome() is :hunting and play.shown().outcome() is :caught
-
-  obey_all(edit play, [:go])
-  expect play.now.outcome() is :caught
-
-  obey_all(edit play, [:undo])
-  expect play.now.outcome() is :hunting and play.now.turns == 1
-}
-
 test "a restart can be undone" {
   var play = play_on(sand)
   obey_all(edit play, [east, east, :restart, :restart])

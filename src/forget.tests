@@ -1,6 +1,6 @@
 import random
 import extra/tui { Key, Mods }
-import ./game { Game }
+import ./game { Game, too_small }
 import ./keyboard { down, every_key, up }
 import ./routes { keys_for, long_way, short_way }
 
@@ -46,7 +46,7 @@ test "x does nothing with nothing to forget, or anywhere but the list" {
   expect game.app == before
 
   game = game_with_two_reefs_played()
-  game.resize((70, 20))
+  game.resize(too_small)
   game.send("xy")
   expect game.app == game_with_two_reefs_played().app
 }

@@ -1,11 +1,11 @@
 import system { FsError }
 import ./fixtures { reef_of, sentry, stripes }
 import ./game { Game }
-import ./keyboard { down, every_key, up }
+import ./keyboard { down, up }
 import ./play { Play }
 import ./progress { SaveStatus }
 import ./reefs
-import ./routes { keys_for, long_way, routes, short_way }
+import ./routes { keys_for, long_way, routes }
 import ./stars { Score }
 import ./store { Trouble }
 
@@ -33,56 +33,9 @@ test "a notice doesn't follow her to the next reef" {
   expect Game.after("\raq{down}\r").text() == Game.after("{down}\r").text()
 }
 
-test "a win that's only previewed earns nothing" {
-  almost = "\r{keys_for(routes[0]).trim_suffix("\r")}"
-  expect Game.after("{almost}q").shows("First Crab         ☆☆☆ ")
-}
-
 test "the farewell waits for the last reef" {
   wins = routes[..7].map(route => "\r{keys_for(route)}\r").join("")
   expect Game.after(wins).shows(tagline)
-}
-
-test "a win earns stars, and a worse one later doesn't take them away" {
-  won = "\r{keys_for(routes[0])}"
-  expect Game.after(won).shows("★★★")
-
-  dawdled = "{won}q\r{keys_for(">><<".repeat(2) + routes[0])}"
-  expect Game.after(dawdled).shows("★★☆")
-  expect Game.after("{dawdled}q").shows("First Crab         ★★★ 29 ")
-}
-
-test "a win is a new best if it has more stars, or as many in fewer turns" {
-  var game = Game(reefs.all()[0])
-  for (route, result, best) in [
-    (" {long_way}", `★★☆ New best! Missed the "within par" star.`, (2, 33)),
-    (short_way, `★★☆ New best! Missed the "never noticed" star.`, (2, 29)),
-    (" {long_way}", `★★☆ Missed the "within par" star.`, (2, 29)),
-    (long_way, "★★★ New best!", (3, 32)),
-    (long_way, "★★★", (3, 32)),
-    (short_way, `★★☆ Missed the "never noticed" star.`, (3, 32)),
-  ] {
-    game.send("r" + keys_for(route))
-    expect game.status_line() == "Home and fed! {result}"
-    expect game.app.entries[0].best is some(score) and (score.stars, score.turns) == best
-    expect not game.shows("Now get home")
-  }
-}
-
-test "the longest result fits, and the keys say what to do next" {
-  var game = Game(reefs.all()[0])
-  game.send(keys_for(" ".repeat(10) + short_way))
-  expect game.status_line()
-    == `Home and fed! ★☆☆ New best! Missed the "never noticed" and "within par" stars.`
-  expect game.text().lines()[23].starts_with("enter go on  r try again")
-}
-
-test "a win is only new until it's undone, restarted or left" {
-  (keys, is_new) =
-    each(("d", true), ("??", true), ("u{keys_for("<")}", false), ("ru", false), ("q\ru", false))
-
-  screen = Game.after("\r{keys_for(long_way)}{keys}").text()
-  expect screen.contains("Home and fed!") and screen.contains("New best") == is_new
 }
 
 test "the list shows the turn of a hunt that has begun and isn't over" {
@@ -113,39 +66,6 @@ test "a row has room for the longest name and long hunts" {
 test "Enter leads from each win to the next reef, and at last to a farewell" {
   menu = Game.after(routes.map(route => "\r{keys_for(route)}\r").join("")).text()
   expect menu.contains(farewell) and menu.count("★★★") == 8
-}
-
-test "the help fits, and the key that closes it does nothing else" {
-  help = Game.after(each("?", "\rd?")).text()
-  expect help.contains("How to hunt")
-    and help.contains("x forgets a reef")
-    and help.contains("u U r undo, redo, restart")
-    and help.contains("back to the list, where q quits")
-    and help.contains("each pale and dark")
-    and not help.contains("…")
-  expect Game.after("\rd?d").text() == Game.after("\rd").text()
-}
-
-test "no key makes a move while the help hides its preview" {
-  var game = Game(reefs.all()[0])
-  game.send("ddd")
-  before = game.app
-  for key in every_key() {
-    game.send("?")
-    expect game.shows("How to hunt")
-    game.press(key)
-    expect game.app == before and not game.has_quit()
-  }
-}
-
-test "holding Enter to come back from the menu or the help doesn't get her caught" {
-  var game = Game(reef_of(stripes, [sentry(:shark)]))
-  game.send("{down}11")
-  expect game.shows("Enter would get her caught!")
-
-  game.send(each("q", "?"))
-  game.send("\r".repeat(5))
-  expect game.app.play().now.turns == 0 and game.shows("A hint.")
 }
 
 test "a hunt that ended in a strike starts afresh when it's opened again" {

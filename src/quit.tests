@@ -1,17 +1,8 @@
 import extra/tui { Key, Mods }
 import ./fixtures { reef_of, sand, sentry, stripes }
-import ./game { Game }
+import ./game { Game, full_size, too_small }
 import ./keyboard { down, every_key, up }
 import ./routes { keys_for, routes }
-
-const full_size = (80, 24)
-const too_small = (70, 20)
-
-fn Game.asks_to_quit(self) -> Bool {
-  @words().contains("Quit? Your latest progress isn't saved yet")
-    and @words().contains("y to quit")
-    and not @has_quit()
-}
 
 // First Crab has its stars, and is back at its start.
 fn win_and_undo() -> Text { "\r{keys_for(routes[0])}{"u".repeat(routes[0].size)}" }
@@ -106,23 +97,6 @@ test "the question stays up when the window is resized" {
     game.resize(size)
     expect game.asks_to_quit()
   }
-}
-
-test "holding Enter to close the question doesn't get her caught" {
-  var game = Game.at_the_crossing()
-  game.send("11")
-  expect game.shows("Enter would get her caught!")
-
-  game.resize(too_small)
-  game.send("q")
-  expect game.asks_to_quit()
-
-  game.resize(full_size)
-  expect game.asks_to_quit()
-
-  game.send("\r".repeat(5))
-  expect game.app.play().now.turns == 5 and game.app.play().now.outcome() is :hunting
-  expect game.app.play().preview is none and game.shows("Turn 5,")
 }
 
 type Step = q | enter | shrink | restore

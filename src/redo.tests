@@ -10,15 +10,6 @@ const nothing = "Nothing to redo."
 
 fn first_crab_after(route: Str) -> Game { Game.after("\r" + keys_for(route)) }
 
-// The turn that she's at after each key.
-fn Game.turns_after(edit self, keys: Str) -> List<Int> {
-  keys.char_list().map(key => {
-    @press(:char(key))
-    expect @shows("Turn {@app.play().now.turns},")
-    @app.play().now.turns
-  })
-}
-
 test "U redoes each turn that was undone, and then says that there's nothing to redo" {
   var game = first_crab_after(">>>")
   screen = game.frame.runs()
@@ -123,33 +114,8 @@ test "x and y forget what could be redone" {
   expect game.shows(nothing)
 }
 
-// She was caught at turn 6, started again and rested, and all of that has been undone.
-fn game_with_a_strike_to_redo() -> Game {
-  var game = Game.at_the_crossing()
-  game.send("11\r")
-  expect game.shows("Caught!")
-
-  game.send("r  " + "u".repeat(8))
-  game
-}
-
-test "a held U stops at a strike, which Enter redoes without dropping what follows" {
-  var game = game_with_a_strike_to_redo()
-  expect game.turns_after("UUUUUUUU") == [1, 2, 3, 4, 5, 5, 5, 5]
-  expect game.shows("Glide south: 1 2 3 4 5 6 stand out. Enter would get her caught!")
-
-  game.send("{down}{down}\r")
-  expect game.shows("Caught!") and game.turns_after("UUuuu") == [0, 1, 0, 6, 5]
-}
-
-test "a held Enter doesn't redo a strike on the way back from the list or the help" {
-  var game = game_with_a_strike_to_redo()
-  game.send("UUUUUU{each("q", "?")}\r\r\r")
-  expect game.shows("Turn 5,") and game.app.play().undone.size == 3
-}
-
 test "a strike that's repainted is a new turn" {
-  var game = game_with_a_strike_to_redo()
+  var game = Game.with_a_strike_to_redo()
   game.send("UUUUUU13\r")
   expect game.shows("Noticed!") and game.turns_after("U") == [6] and game.shows(nothing)
 }

@@ -1,7 +1,9 @@
-// An Enter that's held on the way back to a hunt, from Ctrl-Z, the list, the help or a question.
+// A held key never gets her caught. An Enter that's held on the way back to a hunt, from Ctrl-Z,
+// the list, the help or a question, never costs turns to redo either.
 import random
 import server/scenarios { wait }
-import ./game { Game }
+import ./fixtures { reef_of, sentry, stripes }
+import ./game { Game, full_size, too_small }
 import ./keyboard { ctrl_z, down, right, up }
 import ./machine { on_a_machine, press, screen, start }
 import ./routes { keys_for, long_way }
@@ -16,6 +18,59 @@ fn along_the_stripe(keys: Str) -> Game { Game.after("{down}\r{keys}") }
 
 // Leaves Along the Stripe, and presses Enter until it's open again.
 fn ways_back() -> List<Text> { ["q{up}\r{keys_for(long_way)}\r\r", "?\r", ctrl_z] }
+
+test "only Enter makes a move that gets her caught" {
+  var game = Game(reef_of(stripes, [sentry(:shark)]), down.repeat(2) + right.repeat(3))
+  expect game.app.play().now.outcome() is :hunting and game.app.play().shown().outcome() is :caught
+
+  game.press(:enter)
+  expect game.app.play().now.outcome() is :caught
+
+  game.send("u")
+  expect game.app.play().now.outcome() is :hunting and game.app.play().now.turns == 1
+}
+
+test "a held U stops at a strike, which Enter redoes without dropping what follows" {
+  var game = Game.with_a_strike_to_redo()
+  expect game.turns_after("UUUUUUUU") == [1, 2, 3, 4, 5, 5, 5, 5]
+  expect game.shows("Glide south: 1 2 3 4 5 6 stand out. Enter would get her caught!")
+
+  game.send("{down}{down}\r")
+  expect game.shows("Caught!") and game.turns_after("UUuuu") == [0, 1, 0, 6, 5]
+}
+
+test "holding Enter to come back from the menu or the help doesn't get her caught" {
+  var game = Game(reef_of(stripes, [sentry(:shark)]))
+  game.send("{down}11")
+  expect game.shows("Enter would get her caught!")
+
+  game.send(each("q", "?"))
+  game.send("\r".repeat(5))
+  expect game.app.play().now.turns == 0 and game.shows("A hint.")
+}
+
+test "holding Enter to close the question doesn't get her caught" {
+  var game = Game.at_the_crossing()
+  game.send("11")
+  expect game.shows("Enter would get her caught!")
+
+  game.resize(too_small)
+  game.send("q")
+  expect game.asks_to_quit()
+
+  game.resize(full_size)
+  expect game.asks_to_quit()
+
+  game.send("\r".repeat(5))
+  expect game.app.play().now.turns == 5 and game.app.play().now.outcome() is :hunting
+  expect game.app.play().preview is none and game.shows("Turn 5,")
+}
+
+test "a held Enter doesn't redo a strike on the way back from the list or the help" {
+  var game = Game.with_a_strike_to_redo()
+  game.send("UUUUUU{each("q", "?")}\r\r\r")
+  expect game.shows("Turn 5,") and game.app.play().undone.size == 3
+}
 
 test "after Ctrl-Z, a held Enter doesn't get her caught, and a safe preview is still there" {
   var game = along_the_stripe(keys_for(">>>>>>v^") + down)
@@ -55,9 +110,9 @@ fn Game.go_round(edit self, detour: Detour) {
     :list => @send("q\r")
     :help => @send("?\r")
     :question_on_quitting => {
-      @resize((70, 20))
+      @resize(too_small)
       @send("q\r")
-      @resize((80, 24))
+      @resize(full_size)
     }
     :question_on_forgetting => @send("qx\r\r")
   }
