@@ -5,43 +5,12 @@ import server/scenarios {
   DiskFault, HostProcess, main_host, read_file_bytes, remove_file, set_disk_fault, wait, write_file,
 }
 import ./keyboard { ctrl_c, down }
-import ./machine { on_a_machine, press, quit, save_path, screen, start }
+import ./machine {
+  exit_within, next_list, not_saved, on_a_machine, press, quit, save_folder, save_path, saved_bytes,
+  screen, start, start_and_win, start_nearly_home, two_turns_on, win_on_a_slow_disk, won,
+}
 import ./progress { Progress }
 import ./routes { keys_for, long_way }
-
-const won = "First Crab ★★★ 32 │"
-const not_saved = "your latest progress wasn't saved"
-
-// Starts with a save that's two glides short of winning First Crab.
-fn start_nearly_home() -> HostProcess {
-  quit(start(), "\r{keys_for(long_way[..30])}qq")
-  start("First Crab ☆☆☆ turn 30")
-}
-
-// Wins while turn 31 is being saved. A save has two syncs, and `later_sync` is the time that each
-// takes after the first.
-fn win_on_a_slow_disk(first_sync: Duration, later_sync: Duration) -> HostProcess {
-  game = start_nearly_home()
-  set_disk_fault(:slow(first_sync))
-  game.type_text("\r{keys_for("<")}")
-  wait(500ms)
-  set_disk_fault(:slow(later_sync), optional: true)
-  press(game, keys_for("<"), "Home and fed! ★★★ New best!")
-  game
-}
-
-// A call that blocks the game makes the clock jump, so a wait alone can overrun its limit.
-fn exit_within(game: HostProcess, limit: Duration) -> Int? {
-  started = Clock.monotonic()
-  status = game.wait_for_exit(limit)
-  expect Clock.monotonic() - started <= limit
-  status
-}
-
-fn next_list() -> Text {
-  set_disk_fault(:ok)
-  screen(start())
-}
 
 test "on a slow disk, a closed terminal or SIGTERM keeps a win" with scenarios {
   on_a_machine(() => {
@@ -91,15 +60,6 @@ fn stop(game: HostProcess, how: Stop) {
   }
 }
 
-// Plays two turns, the second while the first may still be being saved.
-fn two_turns_on(disk: DiskFault) -> HostProcess {
-  game = start()
-  set_disk_fault(disk)
-  press(game, "\rdd", "Turn 1,")
-  press(game, "dd", "Turn 2,")
-  game
-}
-
 test "however the game ends, her progress is on the disk or it says that it isn't" with scenarios {
   set_time_limit(120s)
   on_a_machine(() => {
@@ -147,16 +107,6 @@ test "every signal that would end the game, and can be caught, lets it save firs
   })
 }
 
-fn saved_bytes() -> List<u8> { read_file_bytes(save_path) else panic("nothing is saved") }
-
-// Wins First Crab, and waits for that to be saved.
-fn start_and_win() -> HostProcess {
-  game = start()
-  press(game, "\r{keys_for(long_way)}", "Home and fed!")
-  wait(1s)
-  game
-}
-
 test "q q puts back a save that was deleted, without asking" with scenarios {
   on_a_machine(() => {
     game = start_and_win()
@@ -191,11 +141,9 @@ table Mishap      | can_be_mended: Bool {
   older_save      | false
 }
 
-const folder = "/state/lastrock"
-
 fn suffer(mishap: Mishap, older: [u8]) {
   if mishap is :folder_deleted | :folder_blocked {
-    main_host().run_function(() => io.remove_tree(folder) catch e { panic("{e}") })
+    main_host().run_function(() => io.remove_tree(save_folder) catch e { panic("{e}") })
   }
 
   match mishap {
@@ -206,7 +154,7 @@ fn suffer(mishap: Mishap, older: [u8]) {
       remove_file(save_path)
       set_disk_fault(:full, optional: true)
     }
-    :folder_blocked => write_file(folder, "a file")
+    :folder_blocked => write_file(save_folder, "a file")
     :unreadable => main_host().edit_disk(disk => disk.denied = [save_path])
     :older_save => write_file(save_path, older)
   }
@@ -245,7 +193,7 @@ test "whatever became of the save, the game ends by putting it back or saying so
     if mishap.can_be_mended { expect saved_bytes() == latest and next_list().contains(won) }
     if mishap is :older_save { expect saved_bytes() == older }
     if mishap is :cut_short {
-      expect read_file_bytes("{folder}/damaged-1") == copy latest[..20]
+      expect read_file_bytes("{save_folder}/damaged-1") == copy latest[..20]
     }
   })
 }

@@ -7,6 +7,7 @@ import extra/tui { Key }
 import ./controls
 import ./game { Game }
 import ./keyboard { bytes_of, ctrl_c, down }
+import ./machine { leave_screen, shown_after }
 
 with Env = FakeEnv.new(),
   Fs, Disk, FileInfo, FileControl = FakeDisk.new(),
@@ -78,10 +79,8 @@ test "the reef has colors only on a terminal that can tell them apart" {
 fn last_screen() -> Text {
   Stdin.after(1h, ctrl_c)
   expect main() == 130
-  (drawn, _) = Stdout.out.cut_bytes("\x1b[?1049l")  // This puts the shell's screen back.
-  var screen = tui.Pane.new(80, 24, 0)
-  _ = screen.push(drawn)
-  screen.frame(0).text()
+  (drawn, _) = Stdout.out.cut_bytes(leave_screen)
+  shown_after(drawn)
 }
 
 test "Esc drops a preview even if the next key is right behind it" {

@@ -5,12 +5,11 @@ import server/scenarios {
   write_file,
 }
 import ./keyboard { ctrl_c, ctrl_z, down, up }
-import ./machine { on_a_machine, press, quit, save_path, screen, start }
-import ./routes { keys_for, long_way, short_way }
-
-fn cross_the_stripe(game: HostProcess) {
-  press(game, "{down}\r{keys_for(">>>>>")}{down}c3\r", "Turn 6,")
+import ./machine {
+  cross_the_stripe, leave_screen, on_a_machine, press, quit, save_folder, save_path, screen, start,
+  won,
 }
+import ./routes { keys_for, long_way, short_way }
 
 test "q q quits without asking, and the hunt comes back with its undo" with scenarios {
   on_a_machine(() => {
@@ -71,7 +70,7 @@ test "however the game is stopped, a restart is kept and can be undone" with sce
       }
       :kill_while_suspended => {
         first.type_text(ctrl_z)
-        expect becomes_true(5s, () => first.terminal_output().contains("\x1b[?1049l"))
+        expect becomes_true(5s, () => first.terminal_output().contains(leave_screen))
         first.signal(:kill)
       }
     }
@@ -92,7 +91,7 @@ test "the best of several wins is kept" with scenarios {
     }
 
     quit(first)
-    _ = start("First Crab ★★★ 32 │")
+    _ = start(won)
   })
 }
 
@@ -179,7 +178,7 @@ test "a save that's cut short is set aside each time, and the list says so" with
     }
 
     for index, half in halves {
-      expect read_file_bytes("/state/lastrock/damaged-{index + 1}") == half
+      expect read_file_bytes("{save_folder}/damaged-{index + 1}") == half
     }
 
     expect not screen(start()).contains("damaged")
@@ -234,6 +233,6 @@ test "a save that couldn't be read is left as it is" with scenarios {
     main_host().edit_disk(disk => disk.denied = [])
     press(game, "ddq", "Not saved: another save is in the way, which the next start will use.")
     quit(game, "qy")
-    _ = start("First Crab ★★★ 32 │")
+    _ = start(won)
   })
 }
