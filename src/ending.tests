@@ -1,16 +1,160 @@
-// What becomes of her progress when the game ends.
+// Each way of ending the game, and what becomes of the terminal and of her progress.
 import io
+import sim
 import unix { SignalKind }
 import server/scenarios {
-  DiskFault, HostProcess, main_host, read_file_bytes, remove_file, set_disk_fault, wait, write_file,
+  DiskFault, HostProcess, becomes_true, main_host, read_file_bytes, remove_file, set_disk_fault,
+  wait, write_file,
 }
-import ./keyboard { ctrl_c, down }
+import ./keyboard { ctrl_c, ctrl_z, down }
 import ./machine {
-  exit_within, next_list, not_saved, on_a_machine, press, quit, save_folder, save_path, saved_bytes,
-  screen, start, start_and_win, start_nearly_home, two_turns_on, win_on_a_slow_disk, won,
+  cross_the_stripe, exit_within, leave_screen, next_list, not_saved, on_a_machine, press, quit,
+  save_folder, save_path, saved_bytes, screen, start, start_and_win, start_nearly_home,
+  two_turns_on, win_on_a_slow_disk, won,
 }
-import ./progress { Progress }
+import ./main
 import ./routes { keys_for, long_way }
+
+// The first tests call main on a fake terminal, to see how that is left.
+
+test "q quits, and the terminal is put back" with main {
+  // If the q were lost, the program would rightly keep running.
+  run_as_written()
+  Stdin.after(2s, "q")
+  expect main.main() == 0 and Terminal.mode is :normal
+  expect Stdout.out.contains("Crab")
+}
+
+test "Ctrl-C isn't a success" with main {
+  run_as_written()
+  Stdin.after(1s, ctrl_c)
+  expect main.main() == 130
+}
+
+test "Ctrl-C works on the help screen too" with main {
+  run_as_written()
+  Stdin.after(1s, "?")
+  Stdin.after(2s, ctrl_c)
+  expect main.main() == 130
+}
+
+// Neither XDG_STATE_HOME nor HOME is set unless a test sets one, so a turn can't be saved.
+test "with a turn to lose, y quits, and Ctrl-C ends the game whether or not it has asked"
+    with main {
+  run_as_written()
+  (keys, status) = each(("qqy", 0), (ctrl_c, 130), ("q{ctrl_c}", 130), ("qq{ctrl_c}", 130))
+  Stdin.after(1s, "\rdd{keys}")
+  expect main.main() == status and Terminal.mode is :normal
+}
+
+test "q q quits once the only turn is undone and forgotten" with main {
+  run_as_written()
+  Stdin.after(1s, "\rdduqxyq")
+  expect main.main() == 0
+}
+
+test "the terminal is put back after SIGTERM, even with a turn to lose or the question up"
+    with main {
+  run_as_written()  // If the signal were lost, the program would rightly keep running.
+  Stdin.after(500ms, each("", "\rdd", "\rddqq"))
+  Signals.after(1s, :term)
+  _ = main.main()
+  expect Terminal.mode is :normal and Signals.exit_signal == :term
+}
+
+// The rest run the program on a simulated machine, to see what its next start finds.
+
+// The ways to end the game. It gets no chance to save after a kill.
+table Stop             | is_kill: Bool {
+  quit                 | false
+  ctrl_c               | false
+  closed_input         | false
+  term                 | false
+  hangup               | false
+  int                  | false
+  usr1                 | false
+  kill_after_a_second  | true
+  kill_while_suspended | true
+}
+
+const gentle_stops: List<Stop> = Stop.all.filter(how => not how.is_kill)
+
+fn stop(game: HostProcess, how: Stop) {
+  match how {
+    :quit => game.type_text("qqy")
+    :ctrl_c => game.type_text(ctrl_c)
+    :closed_input => game.close_input()
+    :term => game.signal(:term)
+    :hangup => game.signal(:hup)
+    :int => game.signal(:int)
+    :usr1 => game.signal(:usr1)
+    :kill_after_a_second => {
+      wait(1s)
+      game.signal(:kill)
+    }
+    :kill_while_suspended => {
+      game.type_text(ctrl_z)
+      expect becomes_true(5s, () => game.terminal_output().contains(leave_screen))
+      game.signal(:kill)
+    }
+  }
+}
+
+test "however the game is stopped, a restart is kept and can be undone" with scenarios {
+  sim.set_max_delay(0ms)  // The keys below have to be handled within one sync.
+  on_a_machine(() => {
+    first = start()
+    cross_the_stripe(first)
+
+    // The restart comes while the disk is busy with an earlier save.
+    scenarios.set_disk_fault(:slow(50ms))
+    first.type_text("u")
+    wait(10ms)
+    first.type_text("{down}c3\rr")
+    wait(10ms)
+    expect screen(first).contains("Turn 0,")
+    stop(first, each(Stop.all))
+    expect first.wait_for_exit(10s) is not none
+    game = start()
+    press(game, "\r", "Along the Stripe Crabs 0/2 Turn 0,")
+    press(game, "u", "Turn 6,")
+  })
+}
+
+test "a kill or a power cut during a save leaves a turn that was reached" with scenarios {
+  on_a_machine(() => {
+    quit(start(), "\rddqq")
+    first = start()
+    scenarios.set_disk_fault(:slow(50ms), optional: true)
+    first.type_text("\rdddd")
+    wait(25ms * each(0..12))
+    if each(true, false) { first.signal(:kill) } else { scenarios.power_loss() }
+    scenarios.set_disk_fault(:ok)
+
+    list = screen(start())
+    expect [1, 2, 3].any(turn => list.contains("First Crab ☆☆☆ turn {turn} "))
+  })
+}
+
+test "leaving tries again, and says so if that fails too" with scenarios {
+  on_a_machine(() => {
+    game = start()
+    scenarios.set_disk_fault(:full)
+    press(game, "\rdd", "Not saved")
+    (before, keys, status) = each(("", "qqy", 0), ("qq", "y", 0), ("", ctrl_c, 130))
+    game.type_text(before)
+    wait(1s)
+
+    is_mended = each(true, false)
+    if is_mended { scenarios.set_disk_fault(:ok) }
+    game.type_text(keys)
+    expect game.wait_for_exit(10s) == status
+    expect game.stderr().contains("wasn't saved") != is_mended
+
+    scenarios.set_disk_fault(:ok)
+    expect screen(start()).contains("turn 1") == is_mended
+  })
+}
 
 test "on a slow disk, a closed terminal or SIGTERM keeps a win" with scenarios {
   on_a_machine(() => {
@@ -46,20 +190,6 @@ test "a minute after SIGTERM, the game gives up on the disk and says so" with sc
   })
 }
 
-type Stop = quit | ctrl_c | closed_input | term | hangup | int | usr1
-
-fn stop(game: HostProcess, how: Stop) {
-  match how {
-    :quit => game.type_text("qqy")
-    :ctrl_c => game.type_text(ctrl_c)
-    :closed_input => game.close_input()
-    :term => game.signal(:term)
-    :hangup => game.signal(:hup)
-    :int => game.signal(:int)
-    :usr1 => game.signal(:usr1)
-  }
-}
-
 test "however the game ends, her progress is on the disk or it says that it isn't" with scenarios {
   set_time_limit(120s)
   on_a_machine(() => {
@@ -73,7 +203,7 @@ test "however the game ends, her progress is on the disk or it says that it isn'
     )
 
     game = two_turns_on(disk)
-    how = each(Stop.all)
+    how = each(gentle_stops)
     stop(game, how)
     wait(500ms)
 
@@ -104,29 +234,6 @@ test "every signal that would end the game, and can be caught, lets it save firs
 
     game.signal(signal)
     expect exit_within(game, 5s) == 128 + signal.number and next_list().contains("turn 3")
-  })
-}
-
-test "q q puts back a save that was deleted, without asking" with scenarios {
-  on_a_machine(() => {
-    game = start_and_win()
-    remove_file(save_path)
-    quit(game)
-    expect game.stderr() == "" and next_list().contains(won)
-  })
-}
-
-test "q q asks if another good save is in the way, and y leaves that alone" with scenarios {
-  on_a_machine(() => {
-    quit(start(), "{down}\r  qq")
-    other = saved_bytes()
-    remove_file(save_path)
-
-    game = start_and_win()
-    write_file(save_path, other)
-    press(game, "qq", "couldn't be saved, and will be lost: another save is in the way")
-    quit(game, "y")
-    expect saved_bytes() == other and game.stderr().contains(not_saved)
   })
 }
 
@@ -177,7 +284,7 @@ test "whatever became of the save, the game ends by putting it back or saying so
       press(game, "{down}\r", "Turn 0,")
     }
 
-    (mishap, how, latest) = (each(Mishap.all), each(Stop.all), saved_bytes())
+    (mishap, how, latest) = (each(Mishap.all), each(gentle_stops), saved_bytes())
     suffer(mishap, older)
     if how is :quit {
       game.type_text("qq")
@@ -218,74 +325,8 @@ test "a save that's still there isn't written again" with scenarios {
   on_a_machine(() => {
     game = start_and_win()
     changes = main_host().edit_disk(disk => disk.changes_tried)
-    stop(game, each(Stop.all))
+    stop(game, each(gentle_stops))
     expect exit_within(game, 1s) is not none and game.stderr() == ""
     expect main_host().edit_disk(disk => disk.changes_tried) == changes
   })
-}
-
-test "q asks while a slow disk is still putting the save back" with scenarios {
-  on_a_machine(() => {
-    game = start_and_win()
-    remove_file(save_path)
-    set_disk_fault(:slow(10s))
-    game.type_text("qq")
-    wait(6s)
-    press(game, "", "the disk is too slow")
-    game.type_text("y")
-    expect exit_within(game, 20s) == 0 and next_list().contains(won)
-  })
-}
-
-const not_yet = "Quit? Your latest progress isn't saved yet: the disk is too slow."
-const now_saved = "Quit? Your progress is now saved."
-
-test "on a slow disk, the question on quitting changes once the win is saved" with scenarios {
-  on_a_machine(() => {
-    game = win_on_a_slow_disk(2s, 2s)
-    game.type_text("qq")
-    wait(6s)
-    expect screen(game).contains(not_yet)
-
-    wait(14s)
-    expect screen(game).contains(now_saved)
-
-    press(game, "\r", won)
-    game.type_text("q")
-    expect exit_within(game, 1s) == 0
-  })
-}
-
-test "whatever the disk does, the question stays up and tells the truth" with scenarios {
-  on_a_machine(() => {
-    // The disk as it is for the turns, for q, and from when the question is up.
-    game = two_turns_on(each(DiskFault.slow(4s), DiskFault.full, DiskFault.stalled("/state")))
-    set_disk_fault(each(DiskFault.slow(4s), DiskFault.stalled("/state")), optional: true)
-    game.type_text("qq")
-    wait(5500ms)
-    expect screen(game).contains(not_yet)
-
-    last = each(DiskFault.ok, DiskFault.slow(4s), DiskFault.full)
-    set_disk_fault(last, optional: true)
-    var words = ""
-    for _ in 0..20 {
-      wait(1s)
-      words = screen(game)
-      expect words.ends_with("Press y to quit, or any other key to go back.")
-      if words.contains(now_saved) { expect saved_turn() == 2 }
-      if words.contains("will be lost") { expect last is :full }
-    }
-
-    is_saved = saved_turn() == 2
-    expect is_saved or last is :full
-    expect words.contains(if is_saved { now_saved } else { "will be lost: the disk is full." })
-
-    if each(true, false) { press(game, "q", "Reefs") } else { quit(game, "y") }
-  })
-}
-
-// First Crab's turn in the save that's on the disk.
-fn saved_turn() -> Int? {
-  progress = try Progress.from_save(try read_file_bytes(save_path))
-  progress.records[0].steps.size
 }

@@ -1,64 +1,13 @@
-// These tests run the real main on a fake terminal. Time is simulated, so waiting takes no time.
+// How the program starts, and how it reads and draws on a terminal. These tests run the real main
+// on a fake terminal. Time is simulated, so waiting takes no time.
 import random
-import sockets { FakeSignals }
-import system { FakeDisk, FakeEnv, FakeLog, FakeStdin, FakeStdout }
-import unix { FakeTerminal }
 import extra/tui { Key }
 import ./controls
 import ./game { Game }
 import ./keyboard { bytes_of, ctrl_c, down }
 import ./machine { leave_screen, shown_after }
 
-with Env = FakeEnv.new(),
-  Fs, Disk, FileInfo, FileControl = FakeDisk.new(),
-  Log = FakeLog.new(),
-  Signals = FakeSignals.new(),
-  Stdin = FakeStdin { input: [], stays_open: true },
-  Stdout, Console = FakeStdout.new(),
-  Terminal = FakeTerminal.new()
-
-test "q quits, and the terminal is put back" {
-  // If the q were lost, the program would rightly keep running.
-  run_as_written()
-  Stdin.after(2s, "q")
-  expect main() == 0 and Terminal.mode is :normal
-  expect Stdout.out.contains("Crab")
-}
-
-test "Ctrl-C isn't a success" {
-  run_as_written()
-  Stdin.after(1s, ctrl_c)
-  expect main() == 130
-}
-
-test "Ctrl-C works on the help screen too" {
-  run_as_written()
-  Stdin.after(1s, "?")
-  Stdin.after(2s, ctrl_c)
-  expect main() == 130
-}
-
-// Neither XDG_STATE_HOME nor HOME is set unless a test sets one, so a turn can't be saved.
-test "with a turn to lose, y quits, and Ctrl-C ends the game whether or not it has asked" {
-  run_as_written()
-  (keys, status) = each(("qqy", 0), (ctrl_c, 130), ("q{ctrl_c}", 130), ("qq{ctrl_c}", 130))
-  Stdin.after(1s, "\rdd{keys}")
-  expect main() == status and Terminal.mode is :normal
-}
-
-test "q q quits once the only turn is undone and forgotten" {
-  run_as_written()
-  Stdin.after(1s, "\rdduqxyq")
-  expect main() == 0
-}
-
-test "the terminal is put back after SIGTERM, even with a turn to lose or the question up" {
-  run_as_written()  // If the signal were lost, the program would rightly keep running.
-  Stdin.after(500ms, each("", "\rdd", "\rddqq"))
-  Signals.after(1s, :term)
-  _ = main()
-  expect Terminal.mode is :normal and Signals.exit_signal == :term
-}
+with main
 
 test "it says so if there's no terminal" {
   Terminal.attached = false

@@ -1,7 +1,16 @@
+// Quitting with q, and the question that it asks if progress isn't saved.
 import extra/tui { Key, Mods }
+import server/scenarios {
+  DiskFault, read_file_bytes, remove_file, set_disk_fault, wait, write_file,
+}
 import ./fixtures { reef_of, sand, sentry, stripes }
 import ./game { Game, full_size, too_small }
 import ./keyboard { down, every_key, up }
+import ./machine {
+  exit_within, next_list, not_saved, on_a_machine, press, quit, save_path, saved_bytes, screen,
+  start, start_and_win, two_turns_on, win_on_a_slow_disk, won,
+}
+import ./progress { Progress }
 import ./routes { keys_for, routes }
 
 // First Crab has its stars, and is back at its start.
@@ -124,4 +133,95 @@ test "after a win, no run of q and Enter ends the game" {
     game.send(each("q", "\r"))
     expect not game.has_quit()
   }
+}
+
+// The rest run the real program, which writes its saves.
+
+const not_yet = "Quit? Your latest progress isn't saved yet: the disk is too slow."
+const now_saved = "Quit? Your progress is now saved."
+
+test "q q puts back a save that was deleted, without asking" with scenarios {
+  on_a_machine(() => {
+    game = start_and_win()
+    remove_file(save_path)
+    quit(game)
+    expect game.stderr() == "" and next_list().contains(won)
+  })
+}
+
+test "q q asks if another good save is in the way, and y leaves that alone" with scenarios {
+  on_a_machine(() => {
+    quit(start(), "{down}\r  qq")
+    other = saved_bytes()
+    remove_file(save_path)
+
+    game = start_and_win()
+    write_file(save_path, other)
+    press(game, "qq", "couldn't be saved, and will be lost: another save is in the way")
+    quit(game, "y")
+    expect saved_bytes() == other and game.stderr().contains(not_saved)
+  })
+}
+
+test "q asks while a slow disk is still putting the save back" with scenarios {
+  on_a_machine(() => {
+    game = start_and_win()
+    remove_file(save_path)
+    set_disk_fault(:slow(10s))
+    game.type_text("qq")
+    wait(6s)
+    press(game, "", "the disk is too slow")
+    game.type_text("y")
+    expect exit_within(game, 20s) == 0 and next_list().contains(won)
+  })
+}
+
+test "on a slow disk, the question on quitting changes once the win is saved" with scenarios {
+  on_a_machine(() => {
+    game = win_on_a_slow_disk(2s, 2s)
+    game.type_text("qq")
+    wait(6s)
+    expect screen(game).contains(not_yet)
+
+    wait(14s)
+    expect screen(game).contains(now_saved)
+
+    press(game, "\r", won)
+    game.type_text("q")
+    expect exit_within(game, 1s) == 0
+  })
+}
+
+// First Crab's turn in the save that's on the disk.
+fn saved_turn() -> Int? {
+  progress = try Progress.from_save(try read_file_bytes(save_path))
+  progress.records[0].steps.size
+}
+
+test "whatever the disk does, the question stays up and tells the truth" with scenarios {
+  on_a_machine(() => {
+    // The disk as it is for the turns, for q, and from when the question is up.
+    game = two_turns_on(each(DiskFault.slow(4s), DiskFault.full, DiskFault.stalled("/state")))
+    set_disk_fault(each(DiskFault.slow(4s), DiskFault.stalled("/state")), optional: true)
+    game.type_text("qq")
+    wait(5500ms)
+    expect screen(game).contains(not_yet)
+
+    last = each(DiskFault.ok, DiskFault.slow(4s), DiskFault.full)
+    set_disk_fault(last, optional: true)
+    var words = ""
+    for _ in 0..20 {
+      wait(1s)
+      words = screen(game)
+      expect words.ends_with("Press y to quit, or any other key to go back.")
+      if words.contains(now_saved) { expect saved_turn() == 2 }
+      if words.contains("will be lost") { expect last is :full }
+    }
+
+    is_saved = saved_turn() == 2
+    expect is_saved or last is :full
+    expect words.contains(if is_saved { now_saved } else { "will be lost: the disk is full." })
+
+    if each(true, false) { press(game, "q", "Reefs") } else { quit(game, "y") }
+  })
 }

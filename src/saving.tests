@@ -1,13 +1,9 @@
-// Runs the real program, as processes on a simulated machine that share one disk.
-import sim
-import server/scenarios {
-  HostProcess, becomes_true, main_host, read_file_bytes, remove_file, start_command, wait,
-  write_file,
-}
-import ./keyboard { ctrl_c, ctrl_z, down, up }
+// What the game saves as it is played, and what it does about trouble with the save. These tests
+// run the real program, as processes on a simulated machine that share one disk.
+import server/scenarios { main_host, read_file_bytes, remove_file, start_command, wait, write_file }
+import ./keyboard { up }
 import ./machine {
-  cross_the_stripe, leave_screen, on_a_machine, press, quit, save_folder, save_path, screen, start,
-  won,
+  cross_the_stripe, on_a_machine, press, quit, save_folder, save_path, screen, start, won,
 }
 import ./routes { keys_for, long_way, short_way }
 
@@ -41,44 +37,6 @@ test "what could be redone comes back, and a redo is saved like any turn" with s
     game = start("Along the Stripe ☆☆☆ turn 5")
     press(game, "\rU", "Turn 6,")
     expect screen(game) == left
-  })
-}
-
-type Stop = ctrl_c | term | hangup | closed_input | kill | kill_while_suspended
-
-test "however the game is stopped, a restart is kept and can be undone" with scenarios {
-  sim.set_max_delay(0ms)  // The keys below have to be handled within one sync.
-  on_a_machine(() => {
-    first = start()
-    cross_the_stripe(first)
-
-    // The restart comes while the disk is busy with an earlier save.
-    scenarios.set_disk_fault(:slow(50ms))
-    first.type_text("u")
-    wait(10ms)
-    first.type_text("{down}c3\rr")
-    wait(10ms)
-    expect screen(first).contains("Turn 0,")
-    match each(Stop.all) {
-      :ctrl_c => first.type_text(ctrl_c)
-      :term => first.signal(:term)
-      :hangup => first.signal(:hup)
-      :closed_input => first.close_input()
-      :kill => {
-        wait(1s)
-        first.signal(:kill)
-      }
-      :kill_while_suspended => {
-        first.type_text(ctrl_z)
-        expect becomes_true(5s, () => first.terminal_output().contains(leave_screen))
-        first.signal(:kill)
-      }
-    }
-
-    expect first.wait_for_exit(10s) is not none
-    game = start()
-    press(game, "\r", "Along the Stripe Crabs 0/2 Turn 0,")
-    press(game, "u", "Turn 6,")
   })
 }
 
@@ -146,21 +104,6 @@ test "the save is under XDG_STATE_HOME, or else under HOME" with scenarios {
   })
 }
 
-test "a kill or a power cut during a save leaves a turn that was reached" with scenarios {
-  on_a_machine(() => {
-    quit(start(), "\rddqq")
-    first = start()
-    scenarios.set_disk_fault(:slow(50ms), optional: true)
-    first.type_text("\rdddd")
-    wait(25ms * each(0..12))
-    if each(true, false) { first.signal(:kill) } else { scenarios.power_loss() }
-    scenarios.set_disk_fault(:ok)
-
-    list = screen(start())
-    expect [1, 2, 3].any(turn => list.contains("First Crab ☆☆☆ turn {turn} "))
-  })
-}
-
 test "a save that's cut short is set aside each time, and the list says so" with scenarios {
   on_a_machine(() => {
     var halves = List<List<u8>>()
@@ -201,26 +144,6 @@ test "with a file in the folder's place, it says Not saved until saving works" w
     expect not screen(game).contains("save")
     quit(game, "q")
     _ = start("First Crab ☆☆☆ turn 2")
-  })
-}
-
-test "leaving tries again, and says so if that fails too" with scenarios {
-  on_a_machine(() => {
-    game = start()
-    scenarios.set_disk_fault(:full)
-    press(game, "\rdd", "Not saved")
-    (before, keys, status) = each(("", "qqy", 0), ("qq", "y", 0), ("", ctrl_c, 130))
-    game.type_text(before)
-    wait(1s)
-
-    is_mended = each(true, false)
-    if is_mended { scenarios.set_disk_fault(:ok) }
-    game.type_text(keys)
-    expect game.wait_for_exit(10s) == status
-    expect game.stderr().contains("wasn't saved") != is_mended
-
-    scenarios.set_disk_fault(:ok)
-    expect screen(start()).contains("turn 1") == is_mended
   })
 }
 
