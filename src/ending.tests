@@ -3,14 +3,13 @@ import io
 import sim
 import unix { SignalKind }
 import server/scenarios {
-  DiskFault, HostProcess, becomes_true, main_host, read_file_bytes, remove_file, set_disk_fault,
-  wait, write_file,
+  DiskFault, HostProcess, main_host, read_file_bytes, remove_file, set_disk_fault, wait, write_file,
 }
-import ./keyboard { ctrl_c, ctrl_z, down }
+import ./keyboard { ctrl_c, down }
 import ./machine {
-  cross_the_stripe, exit_within, leave_screen, next_list, not_saved, on_a_machine, press, quit,
-  save_folder, save_path, saved_bytes, screen, start, start_and_win, start_nearly_home,
-  two_turns_on, win_on_a_slow_disk, won,
+  cross_the_stripe, exit_within, next_list, not_saved, on_a_machine, press, quit, save_folder,
+  save_path, saved_bytes, screen, start, start_and_win, start_nearly_home, suspend, two_turns_on,
+  win_on_a_slow_disk, won,
 }
 import ./main
 import ./routes { keys_for, long_way }
@@ -93,8 +92,7 @@ fn stop(game: HostProcess, how: Stop) {
       game.signal(:kill)
     }
     :kill_while_suspended => {
-      game.type_text(ctrl_z)
-      expect becomes_true(5s, () => game.terminal_output().contains(leave_screen))
+      _ = suspend(game)
       game.signal(:kill)
     }
   }
@@ -118,6 +116,15 @@ test "however the game is stopped, a restart is kept and can be undone" with sce
     game = start()
     press(game, "\r", "Along the Stripe Crabs 0/2 Turn 0,")
     press(game, "u", "Turn 6,")
+  })
+}
+
+test "Ctrl-C at the question on forgetting ends the game, and forgets nothing" with scenarios {
+  on_a_machine(() => {
+    game = start_and_win()
+    press(game, "qx", "Forget First Crab?")
+    game.type_text(ctrl_c)
+    expect exit_within(game, 1s) == 130 and next_list().contains(won)
   })
 }
 

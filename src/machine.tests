@@ -4,8 +4,9 @@ import server/scenarios {
   DiskFault, HostProcess, becomes_true, read_file_bytes, set_disk_fault, start_command, wait,
 }
 import ./game { single_spaced }
-import ./keyboard { down }
+import ./keyboard { ctrl_z, down }
 import ./main
+import ./progress { Progress }
 import ./routes { keys_for, long_way }
 
 pub const save_folder = "/state/lastrock"
@@ -51,6 +52,14 @@ pub fn quit(game: HostProcess, keys: Str = "qq") {
   expect game.wait_for_exit(10s) == 0
 }
 
+// Presses Ctrl-Z, and returns how long the game took to give the terminal back.
+pub fn suspend(game: HostProcess) -> Duration {
+  pressed = Clock.monotonic()
+  game.type_text(ctrl_z)
+  expect becomes_true(5s, () => game.terminal_output().contains(leave_screen))
+  Clock.monotonic() - pressed
+}
+
 // A call that blocks the game makes the clock jump, so a wait alone can overrun its limit.
 pub fn exit_within(game: HostProcess, limit: Duration) -> Int? {
   started = Clock.monotonic()
@@ -65,6 +74,12 @@ pub fn next_list() -> Text {
 }
 
 pub fn saved_bytes() -> List<u8> { read_file_bytes(save_path) else panic("nothing is saved") }
+
+// First Crab's turn in the save that's on the disk.
+pub fn saved_turn() -> Int? {
+  progress = try Progress.from_save(try read_file_bytes(save_path))
+  progress.records[0].steps.size
+}
 
 // The rest set up a game, for a test to go on from.
 

@@ -1,16 +1,13 @@
 // Quitting with q, and the question that it asks if progress isn't saved.
 import extra/tui { Key, Mods }
-import server/scenarios {
-  DiskFault, read_file_bytes, remove_file, set_disk_fault, wait, write_file,
-}
+import server/scenarios { DiskFault, remove_file, set_disk_fault, wait, write_file }
 import ./fixtures { reef_of, sand, sentry, stripes }
 import ./game { Game, full_size, too_small }
 import ./keyboard { down, every_key, up }
 import ./machine {
-  exit_within, next_list, not_saved, on_a_machine, press, quit, save_path, saved_bytes, screen,
-  start, start_and_win, two_turns_on, win_on_a_slow_disk, won,
+  exit_within, next_list, not_saved, on_a_machine, press, quit, save_path, saved_bytes, saved_turn,
+  screen, start, start_and_win, two_turns_on, win_on_a_slow_disk, won,
 }
-import ./progress { Progress }
 import ./routes { keys_for, routes }
 
 // First Crab has its stars, and is back at its start.
@@ -190,12 +187,6 @@ test "on a slow disk, the question on quitting changes once the win is saved" wi
     game.type_text("q")
     expect exit_within(game, 1s) == 0
   })
-}
-
-// First Crab's turn in the save that's on the disk.
-fn saved_turn() -> Int? {
-  progress = try Progress.from_save(try read_file_bytes(save_path))
-  progress.records[0].steps.size
 }
 
 test "whatever the disk does, the question stays up and tells the truth" with scenarios {

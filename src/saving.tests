@@ -1,11 +1,16 @@
 // What the game saves as it is played, and what it does about trouble with the save. These tests
 // run the real program, as processes on a simulated machine that share one disk.
-import server/scenarios { main_host, read_file_bytes, remove_file, start_command, wait, write_file }
+import server/scenarios {
+  main_host, read_file, read_file_bytes, remove_file, run_command, start_command, wait, write_file,
+}
 import ./keyboard { up }
 import ./machine {
-  cross_the_stripe, on_a_machine, press, quit, save_folder, save_path, screen, start, won,
+  cross_the_stripe, on_a_machine, press, quit, save_folder, save_path, screen, start, start_and_win,
+  won,
 }
 import ./routes { keys_for, long_way, short_way }
+
+const set_aside = "The save was damaged, so it wasn't used. It's been kept as damaged-1."
 
 test "q q quits without asking, and the hunt comes back with its undo" with scenarios {
   on_a_machine(() => {
@@ -125,6 +130,32 @@ test "a save that's cut short is set aside each time, and the list says so" with
     }
 
     expect not screen(start()).contains("damaged")
+  })
+}
+
+test "a damaged save is set aside only on a terminal, where the player is told" with scenarios {
+  on_a_machine(() => {
+    write_file(save_path, "hello")
+    unseen = run_command("")
+    expect unseen.exit_code == 1 and unseen.stderr.contains("can't use the terminal")
+    expect read_file(save_path) == "hello" and read_file("{save_folder}/damaged-1") is none
+
+    _ = start(set_aside)
+    expect read_file("{save_folder}/damaged-1") == "hello"
+  })
+}
+
+test "a save that's damaged during play is set aside at the next change" with scenarios {
+  on_a_machine(() => {
+    game = start_and_win()
+    write_file(save_path, "hello")
+    game.type_text("u")
+    wait(1s)
+    press(game, "q", set_aside)
+    expect read_file("{save_folder}/damaged-1") == "hello"
+
+    quit(game, "q")
+    _ = start("First Crab ★★★ 32 turn 31")
   })
 }
 
