@@ -5,7 +5,7 @@ import ./progress { Progress, Record, SaveStatus, Standing }
 import ./reef { Reef }
 import ./stars { Score, is_no_worse, score_for }
 
-pub type Screen = menu | hunt
+pub type Screen = list | hunt
 pub type Question = quit | forget
 
 // A reef's hunt is kept while the player looks at another.
@@ -14,7 +14,7 @@ pub data Entry { play: Play, best: Score? = none }
 pub type App {
   pub readonly entries: List<Entry>,
   pub readonly selected: Size = 0,
-  pub readonly screen: Screen = :menu,
+  pub readonly screen: Screen = :list,
   pub readonly is_showing_help: Bool = false,
   // A question covers the screen or the help, which come back when it's closed.
   pub readonly question: Question? = none,
@@ -30,7 +30,7 @@ pub type App {
 }
   claim @selected < @entries.size and @last_played < @entries.size
   // A held Enter never gets her caught, or costs her turns to redo. Enter also leads back to a
-  // hunt, so a move that would do either is never left waiting behind the menu, the help or a
+  // hunt, so a move that would do either is never left waiting behind the list, the help or a
   // question.
   claim every i, entry in @entries {
     if would_enter_harm(entry.play) {
@@ -80,7 +80,7 @@ spec fn are_restored(entries: [Entry], left: App) -> Bool {
 // Carries on from an earlier run. Returns none if that progress can't be made on these reefs.
 pub fn App.restored(reefs: [Reef], progress: Progress) -> App? {
   claim if result is some(app) {
-    app.screen is :menu
+    app.screen is :list
       and app.selected == progress.last_played
       and app.save_status.saved == Frozen.of(progress)
   }
@@ -157,7 +157,7 @@ pub fn App.standing(self) -> Standing {
 pub fn App.play(self) -> read Play { @entries[@selected].play }
 
 pub fn App.select(edit self, index: Size) {
-  require @screen is :menu, index < @entries.size
+  require @screen is :list, index < @entries.size
 
   claim self == App { ..old self, selected: index }
 
@@ -187,7 +187,7 @@ spec fn keeps_progress(before: App, after: App) -> Bool {
 
 // Carries on with the selected reef's hunt, or starts afresh if that one is over. Only a restart
 // can follow a hunt that's over, so if one was undone it's redone, and the list drops nothing.
-pub fn App.dive(edit self) {
+pub fn App.open_reef(edit self) {
   claim if (old self).play().now.outcome() is :hunting { @entries == old @entries }
   claim if (old self).play().now.outcome() is not :hunting and (old self).play().future.size > 0 {
     @play().now.turns == 0 and is_one_step_on((old self).play(), @play())
@@ -214,11 +214,11 @@ spec fn keeps_hunts(before: App, after: App) -> Bool {
   }
 }
 
-pub fn App.open_menu(edit self) {
-  claim @screen is :menu and keeps_hunts(old self, self) and @last_played == old @last_played
+pub fn App.open_list(edit self) {
+  claim @screen is :list and keeps_hunts(old self, self) and @last_played == old @last_played
 
   @drop_harmful_preview()
-  @screen = :menu
+  @screen = :list
   @notice = none
   @is_new_best = false
 }
@@ -260,7 +260,7 @@ pub fn App.request_quit(edit self) -> Bool {
 
 // Asks whether to forget the selected reef, if it has a best, or anything to undo or redo.
 pub fn App.request_forget(edit self) {
-  require @screen is :menu
+  require @screen is :list
 
   spec chosen = (old @entries)[old @selected]
   claim if chosen.best is none and chosen.play.past.size == 0 and chosen.play.future.size == 0 {
@@ -329,7 +329,7 @@ pub fn App.command(edit self, command: Command) {
   claim @notice is none or @play().preview is none
   claim @notice is none or @play().now.outcome() is :hunting
 
-  if command is :go and @play().now.outcome() is :home { return @move_on() }
+  if command is :go and @play().now.outcome() is :home { return @list_next_reef() }
 
   step_count = @play().steps.size
   @notice = obey(edit @entries[@selected].play, command)
@@ -343,8 +343,8 @@ pub fn App.command(edit self, command: Command) {
   }
 }
 
-// Goes to the menu with the next reef selected, so that its story is read before it's played.
-fn App.move_on(edit self) {
-  @open_menu()
+// Goes to the list with the next reef selected, so that its story is read before it's played.
+fn App.list_next_reef(edit self) {
+  @open_list()
   if @selected + 1 < @entries.size { @selected += 1 }
 }

@@ -154,7 +154,7 @@ test "another spread brings back the suggestion, which a number then replaces" {
   expect repainted_patches(game) == [1]
 }
 
-test "a visit to the menu or the help changes neither the *s nor whose they are" {
+test "a visit to the list or the help changes neither the *s nor whose they are" {
   (keys, patches) = each(("", [3]), ("5", [5, 3]), ("c", [2, 3]))
   var game = game_in_the_open()
   game.press(:down)

@@ -113,7 +113,7 @@ fn status(play: Play, is_new_best: Bool) -> List<Run> {
   }
 }
 
-// The stars have the names that the menu gives them.
+// The stars have the names that the list gives them.
 table missed_stars(was_unseen: Bool, made_par: Bool) -> Str {
   true  | true  => ""
   true  | false => ` Missed the "within par" star.`

@@ -18,7 +18,7 @@ pub const too_small = (70, 20)
 pub type Game { pub readonly app: App, pub readonly frame: Frame, session: ui.Session }
 
 // Starts as the program does, on the list.
-pub fn Game.at_menu(listed: [Reef]) -> Game { Game.of(App.new(listed)) }
+pub fn Game.at_list(listed: [Reef]) -> Game { Game.of(App.new(listed)) }
 
 pub fn Game.of(take app: App) -> Game {
   var game = Game { app, frame: Frame.new(full_size), session: ui.Session.new(full_size) }
@@ -29,7 +29,7 @@ pub fn Game.of(take app: App) -> Game {
 
 // Starts with all of the reefs, and sends these keys.
 pub fn Game.after(keys: Str) -> Game {
-  var game = Game.at_menu(reefs.all())
+  var game = Game.at_list(reefs.all())
   game.send(keys)
   game
 }
@@ -41,7 +41,7 @@ pub fn Game.restored(progress: Progress) -> Game {
 
 // Starts a hunt on this reef, and sends these keys.
 pub fn Game.new(reef: Reef, keys: Str = "") -> Game {
-  var game = Game.at_menu([reef])
+  var game = Game.at_list([reef])
   game.send("\r{keys}")
   game
 }

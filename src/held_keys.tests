@@ -39,7 +39,7 @@ test "a held U stops at a strike, which Enter redoes without dropping what follo
   expect game.shows("Caught!") and game.turns_after("UUuuu") == [0, 1, 0, 6, 5]
 }
 
-test "holding Enter to come back from the menu or the help doesn't get her caught" {
+test "holding Enter to come back from the list or the help doesn't get her caught" {
   var game = Game(reef_of(stripes, [sentry(:shark)]))
   game.send("{down}11")
   expect game.shows("Enter would get her caught!")

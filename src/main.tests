@@ -48,7 +48,7 @@ test "however quickly keys arrive, each does what it would do alone" (seed: u64)
     keys.push(controls.bindings[rng.below(controls.bindings.size)].0)
   }
 
-  var alone = Game.at_menu(reefs.all()), time = 1s
+  var alone = Game.at_list(reefs.all()), time = 1s
   for key in keys {
     alone.press(key)
     Stdin.after(time, bytes_of(key))

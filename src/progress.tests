@@ -29,7 +29,7 @@ test "the next run starts on the list, at the reef of the last turn, undo, redo 
   )
 
   app = Game.after(opening + keys).next_run().app
-  expect app.selected == selected and app.screen is :menu
+  expect app.selected == selected and app.screen is :list
 }
 
 test "a preview isn't kept" {
@@ -48,7 +48,7 @@ test "the same keys play a restored hunt just as if the game had never quit" (se
       game.press(:enter)
     }
 
-    if game.app.screen is :menu { return }
+    if game.app.screen is :list { return }
   }
 
   game.press(:escape)

@@ -108,7 +108,7 @@ test "the question stays up when the window is resized" {
 type Step = q | enter | shrink | restore
 
 test "with something to lose, no run of q and Enter ends the game" (steps: List<Step>) {
-  var game = Game.at_menu([reef_of(stripes, [sentry(:shark)]), reef_of(sand)])
+  var game = Game.at_list([reef_of(stripes, [sentry(:shark)]), reef_of(sand)])
 
   // A turn, a restart, a strike that's previewed, and one that has happened.
   game.send("\r" + each("  ", "  r", "  {down}11", "{down}11\r"))

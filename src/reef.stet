@@ -6,7 +6,7 @@ import ./seabed { Seabed }
 
 pub data Reef {
   name: Text,
-  // A few lines for the menu.
+  // A few lines for the list.
   story: Text,
   // One line of advice, which is shown during the hunt.
   hint: Text,

@@ -455,7 +455,7 @@ test "whatever is pressed, the screen shows the hunt or its preview" (seed: u64)
     was_previewed = game.status_line().starts_with("PREVIEW ")
     is_go = rng.below(3) == 0
     game.press(if is_go { :enter } else { key })
-    if game.app.screen is :menu { return }
+    if game.app.screen is :list { return }
     if is_go or command is not :undo | :redo | :restart {
       expect game.app.play().now == before or (was_previewed and game.app.play().now == shown)
     }

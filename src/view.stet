@@ -6,7 +6,7 @@ import ./controls
 import ./dashboard
 import ./forget
 import ./help
-import ./menu
+import ./reef_list
 import ./quit
 
 pub const columns = 80
@@ -39,7 +39,7 @@ pub fn show(edit app: App) {
 fn current_screen(edit app: App) {
   if app.is_showing_help { return help_screen(edit app) }
   match app.screen {
-    :menu => menu.show(edit app)
+    :list => reef_list.show(edit app)
     :hunt => hunt_screen(edit app)
   }
 
@@ -70,5 +70,5 @@ fn hunt_screen(edit app: App) {
   }
 
   // q is next to the keys that squeeze, so it mustn't lose the hunt.
-  if ui.is_pressed(:char('q')) { app.open_menu() }
+  if ui.is_pressed(:char('q')) { app.open_list() }
 }

@@ -12,8 +12,8 @@ import ./store { Trouble }
 test "each reef's story fits, and Enter opens that reef" {
   index = each(0..reefs.all().size)
   reef = copy reefs.all()[index]
-  menu = Game.after(down.repeat(index)).text()
-  expect reef.story.lines().all(line => menu.contains(line)) and menu.contains("within par")
+  list = Game.after(down.repeat(index)).text()
+  expect reef.story.lines().all(line => list.contains(line)) and list.contains("within par")
   expect Game.after(down.repeat(index) + "\r").shows(reef.hint)
 }
 
@@ -64,8 +64,8 @@ test "a row has room for the longest name and long hunts" {
 }
 
 test "Enter leads from each win to the next reef, and at last to a farewell" {
-  menu = Game.after(routes.map(route => "\r{keys_for(route)}\r").join("")).text()
-  expect menu.contains(farewell) and menu.count("★★★") == 8
+  list = Game.after(routes.map(route => "\r{keys_for(route)}\r").join("")).text()
+  expect list.contains(farewell) and list.count("★★★") == 8
 }
 
 test "a hunt that ended in a strike starts afresh when it's opened again" {
@@ -78,10 +78,10 @@ test "a hunt that ended in a strike starts afresh when it's opened again" {
 }
 
 test "the chart is the selected reef's, with her head, its crabs and its hunters" {
-  menu = Game.after(down).text()
-  expect menu.contains("│. . ◉◉. . + + + + + + + + + + . . . . . │")
-  expect menu.contains("│▓▓. . . . ' ' ' ' ' ' ' °°' ' . . . . ▓▓│")
-  expect menu.contains("│▓▓▓▓▓▓▓▓+ + + + ● + + + + + + + ▓▓▓▓▓▓▓▓│")
+  list = Game.after(down).text()
+  expect list.contains("│. . ◉◉. . + + + + + + + + + + . . . . . │")
+  expect list.contains("│▓▓. . . . ' ' ' ' ' ' ' °°' ' . . . . ▓▓│")
+  expect list.contains("│▓▓▓▓▓▓▓▓+ + + + ● + + + + + + + ▓▓▓▓▓▓▓▓│")
 }
 
 test "news of the save and each reason for not saving fit on the list, the hunt and the question" {

@@ -27,7 +27,7 @@ pub fn show(edit app: App) {
     })
 
     ui.row(height: :fixed(11), () => {
-      ui.panel("Reefs", width: :fill, () => reef_list(edit app))
+      ui.panel("Reefs", width: :fill, () => rows(edit app))
       ui.panel(
         "Chart",
         width: :fixed(42),
@@ -53,12 +53,12 @@ pub fn show(edit app: App) {
     ("?", "help"),
     ("q", "quit"),
   ])
-  if ui.is_pressed(:enter) { app.dive() }
+  if ui.is_pressed(:enter) { app.open_reef() }
   forget.handle_x(edit app)
   quit.handle_q(edit app)
 }
 
-fn reef_list(edit app: App) {
+fn rows(edit app: App) {
   ui.label(" " + "Best       Hunt".pad_start(row_columns), style: palette.muted)
   selected = ui.list("reefs", app.entries.size, app.selected, index => {
     ui.label(" " + row_for(app.entries[index]))
