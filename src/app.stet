@@ -1,6 +1,7 @@
 // The state of the interface. It knows nothing about how it's drawn.
 import ./controls { Command, obey }
-import ./play { Play, is_one_step_on, is_same_history }
+import ./history { History, are_steps_of, is_one_step_on }
+import ./play { Play }
 import ./progress { Progress, Record, SaveStatus, Standing }
 import ./reef { Reef }
 import ./stars { Score, is_no_worse, score_for }
@@ -41,7 +42,7 @@ pub type App {
 // Any new turn drops all that could be redone.
 spec fn would_enter_harm(play: Play) -> Bool {
   preview = play.preview else return false
-  preview.hunt.outcome() is :caught or (preview.chosen_by is not :redo and play.future.size > 0)
+  preview.hunt.outcome() is :caught or (not preview.is_redo and play.history.future.size > 0)
 }
 
 pub fn App.new(reefs: [Reef]) -> App {
@@ -58,22 +59,22 @@ spec fn is_progress_of(app: App, progress: Progress) -> Bool {
 
 spec fn are_recorded(app: App, records: [Record]) -> Bool {
   records.size == app.entries.size and every i, entry in app.entries {
-    records[i].reef == entry.play.now.reef.name
+    records[i].reef == entry.play.now().reef.name
       and records[i].best == entry.best
-      and records[i].steps == entry.play.steps
-      and records[i].undone == entry.play.undone
+      and are_steps_of(entry.play.history.past, records[i].steps)
+      and are_steps_of(entry.play.history.future, records[i].undone)
   }
 }
 
 spec fn is_played_on(app: App, reefs: [Reef]) -> Bool {
   reefs.size == app.entries.size
-    and every i, entry in app.entries { entry.play.now.reef == reefs[i] }
+    and every i, entry in app.entries { entry.play.now().reef == reefs[i] }
 }
 
 // The entries are those that `left` begins with, apart from their previews.
 spec fn are_restored(entries: [Entry], left: App) -> Bool {
   entries.size <= left.entries.size and every i, entry in entries {
-    entry.best == left.entries[i].best and is_same_history(entry.play, left.entries[i].play)
+    entry.best == left.entries[i].best and entry.play.history == left.entries[i].play.history
   }
 }
 
@@ -106,8 +107,8 @@ pub fn App.restored(reefs: [Reef], progress: Progress) -> App? {
     }
 
     if record.reef != reefs[i].name { return none }
-    play = try Play.replayed(Frozen.of(reefs[i]), record.steps, record.undone)
-    entries.push(Entry { play, best: record.best })
+    history = try History.replayed(Frozen.of(reefs[i]), record.steps, record.undone)
+    entries.push(Entry { play: Play.of(history), best: record.best })
   }
 
   App {
@@ -126,10 +127,10 @@ pub fn App.progress(self) -> Progress {
 
 fn records_of(entries: [Entry]) -> List<Record> {
   entries.map(entry => Record {
-    reef: entry.play.now.reef.name,
+    reef: entry.play.now().reef.name,
     best: entry.best,
-    steps: entry.play.steps,
-    undone: entry.play.undone,
+    steps: entry.play.history.steps(),
+    undone: entry.play.history.undone(),
   })
 }
 
@@ -170,7 +171,7 @@ spec fn notes_change(before: App, after: App) -> Bool {
   was = before.entries[before.selected]
   entry = after.entries.get(before.selected) else return false
   after.save_status == before.save_status
-    and if entry.play.steps == was.play.steps and entry.play.undone == was.play.undone {
+    and if entry.play.history == was.play.history {
       after.last_played == before.last_played
     } else {
       after.last_played == before.selected and after.changes > before.changes
@@ -188,19 +189,20 @@ spec fn keeps_progress(before: App, after: App) -> Bool {
 // Carries on with the selected reef's hunt, or starts afresh if that one is over. Only a restart
 // can follow a hunt that's over, so if one was undone it's redone, and the list drops nothing.
 pub fn App.open_reef(edit self) {
-  claim if (old self).play().now.outcome() is :hunting { @entries == old @entries }
-  claim if (old self).play().now.outcome() is not :hunting and (old self).play().future.size > 0 {
-    @play().now.turns == 0 and is_one_step_on((old self).play(), @play())
+  claim if (old self).play().now().outcome() is :hunting { @entries == old @entries }
+  claim if (old self).play().now().outcome() is not :hunting
+      and (old self).play().history.future.size > 0 {
+    @play().now().turns == 0 and is_one_step_on((old self).play().history, @play().history)
   }
 
   claim @selected == old @selected and keeps_progress(old self, self)
   claim @screen is :hunt
   claim notes_change(old self, self)
 
-  step_count = @play().steps.size
+  step_count = @play().history.past.size
   edit play = @entries[@selected].play
-  if play.now.outcome() is not :hunting and not play.redo() { play.restart() }
-  if @play().steps.size != step_count { @note_step() }
+  if play.now().outcome() is not :hunting and not play.redo() { play.restart() }
+  if @play().history.past.size != step_count { @note_step() }
   @screen = :hunt
 }
 
@@ -209,7 +211,7 @@ pub fn App.open_reef(edit self) {
 spec fn keeps_hunts(before: App, after: App) -> Bool {
   after.entries.size == before.entries.size and every i, entry in before.entries {
     after.entries[i].best == entry.best
-      and is_same_history(after.entries[i].play, entry.play)
+      and after.entries[i].play.history == entry.play.history
       and (would_enter_harm(entry.play) or after.entries[i] == entry)
   }
 }
@@ -263,14 +265,18 @@ pub fn App.request_forget(edit self) {
   require @screen is :list
 
   spec chosen = (old @entries)[old @selected]
-  claim if chosen.best is none and chosen.play.past.size == 0 and chosen.play.future.size == 0 {
+  claim if chosen.best is none
+      and chosen.play.history.past.size == 0
+      and chosen.play.history.future.size == 0 {
     self == old self
   } else {
     self == App { ..old self, question: :forget }
   }
 
   entry = @entries[@selected]
-  if entry.best is not none or not entry.play.past.is_empty() or not entry.play.future.is_empty() {
+  if entry.best is not none
+      or not entry.play.history.past.is_empty()
+      or not entry.play.history.future.is_empty() {
     @question = :forget
   }
 }
@@ -280,12 +286,14 @@ pub fn App.forget(edit self) {
 
   claim @question is none and @selected == old @selected and @last_played == old @last_played
   claim @changes > old @changes and @save_status == old @save_status
-  claim @entries[@selected].best is none and @play().past.size == 0 and @play().now.turns == 0
-  claim @play().future.size == 0
+  claim @entries[@selected].best is none
+    and @play().history.past.size == 0
+    and @play().now().turns == 0
+  claim @play().history.future.size == 0
   claim @entries.size == old @entries.size
     and every i, entry in old @entries { i == @selected or @entries[i] == entry }
 
-  @entries[@selected] = Entry { play: Play.new(@play().now.reef) }
+  @entries[@selected] = Entry { play: Play.new(@play().now().reef) }
   @question = none
   @changes += 1
 }
@@ -303,7 +311,7 @@ fn App.note_step(edit self) {
 
 fn App.drop_harmful_preview(edit self) {
   edit play = @entries[@selected].play
-  if play.shown().outcome() is :caught or not play.future.is_empty() { play.cancel() }
+  if play.shown().outcome() is :caught or not play.history.future.is_empty() { play.cancel() }
 }
 
 pub fn App.command(edit self, command: Command) {
@@ -315,7 +323,7 @@ pub fn App.command(edit self, command: Command) {
   spec played = old @selected
   spec best_before = (old @entries)[played].best
   claim if @screen is :hunt {
-    win = score_for(@play().now)
+    win = score_for(@play().now())
     @entries[played].best == if is_no_worse(best_before, win) { best_before } else { win }
   }
 
@@ -327,17 +335,17 @@ pub fn App.command(edit self, command: Command) {
 
   // The notice that's on the screen never hides a preview, or how a hunt ended.
   claim @notice is none or @play().preview is none
-  claim @notice is none or @play().now.outcome() is :hunting
+  claim @notice is none or @play().now().outcome() is :hunting
 
-  if command is :go and @play().now.outcome() is :home { return @list_next_reef() }
+  if command is :go and @play().now().outcome() is :home { return @list_next_reef() }
 
-  step_count = @play().steps.size
+  step_count = @play().history.past.size
   @notice = obey(edit @entries[@selected].play, command)
-  if @play().steps.size != step_count { @note_step() }
+  if @play().history.past.size != step_count { @note_step() }
 
   edit entry = @entries[@selected]
   if command is :undo | :restart { @is_new_best = false }
-  if score_for(entry.play.now) is some(score) and score.beats(entry.best) {
+  if score_for(entry.play.now()) is some(score) and score.beats(entry.best) {
     entry.best = score
     @is_new_best = true
   }

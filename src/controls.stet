@@ -1,7 +1,8 @@
 // What each key does during a hunt.
 import extra/tui { Key }
 import ./body { Move, Patch }
-import ./play { Play, is_number_obeyed, is_one_step_on, is_same_history, is_strike_next }
+import ./history { can_redo_to, can_undo_to, is_one_step_on, is_strike_next }
+import ./play { Play, is_number_obeyed }
 
 pub type Command =
   | aim(Move)
@@ -49,59 +50,62 @@ spec fn confirms(play: Play, command: Command) -> Bool {
 // Returns a notice for the player, if the command couldn't be carried out.
 pub fn obey(edit play: Play, command: Command) -> Text? {
   spec before = old play
-  spec is_hunting = before.now.outcome() is :hunting
+  spec is_hunting = before.now().outcome() is :hunting
 
   // A turn is played just when its preview is confirmed, and it's kept for undoing.
   claim if confirms(before, command) {
-    play.now == before.shown()
+    play.now() == before.shown()
       and play.preview is none
-      and play.past == before.past + [Frozen.of(before.now)]
+      and before.preview is some(preview)
+      and can_undo_to(play.history, before.history, :turn(preview.plan))
   } else if command is not :undo | :redo | :restart {
-    is_same_history(play, before)
+    play.history == before.history
   }
 
   // A new turn drops all that could be redone. A strike that's redone isn't new.
   claim if confirms(before, command) {
-    if before.preview?.chosen_by is some(:redo) {
-      is_one_step_on(before, play)
+    if before.preview?.is_redo == true {
+      is_one_step_on(before.history, play.history)
     } else {
-      play.future.is_empty()
+      play.history.future.is_empty()
     }
   }
 
   claim if command is :redo {
-    (result is not none) == (is_hunting and before.future.is_empty())
-      and if is_strike_next(before) {
-        is_same_history(play, before) and play.preview?.chosen_by is some(:redo)
-      } else if before.future.is_empty() {
-        is_same_history(play, before) and play.preview is none
+    (result is not none) == (is_hunting and before.history.future.is_empty())
+      and if is_strike_next(before.history) {
+        play.history == before.history and play.preview?.is_redo == true
+      } else if before.history.future.is_empty() {
+        play.history == before.history and play.preview is none
       } else {
-        is_one_step_on(before, play) and play.preview is none
+        is_one_step_on(before.history, play.history) and play.preview is none
       }
   }
 
   // Redoing never leads anywhere new. Only the hunt that she was in ever joins those that can be
   // redone.
   claim if command is :redo {
-    play.now == before.now or before.future.has(Frozen.of(play.now))
+    play.now() == before.now() or can_redo_to(before.history, play.now())
   }
 
-  claim every hunt in play.future { hunt == before.now or before.future.has(hunt) }
+  claim every link in play.history.future {
+    link.hunt == before.now() or can_redo_to(before.history, link.hunt)
+  }
 
   // A key that's held down never gets her caught. App's claim covers a held Enter.
   claim if is_hunting and command is not :go | :undo | :restart {
-    play.now.outcome() is not :caught
+    play.now().outcome() is not :caught
   }
 
   claim if command is :cancel | :undo | :restart { play.preview is none }
-  claim if command is :undo and not before.past.is_empty() {
-    is_one_step_on(play, before)
-  } else if command is :restart and before.now.turns > 0 {
-    play.now.turns == 0
-      and play.past == before.past + [Frozen.of(before.now)]
-      and play.future.is_empty()
+  claim if command is :undo and not before.history.past.is_empty() {
+    is_one_step_on(play.history, before.history)
+  } else if command is :restart and before.now().turns > 0 {
+    play.now().turns == 0
+      and can_undo_to(play.history, before.history, :restart)
+      and play.history.future.is_empty()
   } else if command is :undo | :restart {
-    is_same_history(play, before)
+    play.history == before.history
   }
 
   // Until it's confirmed, a move is either previewed or refused with a notice.
@@ -115,9 +119,11 @@ pub fn obey(edit play: Play, command: Command) -> Text? {
   }
 
   // A notice takes the line that shows the preview or how the hunt ended, so there's never both.
-  claim result is none or (play.preview is none and play.now.outcome() is :hunting)
+  claim result is none or (play.preview is none and play.now().outcome() is :hunting)
 
-  if play.now.outcome() is not :hunting and command is not :undo | :redo | :restart { return none }
+  if play.now().outcome() is not :hunting and command is not :undo | :redo | :restart {
+    return none
+  }
 
   match command {
     :aim(move) if play.aimed_move() == some(move) => {
@@ -131,7 +137,7 @@ pub fn obey(edit play: Play, command: Command) -> Text? {
     :go => play.commit()
     :cancel => play.cancel()
     :undo => play.undo()
-    :redo => if not play.redo() and play.now.outcome() is :hunting { return "Nothing to redo." }
+    :redo => if not play.redo() and play.now().outcome() is :hunting { return "Nothing to redo." }
     :restart => play.restart()
   }
 

@@ -14,19 +14,19 @@ const south = Command.aim(:glide(:south))
 test "a move's key previews it, and the same key again makes it" {
   var play = play_on(sand)
   obey_all(edit play, [east, south, east])
-  expect play.now.turns == 0
+  expect play.now().turns == 0
 
   obey_all(edit play, [east, east])
-  expect play.now.turns == 1 and play.now.body.head().x == 3
+  expect play.now().turns == 1 and play.now().body.head().x == 3
 }
 
 test "a restart can be undone" {
   var play = play_on(sand)
   obey_all(edit play, [east, east, :restart, :restart])
-  expect play.now == play_on(sand).now
+  expect play.now() == play_on(sand).now()
 
   obey_all(edit play, [:undo])
-  expect play.now.turns == 1
+  expect play.now().turns == 1
 }
 
 test "a command that can't be carried out says why" {
@@ -61,13 +61,13 @@ test "each move's key aims that move, and the same key again or Enter makes it" 
 
   var game = game_in_the_open()
   game.send(first)
-  before = game.app.play().now
+  before = copy game.app.play().now()
   game.press(key)
-  expect game.app.play().aimed_move() == some(move) and game.app.play().now == before
+  expect game.app.play().aimed_move() == some(move) and game.app.play().now() == before
 
   game.press(each(key, Key.enter))
-  expect some(game.app.play().now.body) == before.body.after(move)
-  expect game.app.play().now.turns == before.turns + 1 and game.app.play().preview is none
+  expect some(game.app.play().now().body) == before.body.after(move)
+  expect game.app.play().now().turns == before.turns + 1 and game.app.play().preview is none
 }
 
 test "e only ever tries another spread" {
@@ -76,19 +76,19 @@ test "e only ever tries another spread" {
     last = game.app.play().aimed_move()
     game.press(:char('e'))
     expect game.app.play().aimed_move() is some(:spread(_)) and game.app.play().aimed_move() != last
-    expect game.app.play().now.turns == 0
+    expect game.app.play().now().turns == 0
   }
 }
 
 test "each number repaints the patch that has it, and c then changes that patch alone" {
   number = each(1..=6)
-  var game = game_in_the_open(), skin = copy game.app.play().now.skin
+  var game = game_in_the_open(), skin = copy game.app.play().now().skin
   game.send("{number}")
   expect repainted_patches(game) == [number]
 
   game.send("c\r")
   skin[number - 1] = if number is 1 | 4 | 5 { :dark_coral } else { :pale_coral }
-  expect game.app.play().now.skin == skin
+  expect game.app.play().now().skin == skin
 }
 
 test "c comes round through every color" {
@@ -136,11 +136,11 @@ test "a number replaces the suggestion, the next add or remove a *, and c goes t
 test "two different numbers over a suggestion repaint just those two patches" {
   (first, second) = (each(0..6), each(0..6))
   if first == second { return }
-  var game = game_in_the_open(), skin = copy game.app.play().now.skin
+  var game = game_in_the_open(), skin = copy game.app.play().now().skin
   game.press(:down)
   game.send("{first + 1}{second + 1}\r")
-  for patch in [first, second] { skin[patch] = game.app.play().now.ground_under(patch) }
-  expect game.app.play().now.skin == skin and game.app.play().now.wrong_patches().size == 4
+  for patch in [first, second] { skin[patch] = game.app.play().now().ground_under(patch) }
+  expect game.app.play().now().skin == skin and game.app.play().now().wrong_patches().size == 4
 }
 
 test "another spread brings back the suggestion, which a number then replaces" {
@@ -215,7 +215,7 @@ test "u and Backspace take back one turn, and r takes back all of them" {
   game.send("ddddd")
   (key, turns) = each((Key.char('u'), 1), (Key.backspace, 1), (Key.char('r'), 0))
   game.press(key)
-  expect game.app.play().now.turns == turns and game.app.play().preview is none
+  expect game.app.play().now().turns == turns and game.app.play().preview is none
 }
 
 test "no other key does anything" {

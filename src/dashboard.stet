@@ -40,7 +40,7 @@ fn line(take runs: List<Run>, width: ui.Length = :auto) {
 }
 
 pub fn above(play: Play, is_unsaved: Bool) {
-  hunt = play.now
+  hunt = play.now()
   ui.row(gap: 3, () => {
     ui.label(hunt.reef.name, style: palette.strong, width: :fill)
     if is_unsaved { ui.label("Not saved", style: palette.warning) }
@@ -77,7 +77,7 @@ pub fn below(play: Play, notice: Text?, is_new_best: Bool) {
     }
   })
 
-  if play.now.outcome() is :home { keys(key_help_at_home) } else { keys(key_help) }
+  if play.now().outcome() is :home { keys(key_help_at_home) } else { keys(key_help) }
 }
 
 pub fn keys(help: [(Str, Str)]) {
@@ -88,9 +88,9 @@ pub fn keys(help: [(Str, Str)]) {
 }
 
 fn status(play: Play, is_new_best: Bool) -> List<Run> {
-  if play.preview is some(preview) { return forecast(play.now, preview) }
+  if play.preview is some(preview) { return forecast(play.now(), preview) }
 
-  hunt = play.now
+  hunt = play.now()
   match hunt.outcome() {
     :caught => [
       run("Caught!", palette.warning),

@@ -9,7 +9,7 @@ pub fn handle_x(edit app: App) {
 
 pub fn question(edit app: App) {
   warning =
-    "Forget {app.play().now.reef.name}? Its best, hunt, undo and redo will be gone for good."
+    "Forget {app.play().now().reef.name}? Its best, hunt, undo and redo will be gone for good."
   ask(warning, "forget it", is_agreed => if is_agreed {
     app.forget()
   } else {

@@ -73,8 +73,8 @@ pub fn Game.send(edit self, keys: Str) {
 pub fn Game.turns_after(edit self, keys: Str) -> List<Int> {
   keys.char_list().map(key => {
     @press(:char(key))
-    expect @shows("Turn {@app.play().now.turns},")
-    @app.play().now.turns
+    expect @shows("Turn {@app.play().now().turns},")
+    @app.play().now().turns
   })
 }
 

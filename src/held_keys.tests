@@ -21,13 +21,14 @@ fn ways_back() -> List<Text> { ["q{up}\r{keys_for(long_way)}\r\r", "?\r", ctrl_z
 
 test "only Enter makes a move that gets her caught" {
   var game = Game(reef_of(stripes, [sentry(:shark)]), down.repeat(2) + right.repeat(3))
-  expect game.app.play().now.outcome() is :hunting and game.app.play().shown().outcome() is :caught
+  expect game.app.play().now().outcome() is :hunting
+    and game.app.play().shown().outcome() is :caught
 
   game.press(:enter)
-  expect game.app.play().now.outcome() is :caught
+  expect game.app.play().now().outcome() is :caught
 
   game.send("u")
-  expect game.app.play().now.outcome() is :hunting and game.app.play().now.turns == 1
+  expect game.app.play().now().outcome() is :hunting and game.app.play().now().turns == 1
 }
 
 test "a held U stops at a strike, which Enter redoes without dropping what follows" {
@@ -46,7 +47,7 @@ test "holding Enter to come back from the list or the help doesn't get her caugh
 
   game.send(each("q", "?"))
   game.send("\r".repeat(5))
-  expect game.app.play().now.turns == 0 and game.shows("A hint.")
+  expect game.app.play().now().turns == 0 and game.shows("A hint.")
 }
 
 test "holding Enter to close the question doesn't get her caught" {
@@ -62,14 +63,14 @@ test "holding Enter to close the question doesn't get her caught" {
   expect game.asks_to_quit()
 
   game.send("\r".repeat(5))
-  expect game.app.play().now.turns == 5 and game.app.play().now.outcome() is :hunting
+  expect game.app.play().now().turns == 5 and game.app.play().now().outcome() is :hunting
   expect game.app.play().preview is none and game.shows("Turn 5,")
 }
 
 test "a held Enter doesn't redo a strike on the way back from the list or the help" {
   var game = Game.with_a_strike_to_redo()
   game.send("UUUUUU{each("q", "?")}\r\r\r")
-  expect game.shows("Turn 5,") and game.app.play().undone.size == 3
+  expect game.shows("Turn 5,") and game.app.play().history.future.size == 3
 }
 
 test "after Ctrl-Z, a held Enter doesn't get her caught, and a safe preview is still there" {
@@ -78,7 +79,7 @@ test "after Ctrl-Z, a held Enter doesn't get her caught, and a safe preview is s
 
   game.send_and_resume(ctrl_z)
   game.send("\r".repeat(5))
-  expect game.shows("Turn 8,") and game.app.play().now.outcome() is :hunting
+  expect game.shows("Turn 8,") and game.app.play().now().outcome() is :hunting
   expect not game.shows("PREVIEW")
 
   game.send_and_resume(right + ctrl_z)
@@ -125,20 +126,21 @@ test "a detour keeps a preview just when Enter would do no harm" (seed: u64, det
   for _ in 0..12 {
     game.send(keys[rng.below(keys.size)])
     before = game.app.play()
-    if before.now.outcome() is not :hunting { continue }
+    if before.now().outcome() is not :hunting { continue }
 
     // What Enter would do is found by trying it.
     var tried = Game.of(game.app)
     tried.press(:enter)
-    is_harmless =
-      tried.app.play().now.outcome() is not :caught and tried.app.play().future == before.future
+    is_harmless = tried.app.play().now().outcome() is not :caught
+      and tried.app.play().history.future == before.history.future
 
     var away = Game.of(game.app)
     away.go_round(detour)
     expect away.app.play().preview == if is_harmless { before.preview } else { none }
 
     away.send("\r".repeat(3))
-    expect away.app.play().now.outcome() is :hunting and away.app.play().future == before.future
+    expect away.app.play().now().outcome() is :hunting
+      and away.app.play().history.future == before.history.future
   }
 }
 

@@ -3,159 +3,38 @@
 import ./advice { suggested_plan }
 import ./body { Body, Fan, Move, Patch }
 import ./color { Color }
+import ./history { History, can_undo_to, is_one_step_on, is_strike_next }
 import ./hunt { Hunt, Plan, Refusal }
 import ./reef { Reef }
 import ./skin { Stroke, max_strokes }
 
-// Whose choice a plan's strokes are. With `redo`, the plan is the turn that was last undone.
-pub type Chooser = game | player | redo
+// Whose choice a plan's strokes are.
+pub type Chooser = game | player
 
-// A plan, and the hunt as that plan would leave it.
-pub data Preview { plan: Plan, hunt: Hunt, chosen_by: Chooser }
+// A plan, and the hunt as that plan would leave it. With `is_redo`, making it redoes the turn that
+// was last undone. Otherwise it's a new turn, even if the plan is the same.
+pub data Preview { plan: Plan, hunt: Hunt, chosen_by: Chooser, is_redo: Bool = false }
 
-// Something that can be undone.
-pub type Step = turn(Plan) | restart
-
-// Returns none if the step can't be made.
-fn after_step(hunt: Hunt, step: Step) -> Hunt? {
-  match step {
-    :turn(plan) => hunt.after(plan) catch _ { return none }
-    :restart => if hunt.turns == 0 { none } else { Hunt.new(hunt.reef) }
-  }
-}
-
-pub type Play {
-  pub readonly now: Hunt,
-  pub readonly preview: Preview? = none,
-  // What undoing goes back through, the latest last.
-  pub readonly past: List<Frozen<Hunt>> = [],
-  // What was done to each hunt in `past`, to get the next.
-  pub readonly steps: List<Frozen<Step>> = [],
-  // The hunts that undoing has left, the nearest last.
-  pub readonly future: List<Frozen<Hunt>> = [],
-  // The step that led to each hunt in `future`.
-  pub readonly undone: List<Frozen<Step>> = [],
-}
+pub type Play { pub readonly history: History, pub readonly preview: Preview? = none }
   // **The preview never lies.** It's always just what its plan would do now.
-  claim if @preview is some(preview) { preview.hunt == @now.after(preview.plan) }
-  // Undoing leads all the way back to the start, so a hunt that has begun has something to undo.
-  claim if @past.size == 0 { @now.turns == 0 } else { @past[0].turns == 0 }
-  // The steps tell the whole story, from the start to now.
-  claim @steps.size == @past.size
-  claim hunt_at(@past, @now, 0) == Hunt.new(@now.reef)
-  claim every i, step in @steps { after_step(@past[i], step) == hunt_at(@past, @now, i + 1) }
-  claim every hunt in @past { hunt.reef == @now.reef }
-  // The steps that were undone carry that story on from now.
-  claim @undone.size == @future.size
-  claim every i, step in @undone {
-    after_step(hunt_at(@future, @now, i + 1), step) == @future[i]
-  }
-  claim every hunt in @future { hunt.reef == @now.reef }
-  claim if @preview is some(preview) and preview.chosen_by is :redo {
-    @undone.last() is some(:turn(plan))
+  claim if @preview is some(preview) { preview.hunt == @history.now.after(preview.plan) }
+  // The only redo that's previewed is a strike, and its strokes are the player's own.
+  claim if @preview is some(preview) and preview.is_redo {
+    @history.future.last()?.step is some(:turn(plan))
       and plan == preview.plan
       and preview.hunt.outcome() is :caught
+      and preview.chosen_by is :player
   }
 
-// The past and the future both end next to now.
-spec fn hunt_at(hunts: [Frozen<Hunt>], now: Hunt, at: Int) -> Hunt {
-  if 0 <= at < hunts.size { hunts[at] } else { now }
-}
+pub fn Play.new(take reef: Frozen<Reef>) -> Play { Play.of(History.new(reef)) }
 
-// The two differ at most in their previews.
-pub spec fn is_same_history(a: Play, b: Play) -> Bool {
-  a.now == b.now
-    and a.past == b.past
-    and a.steps == b.steps
-    and a.future == b.future
-    and a.undone == b.undone
-}
+pub fn Play.of(take history: History) -> Play { Play { history } }
 
-// `later` is one step further along the same history. Undoing and redoing lead from one to the
-// other.
-pub spec fn is_one_step_on(earlier: Play, later: Play) -> Bool {
-  step = earlier.undone.last() else return false
-  later.past == earlier.past + [Frozen.of(earlier.now)]
-    and later.steps == earlier.steps + [step]
-    and later.future + [Frozen.of(later.now)] == earlier.future
-    and later.undone + [step] == earlier.undone
-}
-
-pub spec fn is_strike_next(play: Play) -> Bool {
-  play.future.last() is some(next) and next.outcome() is :caught
-}
-
-pub fn Play.new(take reef: Frozen<Reef>) -> Play { Play { now: Hunt.new(reef) } }
-
-// Plays the steps from the start, and works out where those that were undone would lead. Returns
-// none if one of them can't be made.
-pub fn Play.replayed(reef: Frozen<Reef>, steps: [Frozen<Step>], undone: [Frozen<Step>]) -> Play? {
-  claim if result is some(play) {
-    play.now.reef == reef and play.steps == steps and play.undone == undone and play.preview is none
-  }
-
-  // **A hunt comes back exactly as it was left,** with all that can be undone or redone.
-  claim every left: Play {
-    if left.now.reef == reef and left.steps == steps and left.undone == undone {
-      result is some(play) and is_same_history(play, left)
-    }
-  }
-
-  var play = Play.new(reef)
-  for done, step in steps {
-    invariant play.now.reef == reef and play.steps == steps[..done] and play.preview is none
-    invariant every left: Play {
-      if left.now.reef == reef and left.steps == steps {
-        play.now == hunt_at(left.past, left.now, done) and play.past == left.past[..done]
-      }
-    }
-
-    if not play.make(step) { return none }
-  }
-
-  future = try future_of(play.now, undone)
-  Play { ..play, future, undone }
-}
-
-// Where the undone steps lead from `now`. Returns none if one of them can't be made.
-fn future_of(now: Hunt, undone: [Frozen<Step>]) -> List<Frozen<Hunt>>? {
-  claim if result is some(future) {
-    future.size == undone.size and every i, step in undone {
-      after_step(hunt_at(future, now, i + 1), step) == future[i] and future[i].reef == now.reef
-    }
-  }
-
-  claim every left: Play {
-    if left.now == now and left.undone == undone {
-      result is some(future) and future == left.future
-    }
-  }
-
-  var hunt = Frozen.of(now), future = List.filled(undone.size, hunt)
-  for at, step in reverse undone {
-    invariant future.size == undone.size
-      and hunt == hunt_at(future, now, at)
-      and hunt.reef == now.reef
-    invariant every i in at..undone.size {
-      after_step(hunt_at(future, now, i + 1), undone[i]) == future[i] and future[i].reef == now.reef
-    }
-
-    invariant every left: Play {
-      if left.now == now and left.undone == undone {
-        every i in at..undone.size { future[i] == left.future[i] }
-      }
-    }
-
-    hunt = Frozen.of(try after_step(hunt, step))
-    future[at] = hunt
-  }
-
-  future
-}
+pub fn Play.now(self) -> read Hunt { @history.now }
 
 // What the board shows.
 pub fn Play.shown(self) -> read Hunt {
-  if @preview is some(preview) { preview.hunt } else { @now }
+  if @preview is some(preview) { preview.hunt } else { @now() }
 }
 
 pub fn Play.aimed_move(self) -> Move? { @preview?.plan.move }
@@ -168,24 +47,24 @@ pub fn Play.is_suggesting(self) -> Bool { @preview is some(preview) and preview.
 
 // Previews a move with the suggested strokes. If it's refused, nothing is aimed any more.
 pub fn Play.aim(edit self, move: Move) {
-  claim is_same_history(self, old self)
+  claim @history == old @history
   claim if succeeds { @aimed_move() == some(move) and @is_suggesting() } else { @preview is none }
 
   @cancel()
-  @set_plan(suggested_plan(@now, move), :game)
+  @set_plan(suggested_plan(@now(), move), :game)
 }
 
 // Aims the next spread that has room, beginning with the one that moves her least.
 pub fn Play.aim_next_spread(edit self) {
-  claim is_same_history(self, old self)
+  claim @history == old @history
   claim if succeeds {
     @aimed_move() is some(:spread(_)) and @is_suggesting()
   } else {
     @preview is none
   }
 
-  body = @now.body
-  var fans = Fan.all().filter(fan => @now.reef.has_room_for(Body.spread_from(body.head(), fan)))
+  body = @now().body
+  var fans = Fan.all().filter(fan => @now().reef.has_room_for(Body.spread_from(body.head(), fan)))
   fans.sort_by(fan => body.distance(Body.spread_from(body.head(), fan)))
   last_aimed = fans.find_where(fan => @aimed_move() == some(:spread(fan)))
   @cancel()
@@ -200,6 +79,7 @@ pub spec fn is_number_obeyed(before: Play, after: Play, patch: Patch) -> Bool {
   preview = after.preview else return false
   typed = Stroke { patch, color: was.hunt.ground_under(patch) }
   preview.chosen_by is :player
+    and not preview.is_redo
     and preview.plan.move == was.plan.move
     and if was.chosen_by is :game {
       preview.plan.strokes == [typed]
@@ -237,8 +117,8 @@ pub proof fn two_numbers_mean_those_two(
 // had chosen it. Any suggested strokes are dropped first, and a third stroke takes the place of the
 // oldest. With no move aimed, she rests.
 pub fn Play.toggle_stroke(edit self, patch: Patch) {
-  claim is_same_history(self, old self)
-  claim succeeds == (@now.outcome() is :hunting)
+  claim @history == old @history
+  claim succeeds == (@now().outcome() is :hunting)
   claim if succeeds { @aimed_move() == some((old self).aimed_move() else :rest) }
   claim not @is_suggesting()
   claim is_number_obeyed(old self, self, patch)
@@ -268,8 +148,8 @@ pub fn Play.toggle_stroke(edit self, patch: Patch) {
 // Gives the newest stroke the next color, as when she dresses for ground that's still ahead.
 // If there's no stroke, it begins with her head. Suggested strokes are kept, as the player's own.
 pub fn Play.cycle_color(edit self) {
-  claim is_same_history(self, old self)
-  claim succeeds == (@now.outcome() is :hunting)
+  claim @history == old @history
+  claim succeeds == (@now().outcome() is :hunting)
   claim if succeeds { @aimed_move() == some((old self).aimed_move() else :rest) }
   claim not @is_suggesting()
   claim every patch: Patch {
@@ -286,114 +166,83 @@ pub fn Play.cycle_color(edit self) {
 fn Play.plan_or_rest(self) -> Plan { @preview?.plan else Plan { move: :rest } }
 
 fn Play.set_plan(edit self, take plan: Plan, chosen_by: Chooser) {
-  require chosen_by is not :redo
-
   @cancel()
-  hunt = @now.after(plan)
+  hunt = @now().after(plan)
   @preview = Preview { plan, hunt, chosen_by }
 }
 
 pub fn Play.cancel(edit self) { @preview = none }
 
-// Makes a new step, which drops all that was undone. Returns false, and does nothing, if the step
-// can't be made.
-fn Play.make(edit self, take step: Step) -> Bool {
-  require @preview is none
-
-  next = after_step(@now, step) else return false
-  @past.push(Frozen.of(replace(edit @now, next)))
-  @steps.push(Frozen.of(step))
-  @future.clear()
-  @undone.clear()
-  true
-}
-
 // Makes the move that's being previewed, if there is one.
 pub fn Play.commit(edit self) {
-  claim @now == (old self).shown()
+  claim @now() == (old self).shown()
   claim @preview is none
-  claim @past == if old @preview is none { old @past } else { old @past + [Frozen.of(old @now)] }
-  claim match (old @preview)?.chosen_by {
-    none => is_same_history(self, old self)
-    some(:redo) => is_one_step_on(old self, self)
-    some(_) => @future.is_empty()
+  claim if old @preview is some(preview) {
+    can_undo_to(@history, old @history, :turn(preview.plan))
+      and if preview.is_redo {
+        is_one_step_on(old @history, @history)
+      } else {
+        @history.future.is_empty()
+      }
+  } else {
+    @history == old @history
   }
 
   preview = @preview.take() else return
-  if preview.chosen_by is :redo { @step_forward() } else { _ = @make(:turn(preview.plan)) }
+  if preview.is_redo { @history.redo() } else { _ = @history.add(Frozen.of(:turn(preview.plan))) }
 }
 
 // Goes back to the den. This can be undone too.
 pub fn Play.restart(edit self) {
   claim @preview is none
-  claim if old @now.turns == 0 {
-    is_same_history(self, old self)
+  claim if old @history.now.turns == 0 {
+    @history == old @history
   } else {
-    @now == Hunt.new(old @now.reef)
-      and @past == old @past + [Frozen.of(old @now)]
-      and @future.is_empty()
+    @now() == Hunt.new(old @history.now.reef)
+      and can_undo_to(@history, old @history, :restart)
+      and @history.future.is_empty()
   }
 
   @cancel()
-  _ = @make(:restart)
+  _ = @history.add(Frozen.of(:restart))
 }
 
-// Takes back the last turn, if there is one.
+// Takes back the last turn or restart, if there is one.
 pub fn Play.undo(edit self) {
   claim @preview is none
-  claim if (old @past).is_empty() {
-    is_same_history(self, old self)
+  claim if (old @history).past.is_empty() {
+    @history == old @history
   } else {
-    is_one_step_on(self, old self)
+    is_one_step_on(@history, old @history)
   }
 
   @cancel()
-  if @past.pop() is some(before) {
-    @future.push(Frozen.of(replace(edit @now, before.into_owned())))
-  }
-
-  if @steps.pop() is some(step) { @undone.push(step) }
+  @history.undo()
 }
 
 // Makes the step that was last undone again. A turn that got her caught is only previewed, so that
 // a held key can't make it. Returns false if there's nothing to redo.
 pub fn Play.redo(edit self) -> Bool {
-  claim result == (old @future.size > 0)
-  claim if result and not is_strike_next(old self) {
-    is_one_step_on(old self, self)
+  claim result == (old @history.future.size > 0)
+  claim if result and not is_strike_next(old @history) {
+    is_one_step_on(old @history, @history)
   } else {
-    is_same_history(self, old self)
+    @history == old @history
   }
 
-  claim if is_strike_next(old self) {
-    @preview is some(preview)
-      and preview.chosen_by is :redo
-      and @future.last() == Frozen.of(preview.hunt)
+  claim if is_strike_next(old @history) {
+    @preview is some(preview) and preview.is_redo and @history.future.last()?.hunt == preview.hunt
   } else {
     @preview is none
   }
 
   @cancel()
-  next = @future.last() else return false
-  if next.outcome() is :caught and @undone.last() is some(:turn(plan)) {
-    @preview = Preview { plan, hunt: next, chosen_by: :redo }
+  next = @history.future.last() else return false
+  if next.hunt.outcome() is :caught and next.step is :turn(plan) {
+    @preview = Preview { plan, hunt: next.hunt, chosen_by: :player, is_redo: true }
   } else {
-    @step_forward()
+    @history.redo()
   }
 
   true
-}
-
-fn Play.step_forward(edit self) {
-  require @preview is none
-
-  if @future.pop() is some(next) { @past.push(Frozen.of(replace(edit @now, next.into_owned()))) }
-  if @undone.pop() is some(step) { @steps.push(step) }
-}
-
-// **After a turn or restart is redone, undo takes back just that.** And what's redone is just where
-// she was before she undid it.
-pub proof fn undo_and_redo_cancel_out(a: Play, b: Play, c: Play) {
-  claim if is_one_step_on(a, b) and is_one_step_on(c, b) { is_same_history(a, c) }
-  claim if is_one_step_on(b, a) and is_one_step_on(b, c) { is_same_history(a, c) }
 }

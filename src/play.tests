@@ -7,34 +7,34 @@ fn Play.strokes(self) -> List<(Int, Color)> {
 
 test "aiming changes nothing, committing does what was previewed, and undoing takes it back" {
   var play = play_on(stripes)
-  start = play.now
+  start = copy play.now()
   play.aim(:glide(:south))
   previewed = copy play.shown()
-  expect play.now == start and previewed.hunters[0].suspicion == 4
+  expect play.now() == start and previewed.hunters[0].suspicion == 4
 
   play.commit()
   play.commit()
-  expect play.now == previewed and play.now.turns == 1
+  expect play.now() == previewed and play.now().turns == 1
 
   play.undo()
   play.undo()
-  expect play.now == start
+  expect play.now() == start
 }
 
 test "what's undone is kept until a new turn or restart" {
-  var play = play_on(sand), reached = List<Frozen<Hunt>>()
+  var play = play_on(sand), reached = List<Hunt>()
   for _ in 0..3 {
     play.aim(:glide(:east))
     play.commit()
-    reached.push(Frozen.of(play.now))
+    reached.push(play.now())
   }
 
   for _ in 0..2 { play.undo() }
   play.aim(:rest)
-  expect play.future == [reached[2], reached[1]] and play.undone.size == 2
+  expect play.history.future.map(link => link.hunt) == [reached[2], reached[1]]
 
   if each(true, false) { play.commit() } else { play.restart() }
-  expect play.future.is_empty() and play.undone.is_empty()
+  expect play.history.future.is_empty()
 }
 
 test "a refused move doesn't leave the one before it aimed" {
@@ -73,7 +73,7 @@ test "with no patch chosen, a new color goes on her head" {
 test "her head's new color is the one after its own" {
   var play = play_on(stripes)
   play.cycle_color()
-  expect play.now.skin[0] == :dark_weed and play.strokes() == [(0, :pale_coral)]
+  expect play.now().skin[0] == :dark_weed and play.strokes() == [(0, :pale_coral)]
 }
 
 test "the spreads that have room come round in turn, the nearest first" {
@@ -83,7 +83,7 @@ test "the spreads that have room come round in turn, the nearest first" {
     aimed.push(play.aimed_move())
   }
 
-  expect aimed[0] == some(:spread(play.now.reef.fan))
+  expect aimed[0] == some(:spread(play.now().reef.fan))
   expect aimed[4] == aimed[0] and Set.of(aimed).size == 4
 }
 

@@ -2,7 +2,7 @@
 // being played again, and can only come back as something that the rules allow.
 import bytes { Bytes }
 import crc
-import ./play { Step }
+import ./history { Step }
 import ./stars { Score }
 
 // `reef` is the reef's name. A save from before there was redoing has nothing in `undone`.

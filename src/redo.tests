@@ -24,7 +24,7 @@ test "U drops a preview, and redoes a turn with its own repainting" {
   expect game.shows("Turn 5, par 36   Unseen")
 
   game.send("{up}U")
-  hunt = game.app.play().now
+  hunt = game.app.play().now()
   expect not game.shows("PREVIEW") and game.shows("Turn 6, par 36   Noticed")
   expect hunt.hunters.map(hunter => hunter.suspicion) == [5, 3] and hunt.skin[1] == :pale_sand
 }
@@ -123,9 +123,9 @@ test "a strike that's repainted is a new turn" {
 test "opening a hunt that's over starts it afresh, and keeps the turns after its restart" {
   var game = Game.at_the_crossing()
   if each(true, false) { game.send("11\r") } else { game = first_crab_after(long_way) }
-  ended = game.app.play().now
+  ended = copy game.app.play().now()
   game.send("r    uuu")
-  expect game.app.play().now == ended
+  expect game.app.play().now() == ended
 
   game.send("q\r")
   expect game.shows("Turn 0,") and game.turns_after("UUuuu") == [1, 2, 1, 0, ended.turns]
@@ -142,10 +142,10 @@ fn Timeline.add(edit self, hunt: Hunt) {
 
 test "whatever is pressed, u and U move along one line of hunts that were reached" (seed: u64) {
   var rng = random.new(seed), game = Game(reefs.all()[1])
-  var line = Timeline { hunts: [game.app.play().now], at: 0 }
+  var line = Timeline { hunts: [game.app.play().now()], at: 0 }
   for letter in ">>>>>".chars {
     game.send(keys_for("{letter}"))
-    line.add(game.app.play().now)
+    line.add(game.app.play().now())
   }
 
   keys: List<Text> = ["u", "u", "u", "U", "U", "U", "r", "  ", "{down}11\r", up, "q\r", "??"]
@@ -160,15 +160,15 @@ test "whatever is pressed, u and U move along one line of hunts that were reache
       expect game.shows(nothing) == (not has_next and before.outcome() is :hunting)
       if has_next { line.at += 1 }
       if has_next and line.hunts[line.at].outcome() is :caught {
-        expect game.app.play().now == before
+        expect game.app.play().now() == before
         game.press(:enter)
       }
     } else if key == "q\r" and before.outcome() is not :hunting {
       if has_next { line.at += 1 } else { line.add(copy line.hunts[0]) }
-    } else if game.app.play().now != before {
-      line.add(game.app.play().now)
+    } else if game.app.play().now() != before {
+      line.add(game.app.play().now())
     }
 
-    expect game.app.play().now == line.hunts[line.at]
+    expect game.app.play().now() == line.hunts[line.at]
   }
 }

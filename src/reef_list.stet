@@ -31,12 +31,12 @@ pub fn show(edit app: App) {
       ui.panel(
         "Chart",
         width: :fixed(42),
-        () => ui.canvas((edit frame) => board.draw_chart(edit frame, app.play().now)),
+        () => ui.canvas((edit frame) => board.draw_chart(edit frame, app.play().now())),
       )
     })
 
     ui.column(gap: 1, padding: (2, 0), () => {
-      ui.text(app.play().now.reef.story)
+      ui.text(app.play().now().reef.story)
       ui.label("★ home with every crab   ★ never noticed   ★ within par", style: palette.muted)
     })
   })
@@ -69,7 +69,7 @@ fn rows(edit app: App) {
 
 // A reef's name, the stars and turns of its best, and the turn of a hunt that's under way.
 fn row_for(entry: Entry) -> Text {
-  hunt = entry.play.now
+  hunt = entry.play.now()
   var row = hunt.reef.name.pad_end(name_columns) + stars_text(entry.best?.stars else 0)
   if entry.best is some(best) { row.add(" {best.turns}") }
   if hunt.turns == 0 or hunt.outcome() is not :hunting { return row }

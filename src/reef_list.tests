@@ -71,10 +71,10 @@ test "Enter leads from each win to the next reef, and at last to a farewell" {
 test "a hunt that ended in a strike starts afresh when it's opened again" {
   var game = Game(reef_of(stripes, [sentry(:shark)]))
   game.send("{down}11\r")
-  expect game.app.play().now.outcome() is :caught
+  expect game.app.play().now().outcome() is :caught
 
   game.send("q\r")
-  expect game.app.play().now.turns == 0 and game.app.screen is :hunt
+  expect game.app.play().now().turns == 0 and game.app.screen is :hunt
 }
 
 test "the chart is the selected reef's, with her head, its crabs and its hunters" {

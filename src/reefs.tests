@@ -6,7 +6,7 @@ import ./view
 
 // Plays with real keys, so that a route is one that a player can follow.
 fn hunt_after(index: Size, route: Str) -> Hunt {
-  Game(all()[index], keys_for(route)).app.play().now
+  Game(all()[index], keys_for(route)).app.play().now()
 }
 
 test "every reef can be won unseen, within its par" {

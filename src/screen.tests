@@ -65,9 +65,9 @@ data Truth { hunt: Hunt, repainted: List<Patch> }
 
 fn truth_of(game: Game) -> Truth {
   play = game.app.play()
-  preview = play.preview else return Truth { hunt: play.now, repainted: [] }
+  preview = play.preview else return Truth { hunt: play.now(), repainted: [] }
   Truth {
-    hunt: play.now.after(preview.plan),
+    hunt: play.now().after(preview.plan),
     repainted: preview.plan.strokes.map(stroke => stroke.patch),
   }
 }
@@ -316,9 +316,9 @@ fn check_screen(game: Game) -> Hunt {
     }
   }
 
-  check_header(lines[0], game.app.play().now)
+  check_header(lines[0], game.app.play().now())
   if game.app.play().preview is some(preview) {
-    check_forecast(lines[19], truth, game.app.play().now, preview.plan.move)
+    check_forecast(lines[19], truth, game.app.play().now(), preview.plan.move)
   } else if game.app.notice is some(notice) {
     expect lines[19].words() == notice
   } else {
@@ -337,7 +337,7 @@ test "all the way round each reef, the screen shows each turn before it's played
     game.send(keys_for("{letter}").trim_suffix("\r"))
     previewed = check_screen(game)
     game.press(:enter)
-    expect game.app.play().now == previewed
+    expect game.app.play().now() == previewed
   }
 
   expect check_screen(game).outcome() is :home
@@ -382,7 +382,7 @@ fn every_shape() -> List<Play> {
   while at < plays.size {
     play = copy plays[at]
     at += 1
-    body = play.now.body
+    body = play.now().body
     shape = body.spots.map(spot => (spot.x - body.head().x, spot.y - body.head().y))
     if shapes.has(shape) { continue }
     shapes.add(shape)
@@ -405,7 +405,7 @@ test "in any shape, three quarters of her has its fill, and some stands out with
     var frame = Frame.new((160, 80))
     board.draw(edit frame, play)
     lines = [Strip { letters: [], fills: [] }] + lines_of(frame)
-    expect worn_fill_count(lines, play.now) >= 36
+    expect worn_fill_count(lines, play.now()) >= 36
 
     // Her eyes, and at least two corners.
     reversed = frame.runs().flat_map(runs => runs.filter(run => run.style.reverse))
@@ -417,18 +417,18 @@ test "in any shape, three quarters of her has its fill, and some stands out with
 test "the screen shows each turn of a blunder, up to the strike" {
   var game = Game(reefs.all()[7])
   game.send(keys_for(">>"))
-  while game.app.play().now.outcome() is :hunting {
-    game.press(if game.app.play().now.turns == 2 { :down } else { :char(' ') })
+  while game.app.play().now().outcome() is :hunting {
+    game.press(if game.app.play().now().turns == 2 { :down } else { :char(' ') })
 
     // She puts on a wrong color in place of those that are suggested.
     game.send("c")
     _ = check_screen(game)
     game.press(:enter)
     _ = check_screen(game)
-    expect game.app.play().now.turns < 30
+    expect game.app.play().now().turns < 30
   }
 
-  expect game.app.play().now.outcome() is :caught
+  expect game.app.play().now().outcome() is :caught
 }
 
 test "the screen shows a hunter losing interest once she's mended" {
@@ -451,13 +451,13 @@ test "whatever is pressed, the screen shows the hunt or its preview" (seed: u64)
   var shown = check_screen(game)
   for _ in 0..40 {
     (key, command) = controls.bindings[rng.below(controls.bindings.size)]
-    before = game.app.play().now
+    before = copy game.app.play().now()
     was_previewed = game.status_line().starts_with("PREVIEW ")
     is_go = rng.below(3) == 0
     game.press(if is_go { :enter } else { key })
     if game.app.screen is :list { return }
     if is_go or command is not :undo | :redo | :restart {
-      expect game.app.play().now == before or (was_previewed and game.app.play().now == shown)
+      expect game.app.play().now() == before or (was_previewed and game.app.play().now() == shown)
     }
 
     shown = check_screen(game)

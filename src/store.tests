@@ -1,5 +1,5 @@
 import system { FakeDisk }
-import ./play { Step }
+import ./history { Step }
 import ./hunt { Plan }
 import ./reefs
 
@@ -18,7 +18,7 @@ fn after_rests(count: Size) -> Progress {
 // The turn that the next start would find.
 fn saved_turn() -> Int? {
   var store = new_store()
-  (try store.load()).play().now.turns
+  (try store.load()).play().now().turns
 }
 
 fn save_rests(count: Size) {

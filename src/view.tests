@@ -62,7 +62,7 @@ test "a preview that gets her caught says nothing of a crab or of home" {
   expect game.shows("Gets home!")
 
   game.send("11")
-  expect game.app.play().shown().body.covers(reef.den) and game.app.play().now.crabs.is_empty()
+  expect game.app.play().shown().body.covers(reef.den) and game.app.play().now().crabs.is_empty()
   expect game.shows("get her caught!") and not game.shows("Gets")
 }
 
@@ -138,7 +138,7 @@ test "in a window that's too small, no key changes the game, then or later" {
   expect game.app == before and game.text() == screen
 
   game.press(:enter)
-  expect game.app.play().now.turns == 2
+  expect game.app.play().now().turns == 2
 }
 
 test "q quits from a window that's too small" {
