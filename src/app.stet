@@ -2,8 +2,9 @@
 import ./controls { Command, obey }
 import ./history { History, are_steps_of, is_one_step_on }
 import ./play { Play }
-import ./progress { Progress, Record, SaveStatus, Standing }
+import ./progress { Progress, Record }
 import ./reef { Reef }
+import ./save_status { SaveStatus, Standing }
 import ./stars { Score, is_no_worse, score_for }
 
 pub type Screen = list | hunt
@@ -150,9 +151,7 @@ spec fn is_saved(app: App) -> Bool {
 pub fn App.standing(self) -> Standing {
   claim (result is :saved) == is_saved(self)
 
-  if @save_status.is_writing { return :slow }
-  if @save_status.saved is some(saved) and saved.records == records_of(@entries) { return :saved }
-  if @save_status.failure is some(reason) { :failed(reason) } else { :slow }
+  @save_status.standing(records_of(@entries))
 }
 
 pub fn App.play(self) -> read Play { @entries[@selected].play }

@@ -4,11 +4,12 @@ import sockets
 import tasks
 import extra/term_ui as ui
 import ./app { App }
-import ./progress { Progress, SaveStatus }
+import ./progress { Progress }
+import ./save_status { SaveStatus }
 import ./store { Damage, Store }
 
-// The view leaves its progress here, and the writer leaves how the last write went.
-shared port Tray = TrayState { offer, offered_changes, take_offer, report, status, is_settled }
+// The view leaves its progress here for the writer, and the writer leaves how the save stands.
+shared port Tray = TrayState { offer, offered_changes, take_offer, report, status, is_writing }
 
 default Tray = TrayState {}
 
@@ -16,8 +17,8 @@ type TrayState {
   waiting: Frozen<Progress>? = none,
   // The game's count of changes at the last offer.
   changes: Size = 0,
-  is_writing: Bool = false,
-  last_status: SaveStatus? = none,
+  // This is none if there's no writer, as when a test runs the view alone.
+  save_status: SaveStatus? = none,
 }
 
 const offered = tasks.Notify.new()
@@ -31,40 +32,35 @@ pub const last_wait = 1m
 
 fn TrayState.offer(edit self, take progress: Frozen<Progress>, changes: Size) {
   (@waiting, @changes) = (progress, changes)
+  if edit @save_status is some(status) { status.is_writing = true }
   offered.wake_all()
 }
 
 fn TrayState.offered_changes(self) -> Size { @changes }
 
-fn TrayState.take_offer(edit self) -> Frozen<Progress>? {
-  @is_writing = @waiting is not none
-  @waiting.take()
+fn TrayState.take_offer(edit self) -> (Frozen<Progress>, SaveStatus)? {
+  status = try @save_status
+  (try @waiting.take(), status)
 }
 
 fn TrayState.report(edit self, take status: SaveStatus) {
-  (@last_status, @is_writing) = (status, false)
+  @save_status = SaveStatus { ..status, is_writing: @waiting is not none }
   reported.wake_all()
 }
 
-fn TrayState.status(self) -> SaveStatus? {
-  last = try @last_status
-  SaveStatus { ..last, is_writing: not @is_settled() }
-}
+fn TrayState.status(self) -> SaveStatus? { @save_status }
 
-fn TrayState.is_settled(self) -> Bool { @waiting is none and not @is_writing }
-
-pub data Writer { store: Store, status: SaveStatus }
+fn TrayState.is_writing(self) -> Bool { @save_status is some(status) and status.is_writing }
 
 // Replaces a new game with the saved one, if there is one.
-pub fn Writer.restore(edit self, edit app: App) {
-  loaded = @store.load() catch trouble {
-    @status.news = damage_news(@store.damage) else "Can't read the save: {trouble.reason()}."
-    return Tray.report(@status)
+pub fn restore(edit store: Store, edit app: App) {
+  loaded = store.load() catch trouble {
+    news = damage_news(store.damage) else "Can't read the save: {trouble.reason()}."
+    return app.set_save_status(SaveStatus { ..app.save_status, news })
   }
 
   if loaded is some(restored) { app = restored }
-  @status = SaveStatus { ..app.save_status, news: damage_news(@store.damage) }
-  Tray.report(@status)
+  app.set_save_status(SaveStatus { ..app.save_status, news: damage_news(store.damage) })
 }
 
 fn damage_news(damage: Damage?) -> Text? {
@@ -74,31 +70,46 @@ fn damage_news(damage: Damage?) -> Text? {
   }
 }
 
-// Saves what the view offers, until the task is canceled.
-pub fn Writer.write_offers(edit self) {
-  while offered.wait_for_item(() => Tray.take_offer()) is :ok(progress) {
-    @write(progress)
-    Tray.report(@status)
-  }
+// Runs the game with the writer beside it, and returns the game's exit status.
+pub fn with_writer(edit store: Store, edit app: App, run_game: fn(edit App) -> u8) -> u8 {
+  Tray.report(app.save_status)
+  tasks.cancel_when_with(
+    edit store,
+    () => run_game(edit app),
+    lent => {
+      while offered.wait_for_item(() => Tray.take_offer()) is :ok((progress, status)) {
+        Tray.report(write(edit lent, progress, status))
+      }
+    },
+  )
 }
 
-// If a write has failed, the disk may hold what it tried, so the next is never skipped.
-fn Writer.write(edit self, progress: Frozen<Progress>) {
-  if @status.saved == progress { @check_last_save() }
-  if @status.saved == progress and @status.failure is none { return }
-  @store.save(progress) catch trouble {
-    @status.failure = trouble.reason()
-    if damage_news(@store.damage) is some(news) { @status.news = news }
-    return @check_last_save()
+// Saves the progress unless it's on the disk already, and returns how the save then stands.
+fn write(edit store: Store, progress: Frozen<Progress>, before: SaveStatus) -> SaveStatus {
+  var saved = before.saved
+  if saved == progress {
+    saved = still_on_disk(store, saved)
+
+    // If a write has failed, the disk may hold what it tried, so the next is never skipped.
+    if saved is not none and before.failure is none { return before }
   }
 
-  @status = SaveStatus { saved: progress, news: damage_news(@store.damage) }
+  store.save(progress) catch trouble {
+    return SaveStatus {
+      saved: still_on_disk(store, saved),
+      failure: trouble.reason(),
+      news: damage_news(store.damage) else before.news,
+    }
+  }
+
+  SaveStatus { saved: progress, news: damage_news(store.damage) }
 }
 
-// Stops counting on the last save if it's no longer on the disk. A blank one has nothing to lose.
-fn Writer.check_last_save(edit self) {
-  saved = @status.saved else return
-  if not saved.is_blank() and not @store.holds(saved) { @status.saved = none }
+// Returns the last save, or none if it's no longer on the disk. A blank one has nothing to lose, so
+// it isn't looked for.
+fn still_on_disk(store: Store, saved: Frozen<Progress>?) -> Frozen<Progress>? {
+  progress = try saved
+  if progress.is_blank() or store.holds(progress) { progress } else { none }
 }
 
 // Call this at the top of the view.
@@ -140,7 +151,7 @@ pub fn finish(edit app: App) {
 
 fn offer(app: App) { Tray.offer(Frozen.of(app.progress()), app.changes) }
 
-fn settles_within(time: Duration) -> Bool { reported.wait_until(time, () => Tray.is_settled()) }
+fn settles_within(time: Duration) -> Bool { reported.wait_until(time, () => not Tray.is_writing()) }
 
 fn take_status(edit app: App) {
   if Tray.status() is some(status) { app.set_save_status(status) }

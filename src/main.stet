@@ -13,7 +13,7 @@ import unix { SignalKind }
 import extra/term_ui as ui
 import ./reefs
 import ./app { App }
-import ./autosave { Writer }
+import ./autosave
 import ./store { Store }
 import ./view
 
@@ -113,11 +113,12 @@ pub fn main() -> u8 {
   }
 
   var app = App.new(reefs.all())
-  var writer = Writer { store, status: app.save_status }
 
   // Without a terminal, nobody would be told that a damaged save had been set aside.
-  if Terminal.is_terminal(:input) and Terminal.is_terminal(:output) { writer.restore(edit app) }
+  if Terminal.is_terminal(:input) and Terminal.is_terminal(:output) {
+    autosave.restore(edit store, edit app)
+  }
 
   // The writer runs outside the screen, where no signal cancels it.
-  tasks.cancel_when_with(edit writer, () => run_game(edit app), lent => lent.write_offers())
+  autosave.with_writer(edit store, edit app, (edit lent) => run_game(edit lent))
 }

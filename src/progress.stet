@@ -25,20 +25,6 @@ pub fn Progress.is_blank(self) -> Bool {
   )
 }
 
-pub data SaveStatus {
-  // What the next start would find, or none if the last save has gone or can't be read.
-  saved: Frozen<Progress>?,
-  // A save is waiting or under way.
-  is_writing: Bool = false,
-  // Why the last try to save didn't work.
-  failure: Text? = none,
-  // What happened to a save that couldn't be used.
-  news: Text? = none,
-}
-
-// How things stand with the latest progress.
-pub type Standing = saved | slow | failed(Text)
-
 // A save is this signature, the CRC-32 of the rest, and then the progress.
 const signature = "lastrock"
 const header_size = 12

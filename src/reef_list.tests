@@ -3,9 +3,9 @@ import ./fixtures { reef_of, sentry, stripes }
 import ./game { Game }
 import ./keyboard { down, up }
 import ./play { Play }
-import ./progress { SaveStatus }
 import ./reefs
 import ./routes { keys_for, long_way, routes }
+import ./save_status { SaveStatus }
 import ./stars { Score }
 import ./store { Trouble }
 
