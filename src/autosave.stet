@@ -2,7 +2,6 @@
 // for the disk, and changes that come during one write are saved together by the next.
 import sockets
 import tasks
-import extra/term_ui as ui
 import ./app { App }
 import ./progress { Progress }
 import ./save_status { SaveStatus }
@@ -112,16 +111,11 @@ fn still_on_disk(store: Store, saved: Frozen<Progress>?) -> Frozen<Progress>? {
   if progress.is_blank() or store.holds(progress) { progress } else { none }
 }
 
-// Call this at the top of the view.
+// Offers the progress if it has changed, and tells the game how the save stands. Call this at the
+// top of the view.
 pub fn keep_up(edit app: App) {
   if app.changes != Tray.offered_changes() { offer(app) }
   take_status(edit app)
-
-  // Nothing is written while the game is suspended, and it may never be resumed.
-  ui.intercept_keys(event => {
-    if event is :key(:char('z'), :ctrl) { save_now(edit app) }
-    false
-  })
 }
 
 // Waits until the game is saved or that has failed. It tries again after an earlier failure, or if

@@ -15,6 +15,7 @@ import ./reefs
 import ./app { App }
 import ./autosave
 import ./store { Store }
+import ./suspending
 import ./view
 
 // Wearing the Last Rock: sneak an octopus across a patterned reef.
@@ -43,10 +44,9 @@ fn save_folder() -> Path? {
 
 // Runs the view until it ends, and then waits for the last save.
 fn run_view(edit app: App, options: ui.Options) -> ui.Ending {
-  ending = sockets.receive_signals([:cont], resumed => {
+  ending = suspending.queue_resumes(resumes => {
     ui.run(edit app, options, (edit draft, edit provider) => with ui.View = edit provider {
-      // If a signal stopped the program, the view saw no Ctrl-Z.
-      if resumed.next(wait: 0s) is not none { draft.suspend() }
+      suspending.handle_resume(edit draft, resumes)
       autosave.keep_up(edit draft)
       view.show(edit draft)
     })

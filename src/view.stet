@@ -8,17 +8,14 @@ import ./forget
 import ./help
 import ./reef_list
 import ./quit
+import ./suspending
 
 pub const columns = 80
 pub const rows = 24
 
 // This runs again after every key, so it changes the state only inside a handler.
 pub fn show(edit app: App) {
-  ui.intercept_keys(event => {
-    if event is :key(:char('z'), :ctrl) { app.suspend() }
-    false
-  })
-
+  suspending.handle_ctrl_z(edit app)
   ui.with_size((width, height) => {
     match app.question {
       some(:quit) => return quit.question(edit app)
