@@ -1,6 +1,5 @@
 // Saves the game after each change. The writing is done by a task of its own, so that no key waits
 // for the disk, and changes that come during one write are saved together by the next.
-import sockets
 import tasks
 import ./app { App }
 import ./progress { Progress }
@@ -25,9 +24,6 @@ pub const reported = tasks.Notify.new()
 
 // How long q or Ctrl-Z waits for the disk.
 const patience = 5s
-
-// How long the game waits for the disk after a signal or a closed terminal.
-pub const last_wait = 1m
 
 fn TrayState.offer(edit self, take progress: Frozen<Progress>, changes: Size) {
   (@waiting, @changes) = (progress, changes)
@@ -122,30 +118,19 @@ pub fn keep_up(edit app: App) {
 // the save has gone.
 pub fn save_now(edit app: App) {
   offer(app)
-  _ = settles_within(patience)
-  take_status(edit app)
+  _ = wait_for_writer(edit app, patience)
 }
 
-// Saves for the last time. It waits as long as that takes, but no longer than `last_wait` once a
-// signal has come or the terminal has closed.
-pub fn finish(edit app: App) {
-  offer(app)
+// Asks the writer to save the progress, and doesn't wait.
+pub fn offer(app: App) { Tray.offer(Frozen.of(app.progress()), app.changes) }
 
-  // A signal cancels this first wait. A terminal can also close without sending one.
-  is_settled = Terminal.is_terminal(:input) and settles_within(forever)
-  if not is_settled {
-    // A second SIGINT would otherwise end the program at once, and without a word.
-    _ = sockets.ignore_signals([:int], () => {
-      tasks.uncanceled(forever, () => settles_within(last_wait))
-    })
-  }
-
+// Waits until no save is waiting or under way, and tells the game how the save then stands. Returns
+// false if the time runs out first, or the task is canceled.
+pub fn wait_for_writer(edit app: App, time: Duration) -> Bool {
+  is_done = reported.wait_until(time, () => not Tray.is_writing())
   take_status(edit app)
+  is_done
 }
-
-fn offer(app: App) { Tray.offer(Frozen.of(app.progress()), app.changes) }
-
-fn settles_within(time: Duration) -> Bool { reported.wait_until(time, () => not Tray.is_writing()) }
 
 fn take_status(edit app: App) {
   if Tray.status() is some(status) { app.set_save_status(status) }

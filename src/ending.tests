@@ -1,7 +1,5 @@
 // Each way of ending the game, and what becomes of the terminal and of her progress.
-import io
 import sim
-import unix { SignalKind }
 import server/scenarios {
   DiskFault, HostProcess, main_host, read_file_bytes, remove_file, set_disk_fault, wait, write_file,
 }

@@ -1,6 +1,9 @@
 // Lays out the screen, and passes keys on.
+import colors { ColorSupport }
+import terminal
 import extra/term_ui as ui
 import ./app { App }
+import ./autosave
 import ./board
 import ./controls
 import ./dashboard
@@ -12,6 +15,29 @@ import ./suspending
 
 pub const columns = 80
 pub const rows = 24
+
+// Shows the game on the terminal until it's quit or interrupted.
+pub fn run(edit app: App) -> ui.Ending {
+  options = ui.Options {
+    uses_mouse: false,
+    uses_alt: false,  // Otherwise Esc and a key that's right behind it are read as one.
+    palette: usable_colors(terminal.palette(:output)),
+    redraw_on: autosave.reported,
+  }
+
+  suspending.queue_resumes(resumes => {
+    ui.run(edit app, options, (edit draft, edit provider) => with ui.View = edit provider {
+      suspending.handle_resume(edit draft, resumes)
+      autosave.keep_up(edit draft)
+      show(edit draft)
+    })
+  })
+}
+
+// With only 16 colors, different grounds would come out alike, so textures alone are clearer.
+fn usable_colors(reported: ColorSupport) -> ColorSupport {
+  if reported is :ansi16 { :no_color } else { reported }
+}
 
 // This runs again after every key, so it changes the state only inside a handler.
 pub fn show(edit app: App) {
