@@ -1,17 +1,15 @@
 // The state of the interface. It knows nothing about how it's drawn.
 import ./controls { Command, obey }
-import ./history { History, are_steps_of, is_one_step_on }
+import ./entry { Entry }
+import ./history { are_steps_of, is_one_step_on }
 import ./play { Play }
 import ./progress { Progress, Record }
 import ./reef { Reef }
 import ./save_status { SaveStatus, Standing }
-import ./stars { Score, is_no_worse, score_for }
+import ./stars { is_no_worse, score_for }
 
 pub type Screen = list | hunt
 pub type Question = quit | forget
-
-// A reef's hunt is kept while the player looks at another.
-pub data Entry { play: Play, best: Score? = none }
 
 pub type App {
   pub readonly entries: List<Entry>,
@@ -49,7 +47,7 @@ spec fn would_enter_harm(play: Play) -> Bool {
 pub fn App.new(reefs: [Reef]) -> App {
   require not reefs.is_empty()
 
-  entries = reefs.map(reef => Entry { play: Play.new(Frozen.of(reef)) })
+  entries = reefs.map(reef => Entry.new(Frozen.of(reef)))
   blank = Progress { records: records_of(entries), last_played: 0 }
   App { entries, save_status: SaveStatus { saved: Frozen.of(blank) } }
 }
@@ -107,9 +105,7 @@ pub fn App.restored(reefs: [Reef], progress: Progress) -> App? {
       }
     }
 
-    if record.reef != reefs[i].name { return none }
-    history = try History.replayed(Frozen.of(reefs[i]), record.steps, record.undone)
-    entries.push(Entry { play: Play.of(history), best: record.best })
+    entries.push(try Entry.restored(reefs[i], record))
   }
 
   App {
@@ -126,14 +122,7 @@ pub fn App.progress(self) -> Progress {
   Progress { records: records_of(@entries), last_played: @last_played }
 }
 
-fn records_of(entries: [Entry]) -> List<Record> {
-  entries.map(entry => Record {
-    reef: entry.play.now().reef.name,
-    best: entry.best,
-    steps: entry.play.history.steps(),
-    undone: entry.play.history.undone(),
-  })
-}
+fn records_of(entries: [Entry]) -> List<Record> { entries.map(entry => entry.record()) }
 
 pub fn App.set_save_status(edit self, take status: SaveStatus) {
   claim self == App { ..old self, save_status: status }
@@ -188,6 +177,8 @@ spec fn keeps_progress(before: App, after: App) -> Bool {
 // Carries on with the selected reef's hunt, or starts afresh if that one is over. Only a restart
 // can follow a hunt that's over, so if one was undone it's redone, and the list drops nothing.
 pub fn App.open_reef(edit self) {
+  require not @is_showing_help, @question is none
+
   claim if (old self).play().now().outcome() is :hunting { @entries == old @entries }
   claim if (old self).play().now().outcome() is not :hunting
       and (old self).play().history.future.size > 0 {
@@ -198,11 +189,9 @@ pub fn App.open_reef(edit self) {
   claim @screen is :hunt
   claim notes_change(old self, self)
 
-  step_count = @play().history.past.size
-  edit play = @entries[@selected].play
-  if play.now().outcome() is not :hunting and not play.redo() { play.restart() }
-  if @play().history.past.size != step_count { @note_step() }
   @screen = :hunt
+  if @play().now().outcome() is :hunting { return }
+  @command(if @play().history.future.is_empty() { :restart } else { :redo })
 }
 
 // Nothing is lost, apart from the preview of a move that would get her caught or drop turns to
@@ -272,12 +261,7 @@ pub fn App.request_forget(edit self) {
     self == App { ..old self, question: :forget }
   }
 
-  entry = @entries[@selected]
-  if entry.best is not none
-      or not entry.play.history.past.is_empty()
-      or not entry.play.history.future.is_empty() {
-    @question = :forget
-  }
+  if not @entries[@selected].record().is_blank() { @question = :forget }
 }
 
 pub fn App.forget(edit self) {
@@ -292,7 +276,7 @@ pub fn App.forget(edit self) {
   claim @entries.size == old @entries.size
     and every i, entry in old @entries { i == @selected or @entries[i] == entry }
 
-  @entries[@selected] = Entry { play: Play.new(@play().now().reef) }
+  @entries[@selected] = Entry.new(@play().now().reef)
   @question = none
   @changes += 1
 }
@@ -301,11 +285,6 @@ pub fn App.close_question(edit self) {
   claim self == App { ..old self, question: none }
 
   @question = none
-}
-
-fn App.note_step(edit self) {
-  @last_played = @selected
-  @changes += 1
 }
 
 fn App.drop_harmful_preview(edit self) {
@@ -338,16 +317,17 @@ pub fn App.command(edit self, command: Command) {
 
   if command is :go and @play().now().outcome() is :home { return @list_next_reef() }
 
+  // A command changes the history only by making, undoing or redoing one step. So counting the
+  // steps shows any change, without comparing thousands of them. `notes_change` proves that.
   step_count = @play().history.past.size
   @notice = obey(edit @entries[@selected].play, command)
-  if @play().history.past.size != step_count { @note_step() }
-
-  edit entry = @entries[@selected]
-  if command is :undo | :restart { @is_new_best = false }
-  if score_for(entry.play.now()) is some(score) and score.beats(entry.best) {
-    entry.best = score
-    @is_new_best = true
+  if @play().history.past.size != step_count {
+    @last_played = @selected
+    @changes += 1
   }
+
+  if command is :undo | :restart { @is_new_best = false }
+  if @entries[@selected].update_best() { @is_new_best = true }
 }
 
 // Goes to the list with the next reef selected, so that its story is read before it's played.

@@ -13,17 +13,15 @@ pub data Record {
   undone: List<Frozen<Step>> = [],
 }
 
+// The reef has no best, and nothing to undo or redo.
+pub fn Record.is_blank(self) -> Bool { @best is none and @steps.is_empty() and @undone.is_empty() }
+
 // There's a record for each reef, in order.
 pub data Progress { records: List<Record>, last_played: Size }
 
 Progress is Bytes { is_saved = true }
 
-// No reef has a best, or anything to undo or redo.
-pub fn Progress.is_blank(self) -> Bool {
-  @records.all(
-    record => record.best is none and record.steps.is_empty() and record.undone.is_empty()
-  )
-}
+pub fn Progress.is_blank(self) -> Bool { @records.all(record => record.is_blank()) }
 
 // A save is this signature, the CRC-32 of the rest, and then the progress.
 const signature = "lastrock"

@@ -1,8 +1,9 @@
 // The list of reefs, with a chart and the story of the one that's selected.
 import extra/term_ui as ui
-import ./app { App, Entry }
+import ./app { App }
 import ./board
 import ./dashboard
+import ./entry { Entry }
 import ./forget
 import ./palette
 import ./quit
