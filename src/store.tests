@@ -1,13 +1,12 @@
 import system { FakeDisk }
 import ./history { Step }
 import ./hunt { Plan }
+import ./machine { save_folder, save_path }
 import ./reefs
 
 with Fs, Disk, FileInfo, FileControl = FakeDisk.new()
 
-const save_path = "state/lastrock/save"
-
-fn new_store() -> Store { Store.new("state/lastrock", reefs.all()) }
+fn new_store() -> Store { Store.new(save_folder, reefs.all()) }
 
 fn after_rests(count: Size) -> Progress {
   var progress = App.new(reefs.all()).progress()
@@ -16,7 +15,7 @@ fn after_rests(count: Size) -> Progress {
 }
 
 // The turn that the next start would find.
-fn saved_turn() -> Int? {
+fn loaded_turn() -> Int? {
   var store = new_store()
   (try store.load()).play().now().turns
 }
@@ -28,10 +27,10 @@ fn save_rests(count: Size) {
 }
 
 test "what's saved is loaded, and nothing else is written" {
-  expect saved_turn() is none
+  expect loaded_turn() is none
   save_rests(1)
   save_rests(2)
-  expect saved_turn() == 2 and Fs.files.keys() == [save_path]
+  expect loaded_turn() == 2 and Fs.files.keys() == [save_path]
 }
 
 test "each damaged save is kept under a new name" {
@@ -51,15 +50,15 @@ test "each damaged save is kept under a new name" {
   }
 
   for index, contents in damaged {
-    expect io.read("state/lastrock/damaged-{index + 1}") == contents
+    expect io.read("/state/lastrock/damaged-{index + 1}") == contents
   }
 
-  expect saved_turn() == 1
+  expect loaded_turn() == 1
 }
 
 test "a damaged save isn't written over until it has been set aside" {
   Fs.files[save_path] = copy "hello".bytes
-  Fs.denied = ["state/lastrock/damaged-1"]
+  Fs.denied = ["/state/lastrock/damaged-1"]
   var store = new_store()
   expect store.load() fails Trouble.disk(:denied)
   expect store.save(after_rests(1)) fails Trouble.disk(:denied)
@@ -67,7 +66,7 @@ test "a damaged save isn't written over until it has been set aside" {
 
   Fs.denied = []
   store.save(after_rests(1))
-  expect io.read_text("state/lastrock/damaged-1") == "hello" and saved_turn() == 1
+  expect io.read_text("/state/lastrock/damaged-1") == "hello" and loaded_turn() == 1
 }
 
 test "a save that couldn't be read is never written over, even once it can be" {
@@ -79,7 +78,7 @@ test "a save that couldn't be read is never written over, even once it can be" {
 
   Fs.denied = []
   expect store.save(after_rests(1)) fails Trouble.other_save
-  expect saved_turn() == 5
+  expect loaded_turn() == 5
 }
 
 test "a second store is kept out until the first is dropped" {
@@ -95,14 +94,14 @@ test "a second store is kept out until the first is dropped" {
 test "if the folder is removed, the new one is locked by whoever saves first" {
   var first = new_store(), second = new_store()
   first.save(after_rests(1))
-  io.remove_tree("state/lastrock")
+  io.remove_tree(save_folder)
   second.save(after_rests(7))
   expect first.save(after_rests(2)) fails Trouble.in_use
 
-  io.remove_tree("state/lastrock")
+  io.remove_tree(save_folder)
   first.save(after_rests(2))
   expect second.save(after_rests(8)) fails Trouble.in_use
-  expect saved_turn() == 2
+  expect loaded_turn() == 2
 }
 
 test "wherever a save fails, the old one or the new is there, and the next one works" {
@@ -110,11 +109,11 @@ test "wherever a save fails, the old one or the new is there, and the next one w
   store.save(after_rests(1))
   Fs.failing_changes = [each(0..8)]
   store.save(after_rests(2)) catch _ {}
-  expect saved_turn() is some(1 | 2)
+  expect loaded_turn() is some(1 | 2)
 
   Fs.failing_changes = []
   store.save(after_rests(3))
-  expect saved_turn() == 3
+  expect loaded_turn() == 3
 }
 
 test "wherever the power fails, the old save or the new is there" {
@@ -122,7 +121,7 @@ test "wherever the power fails, the old save or the new is there" {
   Disk.power_loss_after = each(0..10)
   save_rests(2) catch _ {}
   Disk.restart(each(0..10))
-  expect saved_turn() is some(1 | 2)
+  expect loaded_turn() is some(1 | 2)
 }
 
 test "with no folder, nothing can be saved" {
